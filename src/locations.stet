@@ -1,0 +1,63 @@
+// Gives each name and location one spelling, so that they can be compared as text. Parts are
+// separated by "/" on every system.
+
+must only panic explicitly
+
+// Why some text can't be a name inside a root.
+pub type Flaw = empty | absolute | parent_part | forbidden_character
+
+Flaw is Shown {
+  fn text(self) -> Text {
+    match self {
+      :empty => "is empty"
+      :absolute => "is absolute"
+      :parent_part => "has a .. part"
+      :forbidden_character => "has a backslash or a NUL"
+    }
+  }
+}
+
+// Returns a name without its empty and "." parts, or fails if it could lead outside a root.
+pub fn tidy_name(name: Str) -> Text fails Flaw {
+  if has_forbidden_character(name) { fail :forbidden_character }
+  parts = parts_of(name)
+  if parts.has("..") { fail :parent_part }
+  tidied = parts.join("/")
+  if name.starts_with("/") or starts_with_drive(tidied) { fail :absolute }
+  if tidied.is_empty() { fail :empty }
+  tidied
+}
+
+// Returns a location without its empty and "." parts, or a final slash. So the top folder "/"
+// becomes "", to which `join` adds the slash again. A ".." stays, since it may follow a link.
+pub fn tidy(location: Str) -> Text {
+  anchor = anchor_of(location)
+  rest = parts_of(location.trim_prefix(anchor)).join("/")
+  if not rest.is_empty() { return anchor + rest }
+  if anchor.is_empty() { "." } else { anchor.trim_suffix("/") }
+}
+
+// Takes a tidy folder and a tidy name, and returns a tidy location.
+pub fn join(folder: Str, name: Str) -> Text {
+  if folder == "." { name } else { "{folder}/{name}" }
+}
+
+// Windows reads a backslash as a separator, and C reads a NUL as the end of a path.
+pub fn has_forbidden_character(text: Str) -> Bool { text.has('\\') or text.has(0) }
+
+fn starts_with_drive(name: Str) -> Bool { name.bytes is [letter, ':', ..] and letter.is_letter() }
+
+fn parts_of(text: Str) -> List<Str> { text.split('/').filter(part => part != "" and part != ".") }
+
+// Returns the start of a location whose slashes all matter: that of "/srv", "//host/share",
+// "https://host" or "file:///srv".
+fn anchor_of(location: Str) -> Text {
+  (first, rest) = location.cut('/')
+  after = rest else return ""
+  if first.is_empty() {
+    return if after.starts_with("/") and not after.starts_with("//") { "//" } else { "/" }
+  }
+
+  if not first.ends_with(":") or not after.starts_with("/") { return "" }
+  if after.starts_with("//") { "{first}///" } else { "{first}//" }
+}

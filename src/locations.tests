@@ -1,0 +1,51 @@
+test "a name has one spelling" {
+  expect tidy_name(each("blog/post", "./blog/post", "blog//post/", "blog/./post")) == "blog/post"
+}
+
+test "dots and colons that lead nowhere are kept" {
+  name = each("..a", "a..", "...", ".hidden", "admin::users", "a/b:c", "écrit/page")
+  expect tidy_name(name) == name
+}
+
+test "a name that could leave its root is refused" {
+  expect tidy_name(each("..", "../a", "a/../b", "a/..")) fails :parent_part
+  expect tidy_name(each("/etc/passwd", "/", "C:/boot.ini", "./c:boot.ini")) fails :absolute
+  expect tidy_name(each("..\\a", "a\0.html")) fails :forbidden_character
+}
+
+test "a name needs a part" { expect tidy_name(each("", ".", "./", ".//.")) fails :empty }
+
+test "a location has one spelling" {
+  expect tidy(each("app/views", "./app/views/", "app//views/.")) == "app/views"
+  expect tidy(each("/srv/app", "/srv//app/", "///srv/./app")) == "/srv/app"
+}
+
+test "a location keeps the slashes and parts that have a meaning" {
+  location = each("//host/share", "https://host/a", "file:///srv", "../a", "a/../b", "C:/a")
+  expect tidy(location) == location
+}
+
+test "a name is joined to any kind of folder" {
+  expect join(tidy("."), "a") == "a"
+  expect join(tidy("/"), "a") == "/a"
+  expect join(tidy("app/"), "a") == "app/a"
+  expect join(tidy("C:/"), "a") == "C:/a"
+  expect join(tidy("memory://"), "a") == "memory://a"
+  expect join(tidy("file:///"), "a") == "file:///a"
+}
+
+table Piece | text: Str {
+  slash     | "/"
+  dot       | "."
+  colon     | ":"
+  word      | "ab"
+}
+
+fn spell(pieces: [Piece]) -> Text { pieces.map(piece => piece.text).join("") }
+
+// Otherwise a change that's reported in the package's own spelling could be missed.
+test "a joined location is already tidy" (folder: List<Piece>, name: List<Piece>) {
+  tidied = tidy_name(spell(name)) catch _ { return }
+  location = join(tidy(spell(folder)), tidied)
+  expect tidy(location) == location
+}
