@@ -5,11 +5,13 @@ pub module
 
 must only panic explicitly
 
+import ./src/aliases
 import ./src/locations
 import ./src/paths
 
 // Where to look, and under which spellings.
 pub type SearchPath = paths.SearchPath
+pub type Alias = aliases.Alias
 
 // What can be refused.
 pub type BadDeclaration = paths.BadDeclaration

@@ -41,3 +41,58 @@ test "a declaration that could lead somewhere unintended is refused" {
   expect SearchPath(["app"], suffixes: [suffix]) fails :suffix(suffix)
   expect SearchPath(["app"], entries: ["../index"]) fails :entry("../index", :parent_part)
 }
+
+test "every alias that matches replaces the name, in order, within each root" {
+  path = SearchPath(["theme", "app"], aliases: [
+    Alias { pattern: "@ui/*", target: "widgets/*" },
+    Alias { pattern: "@mail/*", target: "mail/*" },
+    Alias { pattern: "@ui/button", target: "old_button" },
+  ])
+
+  expect path.candidates("./@ui//button")
+    == ["theme/widgets/button", "theme/old_button", "app/widgets/button", "app/old_button"]
+  expect path.candidates("plain") == ["theme/plain", "app/plain"]
+}
+
+test "an alias isn't applied to another's target, so a cycle is harmless" {
+  cycle = [Alias { pattern: "a", target: "b" }, Alias { pattern: "b", target: "a" }]
+  expect SearchPath(["app"], aliases: cycle).candidates("a") == ["app/b"]
+}
+
+test "an alias can't be used to leave the roots" {
+  path = SearchPath(["."], aliases: [Alias { pattern: "x*", target: "*" }])
+  expect path.candidates("x../key") fails BadName { name: "../key", flaw: :parent_part }
+  expect path.candidates("x/etc/key") fails BadName { name: "/etc/key", flaw: :absolute }
+
+  outward = Alias { pattern: "up/*", target: "../*" }
+  expect SearchPath(["app"], aliases: [outward]) fails :alias(outward)
+}
+
+table Piece | text: Str {
+  slash     | "/"
+  dot       | "."
+  dots      | ".."
+  backslash | "\\"
+  star      | "*"
+  letter    | "x"
+}
+
+fn spell(pieces: [Piece]) -> Text { pieces.map(piece => piece.text).join("") }
+
+test "no name, alias, suffix or entry leads outside the root" (name: [Piece; 4]) {
+  piece = each(Piece.all).text
+  path = SearchPath(
+    ["app"],
+    aliases: [Alias { pattern: "x*", target: each("*", ".*", "*.", "x/**") }],
+    suffixes: ["", piece],
+    entries: ["x{piece}"],
+  ) catch _ {
+    return
+  }
+
+  candidates = path.candidates(spell(name)) catch _ { return }
+  for candidate in candidates {
+    expect candidate.starts_with("app/") and not candidate.contains("\\")
+    expect candidate.split('/').all(part => part != ".." and part != "." and part != "")
+  }
+}
