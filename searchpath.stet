@@ -7,13 +7,22 @@ must only panic explicitly
 
 import ./src/aliases
 import ./src/locations
+import ./src/lookups
 import ./src/paths
+import ./src/resolutions
 
 // Where to look, and under which spellings.
 pub type SearchPath = paths.SearchPath
 pub type Alias = aliases.Alias
 
+// One search, and its result.
+pub type Lookup = lookups.Lookup
+pub type Verdict = lookups.Verdict
+pub type Resolution = resolutions.Resolution
+pub type Probe = resolutions.Probe
+
 // What can be refused.
+pub type BadAnswer = lookups.BadAnswer
 pub type BadDeclaration = paths.BadDeclaration
 pub type BadName = paths.BadName
 pub type Flaw = locations.Flaw

@@ -4,6 +4,8 @@ must only panic explicitly
 
 import ./aliases { Alias, Rule }
 import ./locations { Flaw }
+import ./lookups { Lookup }
+import ./resolutions { Resolution }
 
 // Each case holds what was declared.
 pub type BadDeclaration = root(Text) | alias(Alias) | suffix(Text) | entry(Text, Flaw)
@@ -54,6 +56,20 @@ pub fn SearchPath.new(
 // Returns every location that a name may refer to, with the most preferred first. One that can be
 // reached in several ways, as when roots overlap, is listed at its first place only.
 pub fn SearchPath.candidates(self, name: Str) -> List<Text> fails BadName {
+  @candidate_set(name).into_list()
+}
+
+// Starts a lookup, whose requests the caller then answers.
+pub fn SearchPath.start(self, name: Str) -> Lookup fails BadName { Lookup(@candidate_set(name)) }
+
+// Runs a whole lookup, for a caller that can say at once whether a location exists.
+pub fn SearchPath.resolve<E>(self, name: Str, exists: fn(Str) -> Bool fails E) -> Resolution
+    fails BadName | E {
+  var lookup = @start(name)
+  lookup.run(exists)
+}
+
+fn SearchPath.candidate_set(self, name: Str) -> Set<Text> {
   spellings = @spellings(name)
   var found = Set<Text>()
   for root in @roots {
@@ -63,7 +79,7 @@ pub fn SearchPath.candidates(self, name: Str) -> List<Text> fails BadName {
     }
   }
 
-  found.into_list()
+  found
 }
 
 fn SearchPath.spellings(self, name: Str) -> List<Text> {

@@ -96,3 +96,25 @@ test "no name, alias, suffix or entry leads outside the root" (name: [Piece; 4])
     expect candidate.split('/').all(part => part != ".." and part != "." and part != "")
   }
 }
+
+test "resolve asks about each location once, even if roots repeat" {
+  var asked = List<Text>()
+  resolution = SearchPath(["theme", "app", "theme/"]).resolve("a", location => {
+    asked.push(location)
+    true
+  })
+
+  expect asked == ["theme/a", "app/a"]
+  expect resolution.winner() == "theme/a" and resolution.shadowed() == ["app/a"]
+}
+
+data Unreadable {}
+
+test "a check that fails isn't taken for an absence" {
+  path = SearchPath(["theme", "app"])
+  expect path.resolve("a", location => if location == "theme/a" {
+    fail Unreadable {}
+  } else {
+    true
+  }) fails Unreadable {}
+}

@@ -1,0 +1,86 @@
+// One search in progress. It hands out requests in the declared order, and takes their answers in
+// any order, so its caller may check locations one by one, in batches or all at once.
+
+must only panic explicitly
+
+import ./resolutions { Probe, Resolution }
+
+// Each case holds the location.
+pub type BadAnswer = not_requested(Text) | contradiction(Text)
+
+BadAnswer is Shown {
+  fn text(self) -> Text {
+    match self {
+      :not_requested(location) => "this lookup hasn't asked about \"{location}\""
+      :contradiction(location) => "\"{location}\" was already given the opposite answer"
+    }
+  }
+}
+
+pub type Verdict = undecided | found(Text) | missing
+
+pub type Lookup {
+  candidates: Set<Text>,
+  // One for each request so far, so the next request is for the candidate at `answers.size`.
+  answers: List<Bool?> = [],
+  // These two spare a scan of the answers: how many are in before the first gap, and where the
+  // first "yes" is.
+  settled: Size = 0,
+  first_copy: Size? = none,
+}
+
+internal fn Lookup.new(take candidates: Set<Text>) -> Lookup { Lookup { candidates } }
+
+// Returns a location whose existence is needed, or none if all of those have been handed out. It
+// doesn't wait for earlier requests to be answered.
+pub fn Lookup.next_request(edit self) -> Text? {
+  at = @answers.size
+  if at == @candidates.size { return none }
+  @answers.push(none)
+  @candidates.key_at(at)
+}
+
+// Hands out all the remaining requests at once.
+pub fn Lookup.take_requests(edit self) -> List<Text> {
+  var requests = List<Text>()
+  while @next_request() is some(location) { requests.push(location) }
+  requests
+}
+
+// Says whether a requested location exists. Repeating an answer is harmless, and one that's
+// refused changes nothing.
+pub fn Lookup.answer(edit self, location: Str, exists: Bool) fails BadAnswer {
+  at = @candidates.position(location) else fail :not_requested(location)
+  if at >= @answers.size { fail :not_requested(location) }
+  if @answers[at] == (not exists) { fail :contradiction(location) }
+
+  @answers[at] = exists
+  if exists { @first_copy = min(at, @first_copy else at) }
+  while @settled < @answers.size and @answers[@settled] is not none { @settled += 1 }
+}
+
+// Returns the winner as soon as no outstanding answer could change it.
+pub fn Lookup.verdict(self) -> Verdict {
+  if @first_copy is some(at) and at < @settled { return :found(@candidates.key_at(at)) }
+  if @settled == @candidates.size { :missing } else { :undecided }
+}
+
+// Returns the full result, or none while it still needs an answer.
+pub fn Lookup.resolution(self) -> Resolution? {
+  if @settled < @candidates.size { return none }
+  Resolution(List.filled_by(@settled, at => Probe {
+    location: @candidates.key_at(at),
+    exists: @answers[at] == true,
+  }))
+}
+
+// Answers the remaining requests one by one with `exists`, whose failure is passed on. Any request
+// that was handed out earlier has to have been answered.
+internal fn Lookup.run<E>(edit self, exists: fn(Str) -> Bool fails E) -> Resolution fails E {
+  while @next_request() is some(location) {
+    is_there = exists(location)
+    @answer(location, is_there) catch _ { panic("a new request can always be answered") }
+  }
+
+  @resolution() else panic("every request has been answered")
+}

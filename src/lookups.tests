@@ -1,0 +1,74 @@
+fn lookup_of(candidates: [Text]) -> Lookup { Lookup(Set.of(candidates)) }
+
+test "a copy that's reported first doesn't win until those above it are known to be absent" {
+  var lookup = lookup_of(["a", "b", "c", "d"])
+  expect lookup.take_requests() == ["a", "b", "c", "d"]
+  lookup.answer("d", true)
+  lookup.answer("b", true)
+  expect lookup.verdict() == :undecided
+  lookup.answer("a", false)
+  expect lookup.verdict() == :found("b") and lookup.resolution() is none
+
+  lookup.answer("c", false)
+  resolution = lookup.resolution() else panic("all four are answered")
+  expect resolution.winner() == "b"
+  expect resolution.absences() == ["a"] and resolution.shadowed() == ["d"]
+  expect resolution.tried.map(probe => (probe.location, probe.exists))
+    == [("a", false), ("b", true), ("c", false), ("d", true)]
+}
+
+test "a name that's missing depends on every absence" {
+  var lookup = lookup_of(["a", "b"])
+  resolution = lookup.run(_ => false)
+  expect lookup.verdict() == :missing and resolution.winner() is none
+  expect resolution.absences() == ["a", "b"] and resolution.shadowed().is_empty()
+}
+
+test "a lookup with no candidates is finished at once" {
+  var lookup = lookup_of([])
+  expect lookup.verdict() == :missing and lookup.resolution() is not none
+  expect lookup.next_request() is none
+}
+
+test "a request that's outstanding or answered isn't made again" {
+  var lookup = lookup_of(["a", "b", "c"])
+  expect lookup.next_request() == "a" and lookup.next_request() == "b"
+  lookup.answer("b", false)
+  expect lookup.take_requests() == ["c"]
+  expect lookup.take_requests().is_empty() and lookup.next_request() is none
+}
+
+test "an answer may be repeated, but not contradicted or given unasked" {
+  var lookup = lookup_of(["a", "b"])
+  _ = lookup.next_request()
+  lookup.answer("a", true)
+  lookup.answer("a", true)
+  expect lookup.answer("a", false) fails :contradiction("a")
+  expect lookup.answer("b", true) fails :not_requested("b")
+  expect lookup.answer("z", true) fails :not_requested("z")
+  expect lookup.verdict() == :found("a")
+}
+
+test "every order of answers gives the same result, as early as it can be known" {
+  places: List<Text> = ["a", "b", "c", "d"]
+  present = places.filter(_ => each(false, true))
+  var lookup = lookup_of(places)
+  var waiting = lookup.take_requests()
+  while not waiting.is_empty() {
+    location = waiting.remove(each(0..waiting.size))
+    lookup.answer(location, present.has(location))
+
+    expected: Verdict = match places.first_where(
+      place => waiting.has(place) or present.has(place)
+    ) {
+      some(place) => if waiting.has(place) { :undecided } else { :found(place) }
+      none => :missing
+    }
+
+    expect lookup.verdict() == expected
+    expect (lookup.resolution() is not none) == waiting.is_empty()
+  }
+
+  expect lookup.resolution()?.tried
+    == places.map(location => Probe { location, exists: present.has(location) })
+}
