@@ -16,6 +16,7 @@ pub type SearchPath = paths.SearchPath
 pub type Alias = aliases.Alias
 
 // One search, and its result.
+pub type Query = paths.Query
 pub type Lookup = lookups.Lookup
 pub type Verdict = lookups.Verdict
 pub type Resolution = resolutions.Resolution
@@ -24,5 +25,5 @@ pub type Probe = resolutions.Probe
 // What can be refused.
 pub type BadAnswer = lookups.BadAnswer
 pub type BadDeclaration = paths.BadDeclaration
-pub type BadName = paths.BadName
+pub type BadQuery = paths.BadQuery
 pub type Flaw = locations.Flaw

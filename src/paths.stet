@@ -23,11 +23,23 @@ BadDeclaration is Shown {
   }
 }
 
-// If an alias brought the flaw about, `name` is the spelling that the alias gave.
-pub data BadName { name: Text, flaw: Flaw }
+pub data Query {
+  name: Text,
+  // An override gives its own location here, to search only the candidates that come after it.
+  below: Text? = none,
+}
 
-BadName is Shown {
-  fn text(self) -> Text { "the name \"{@name}\" {@flaw}" }
+// If an alias brought a name's flaw about, `bad_name` holds the spelling that the alias gave.
+pub type BadQuery = bad_name(Text, Flaw) | not_a_candidate(Text)
+
+BadQuery is Shown {
+  fn text(self) -> Text {
+    match self {
+      :bad_name(name, flaw) => "the name \"{name}\" {flaw}"
+      :not_a_candidate(location) =>
+        "can't look below \"{location}\", which isn't a place for this name"
+    }
+  }
 }
 
 // Where to look for a name, and under which spellings. It never changes once it's made.
@@ -55,17 +67,21 @@ pub fn SearchPath.new(
 
 // Returns every location that a name may refer to, with the most preferred first. One that can be
 // reached in several ways, as when roots overlap, is listed at its first place only.
-pub fn SearchPath.candidates(self, name: Str) -> List<Text> fails BadName {
+pub fn SearchPath.candidates(self, name: Str) -> List<Text> fails BadQuery {
   @candidate_set(name).into_list()
 }
 
 // Starts a lookup, whose requests the caller then answers.
-pub fn SearchPath.start(self, name: Str) -> Lookup fails BadName { Lookup(@candidate_set(name)) }
+pub fn SearchPath.start(self, query: Query) -> Lookup fails BadQuery {
+  candidates = @candidate_set(query.name)
+  below = query.below else return Lookup(candidates)
+  Lookup(candidates_after(candidates, locations.tidy(below)) else fail :not_a_candidate(below))
+}
 
 // Runs a whole lookup, for a caller that can say at once whether a location exists.
-pub fn SearchPath.resolve<E>(self, name: Str, exists: fn(Str) -> Bool fails E) -> Resolution
-    fails BadName | E {
-  var lookup = @start(name)
+pub fn SearchPath.resolve<E>(self, query: Query, exists: fn(Str) -> Bool fails E) -> Resolution
+    fails BadQuery | E {
+  var lookup = @start(query)
   lookup.run(exists)
 }
 
@@ -90,8 +106,15 @@ fn SearchPath.spellings(self, name: Str) -> List<Text> {
   if rewritten.is_empty() { [tidied] } else { rewritten }
 }
 
+// Returns none if the location isn't a candidate. Starting from the top then could lead an override
+// back to itself.
+fn candidates_after(candidates: Set<Text>, location: Text) -> Set<Text>? {
+  at = try candidates.position(location)
+  Set.of(candidates.keys()[at + 1..])
+}
+
 fn checked(name: Str) -> Text {
-  locations.tidy_name(name) catch flaw { fail BadName { name, flaw } }
+  locations.tidy_name(name) catch flaw { fail BadQuery.bad_name(name, flaw) }
 }
 
 fn tidy_root(root: Text) -> Text {

@@ -27,10 +27,7 @@ test "a location that's reached twice keeps its first place" {
 test "with no roots there are no candidates" { expect SearchPath([]).candidates("a").is_empty() }
 
 test "a name that could leave the roots is refused" {
-  expect SearchPath(["app"]).candidates("../key") fails BadName {
-    name: "../key",
-    flaw: :parent_part,
-  }
+  expect SearchPath(["app"]).candidates("../key") fails :bad_name("../key", :parent_part)
 }
 
 test "a declaration that could lead somewhere unintended is refused" {
@@ -61,8 +58,8 @@ test "an alias isn't applied to another's target, so a cycle is harmless" {
 
 test "an alias can't be used to leave the roots" {
   path = SearchPath(["."], aliases: [Alias { pattern: "x*", target: "*" }])
-  expect path.candidates("x../key") fails BadName { name: "../key", flaw: :parent_part }
-  expect path.candidates("x/etc/key") fails BadName { name: "/etc/key", flaw: :absolute }
+  expect path.candidates("x../key") fails :bad_name("../key", :parent_part)
+  expect path.candidates("x/etc/key") fails :bad_name("/etc/key", :absolute)
 
   outward = Alias { pattern: "up/*", target: "../*" }
   expect SearchPath(["app"], aliases: [outward]) fails :alias(outward)
@@ -99,7 +96,7 @@ test "no name, alias, suffix or entry leads outside the root" (name: [Piece; 4])
 
 test "resolve asks about each location once, even if roots repeat" {
   var asked = List<Text>()
-  resolution = SearchPath(["theme", "app", "theme/"]).resolve("a", location => {
+  resolution = SearchPath(["theme", "app", "theme/"]).resolve(Query { name: "a" }, location => {
     asked.push(location)
     true
   })
@@ -112,9 +109,32 @@ data Unreadable {}
 
 test "a check that fails isn't taken for an absence" {
   path = SearchPath(["theme", "app"])
-  expect path.resolve("a", location => if location == "theme/a" {
+  expect path.resolve(Query { name: "a" }, location => if location == "theme/a" {
     fail Unreadable {}
   } else {
     true
   }) fails Unreadable {}
+}
+
+test "each override reaches the next copy below itself, until there are none" {
+  path = SearchPath(["theme", "plugin", "app", "theme"], suffixes: [".html", ".txt"])
+  files = Set<Text>.of(["app/base.html", "theme/base.txt", "theme/base.html"])
+  var chain = List<Text>(), query = Query { name: "base" }
+  while path.resolve(query, location => files.has(location)).winner() is some(winner) {
+    chain.push(winner)
+    query.below = winner
+  }
+
+  expect chain == ["theme/base.html", "theme/base.txt", "app/base.html"]
+}
+
+test "a lookup below an override asks about nothing at or above it" {
+  var lookup = SearchPath(["a", "b", "c"]).start(Query { name: "x", below: "./b//x" })
+  expect lookup.take_requests() == ["c/x"]
+}
+
+test "looking below a place that the name can't refer to is refused" {
+  expect SearchPath(["a", "b"]).start(Query { name: "x", below: "a/y" }) fails :not_a_candidate(
+    "a/y"
+  )
 }
