@@ -17,6 +17,7 @@ pub type Alias = aliases.Alias
 
 // One search, and its result.
 pub type Query = paths.Query
+pub type Extent = lookups.Extent
 pub type Lookup = lookups.Lookup
 pub type Verdict = lookups.Verdict
 pub type Resolution = resolutions.Resolution

@@ -17,10 +17,14 @@ BadAnswer is Shown {
   }
 }
 
+// How far a lookup goes. Stopping at the winner saves requests, but finds no shadowed copies.
+pub type Extent = all_copies | winner_only
+
 pub type Verdict = undecided | found(Text) | missing
 
 pub type Lookup {
   candidates: Set<Text>,
+  extent: Extent,
   // One for each request so far, so the next request is for the candidate at `answers.size`.
   answers: List<Bool?> = [],
   // These two spare a scan of the answers: how many are in before the first gap, and where the
@@ -29,13 +33,15 @@ pub type Lookup {
   first_copy: Size? = none,
 }
 
-internal fn Lookup.new(take candidates: Set<Text>) -> Lookup { Lookup { candidates } }
+internal fn Lookup.new(take candidates: Set<Text>, extent: Extent) -> Lookup {
+  Lookup { candidates, extent }
+}
 
 // Returns a location whose existence is needed, or none if all of those have been handed out. It
 // doesn't wait for earlier requests to be answered.
 pub fn Lookup.next_request(edit self) -> Text? {
   at = @answers.size
-  if at == @candidates.size { return none }
+  if at >= @needed() { return none }
   @answers.push(none)
   @candidates.key_at(at)
 }
@@ -65,10 +71,11 @@ pub fn Lookup.verdict(self) -> Verdict {
   if @settled == @candidates.size { :missing } else { :undecided }
 }
 
-// Returns the full result, or none while it still needs an answer.
+// Returns the full result, or none while it still needs an answer. With `:winner_only`, it leaves
+// out any answers from below the winner, since whether those are in depends on timing.
 pub fn Lookup.resolution(self) -> Resolution? {
-  if @settled < @candidates.size { return none }
-  Resolution(List.filled_by(@settled, at => Probe {
+  if @settled < @needed() { return none }
+  Resolution(List.filled_by(@needed(), at => Probe {
     location: @candidates.key_at(at),
     exists: @answers[at] == true,
   }))
@@ -83,4 +90,9 @@ internal fn Lookup.run<E>(edit self, exists: fn(Str) -> Bool fails E) -> Resolut
   }
 
   @resolution() else panic("every request has been answered")
+}
+
+// Returns how many candidates, from the top, the result has to cover.
+fn Lookup.needed(self) -> Size {
+  if @extent == :winner_only and @first_copy is some(at) { at + 1 } else { @candidates.size }
 }

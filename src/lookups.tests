@@ -1,4 +1,6 @@
-fn lookup_of(candidates: [Text]) -> Lookup { Lookup(Set.of(candidates)) }
+fn lookup_of(candidates: [Text], extent: Extent = :all_copies) -> Lookup {
+  Lookup(Set.of(candidates), extent)
+}
 
 test "a copy that's reported first doesn't win until those above it are known to be absent" {
   var lookup = lookup_of(["a", "b", "c", "d"])
@@ -71,4 +73,22 @@ test "every order of answers gives the same result, as early as it can be known"
 
   expect lookup.resolution()?.tried
     == places.map(location => Probe { location, exists: present.has(location) })
+}
+
+test "a lookup for the winner alone stops asking at the first copy" {
+  var lookup = lookup_of(["a", "b", "c"], :winner_only)
+  resolution = lookup.run(location => location != "a")
+  expect resolution.tried.map(probe => probe.location) == ["a", "b"]
+  expect resolution.winner() == "b" and lookup.next_request() is none
+}
+
+test "a lookup for the winner alone gives the same result with or without late answers" {
+  var lookup = lookup_of(["a", "b", "c"], :winner_only)
+  _ = lookup.take_requests()
+  if each(false, true) { lookup.answer("c", true) }
+  lookup.answer("b", true)
+  expect lookup.resolution() is none
+  lookup.answer("a", false)
+  expect lookup.resolution()?.tried
+    == [Probe { location: "a", exists: false }, Probe { location: "b", exists: true }]
 }

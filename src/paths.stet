@@ -4,7 +4,7 @@ must only panic explicitly
 
 import ./aliases { Alias, Rule }
 import ./locations { Flaw }
-import ./lookups { Lookup }
+import ./lookups { Extent, Lookup }
 import ./resolutions { Resolution }
 
 // Each case holds what was declared.
@@ -27,6 +27,7 @@ pub data Query {
   name: Text,
   // An override gives its own location here, to search only the candidates that come after it.
   below: Text? = none,
+  extent: Extent = :all_copies,
 }
 
 // If an alias brought a name's flaw about, `bad_name` holds the spelling that the alias gave.
@@ -73,9 +74,13 @@ pub fn SearchPath.candidates(self, name: Str) -> List<Text> fails BadQuery {
 
 // Starts a lookup, whose requests the caller then answers.
 pub fn SearchPath.start(self, query: Query) -> Lookup fails BadQuery {
-  candidates = @candidate_set(query.name)
-  below = query.below else return Lookup(candidates)
-  Lookup(candidates_after(candidates, locations.tidy(below)) else fail :not_a_candidate(below))
+  var candidates = @candidate_set(query.name)
+  if query.below is some(below) {
+    candidates =
+      candidates_after(candidates, locations.tidy(below)) else fail :not_a_candidate(below)
+  }
+
+  Lookup(candidates, query.extent)
 }
 
 // Runs a whole lookup, for a caller that can say at once whether a location exists.
