@@ -32,6 +32,13 @@ pub type Lookup {
   settled: Size = 0,
   first_copy: Size? = none,
 }
+  claim @settled <= @answers.size <= @candidates.size
+  claim every at in 0..@settled { @answers[at] is not none }
+  claim @settled == @answers.size or @answers[@settled] is none
+  claim if @first_copy is some(at) { at < @answers.size and @answers[at] == true }
+  claim every at, answer in @answers {
+    if answer == true { @first_copy is some(first) and first <= at }
+  }
 
 internal fn Lookup.new(take candidates: Set<Text>, extent: Extent) -> Lookup {
   Lookup { candidates, extent }
@@ -40,6 +47,11 @@ internal fn Lookup.new(take candidates: Set<Text>, extent: Extent) -> Lookup {
 // Returns a location whose existence is needed, or none if all of those have been handed out. It
 // doesn't wait for earlier requests to be answered.
 pub fn Lookup.next_request(edit self) -> Text? {
+  claim if result is some(location) { not (old self).requested().has(location) }
+  claim @requested()
+    == (old self).requested() + if result is some(location) { [location] } else { [] }
+  claim @order() == (old self).order()
+
   at = @answers.size
   if at >= @needed() { return none }
   @answers.push(none)
@@ -48,14 +60,32 @@ pub fn Lookup.next_request(edit self) -> Text? {
 
 // Hands out all the remaining requests at once.
 pub fn Lookup.take_requests(edit self) -> List<Text> {
+  claim @requested() == (old self).requested() + result
+  claim every location in result { not (old self).requested().has(location) }
+  claim result.all_distinct(location => location)
+
   var requests = List<Text>()
-  while @next_request() is some(location) { requests.push(location) }
+  while @next_request() is some(location) {
+    decreases @candidates.size - @answers.size
+
+    requests.push(location)
+  }
+
   requests
 }
 
 // Says whether a requested location exists. Repeating an answer is harmless, and one that's
 // refused changes nothing.
 pub fn Lookup.answer(edit self, location: Str, exists: Bool) fails BadAnswer {
+  claim succeeds
+    == ((old self).requested().has(location) and (old self).answer_for(location) != (not exists))
+  claim if succeeds { @answer_for(location) == exists } else { identical(self, old self) }
+  claim every other: Text {
+    other == location or @answer_for(other) == (old self).answer_for(other)
+  }
+
+  claim @requested() == (old self).requested() and @order() == (old self).order()
+
   at = @candidates.position(location) else fail :not_requested(location)
   if at >= @answers.size { fail :not_requested(location) }
   if @answers[at] == (not exists) { fail :contradiction(location) }
@@ -74,6 +104,16 @@ pub fn Lookup.verdict(self) -> Verdict {
 // Returns the full result, or none while it still needs an answer. With `:winner_only`, it leaves
 // out any answers from below the winner, since whether those are in depends on timing.
 pub fn Lookup.resolution(self) -> Resolution? {
+  claim if result is some(resolution) {
+    resolution.tried.size <= @order().size
+      and every at, probe in resolution.tried { probe.location == @order()[at] }
+  }
+
+  claim if result is some(resolution) {
+    resolution.tried.size == @order().size
+      or (@extent == :winner_only and resolution.wins_at(resolution.tried.size - 1))
+  }
+
   if @settled < @needed() { return none }
   Resolution(List.filled_by(@needed(), at => Probe {
     location: @candidates.key_at(at),
@@ -95,4 +135,27 @@ internal fn Lookup.run<E>(edit self, exists: fn(Str) -> Bool fails E) -> Resolut
 // Returns how many candidates, from the top, the result has to cover.
 fn Lookup.needed(self) -> Size {
   if @extent == :winner_only and @first_copy is some(at) { at + 1 } else { @candidates.size }
+}
+
+// The claims are written in terms of these definitions.
+
+pub spec fn Lookup.order(self) -> [Text] { @candidates.keys() }
+
+pub spec fn Lookup.requested(self) -> [Text] { @order()[..@answers.size] }
+
+pub spec fn Lookup.answer_for(self, location: Text) -> Bool? {
+  if @candidates.position(location) is some(at) and at < @answers.size {
+    @answers[at]
+  } else {
+    none
+  }
+}
+
+// Whether every answer so far is true, when `existing` has all the locations that exist.
+pub spec fn Lookup.is_true_of(self, existing: Set<Text>) -> Bool {
+  every at, answer in @answers { answer is none or answer == existing.has(@order()[at]) }
+}
+
+pub spec fn Lookup.has_all_answers(self) -> Bool {
+  every answer in @answers { answer is not none }
 }

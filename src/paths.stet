@@ -74,6 +74,17 @@ pub fn SearchPath.candidates(self, name: Str) -> List<Text> fails BadQuery {
 
 // Starts a lookup, whose requests the caller then answers.
 pub fn SearchPath.start(self, query: Query) -> Lookup fails BadQuery {
+  claim if succeeds { result.requested().is_empty() }
+  claim if succeeds and query.below is none { result.order() == @candidates(query.name) }
+
+  // An override searches all that's below it, and so never finds itself.
+  claim if succeeds and query.below is some(below) {
+    @candidates(query.name).find(locations.tidy(below)) is some(at)
+      and result.order() == @candidates(query.name)[at + 1..]
+  }
+
+  claim if succeeds and query.below is some(below) { not result.order().has(locations.tidy(below)) }
+
   var candidates = @candidate_set(query.name)
   if query.below is some(below) {
     candidates =
@@ -129,7 +140,7 @@ fn tidy_root(root: Text) -> Text {
 }
 
 fn endings_of(declared_suffixes: [Text], entries: [Text]) -> List<Text> {
-  suffixes: List<Text> = if declared_suffixes.is_empty() { [""] } else { declared_suffixes }
+  suffixes: List<Text> = if declared_suffixes.is_empty() { [""] } else { copy declared_suffixes }
   for suffix in suffixes {
     if suffix.has('/') or locations.has_forbidden_character(suffix) {
       fail BadDeclaration.suffix(suffix)
