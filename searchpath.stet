@@ -6,6 +6,8 @@ pub module
 must only panic explicitly
 
 import ./src/aliases
+import ./src/caches
+import ./src/entries
 import ./src/locations
 import ./src/lookups
 import ./src/paths
@@ -22,6 +24,12 @@ pub type Lookup = lookups.Lookup
 pub type Verdict = lookups.Verdict
 pub type Resolution = resolutions.Resolution
 pub type Probe = resolutions.Probe
+
+// Remembered lookups, and what a change does to them.
+pub type Cache = caches.Cache
+pub type Status = caches.Status
+pub type Affected = caches.Affected
+pub type Effect = entries.Effect
 
 // What can be refused.
 pub type BadAnswer = lookups.BadAnswer

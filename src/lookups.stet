@@ -132,6 +132,8 @@ internal fn Lookup.run<E>(edit self, exists: fn(Str) -> Bool fails E) -> Resolut
   @resolution() else panic("every request has been answered")
 }
 
+internal fn Lookup.candidate_list(self) -> List<Text> { @candidates.keys() }
+
 // Returns how many candidates, from the top, the result has to cover.
 fn Lookup.needed(self) -> Size {
   if @extent == :winner_only and @first_copy is some(at) { at + 1 } else { @candidates.size }

@@ -42,7 +42,13 @@ pub fn Resolution.shadowed(self) -> List<Text> {
   if copies.is_empty() { [] } else { copies[1..] }
 }
 
-fn Resolution.absence_count(self) -> Size {
+internal fn Resolution.correct(edit self, at: Size, exists: Bool) {
+  require at < @tried.size
+
+  @tried[at].exists = exists
+}
+
+internal fn Resolution.absence_count(self) -> Size {
   @tried.find_where(probe => probe.exists) else @tried.size
 }
 

@@ -1,0 +1,87 @@
+// Remembers lookups, and names those that a change affects.
+
+must only panic explicitly
+
+import ./entries { Change, Effect, Entry }
+import ./locations
+import ./paths { BadQuery, Query, SearchPath }
+import ./resolutions { Resolution }
+
+pub type Status = unknown | fresh | stale
+
+pub data Affected { query: Query, effect: Effect }
+
+pub type Cache {
+  pub readonly path: SearchPath,
+  entries: Map<Query, Entry> = Map(),
+  // The lookups that a change at each location may affect, so that it needn't visit the rest.
+  watchers: Map<Text, Set<Query>> = Map(),
+}
+
+pub fn Cache.new(take path: SearchPath) -> Cache { Cache { path } }
+
+// Returns the remembered result, unless it's stale.
+pub fn Cache.get(self, query: Query) -> read Resolution? {
+  entry = try @entries.get(query)
+  if entry.state is :fresh(resolution) { resolution } else { none }
+}
+
+pub fn Cache.status(self, query: Query) -> Status {
+  entry = @entries.get(query) else return :unknown
+  match entry.state {
+    :fresh(_) => :fresh
+    :stale => :stale
+  }
+}
+
+// Returns the lookups that are stale, and haven't been started again.
+pub fn Cache.stale(self) -> List<Query> {
+  @entries.filter_map((query, entry) => if entry.state is :stale { query } else { none })
+}
+
+// Returns the remembered result, or else runs the lookup and remembers that. If `exists` fails, the
+// cache is left as it was.
+pub fn Cache.resolve<E>(edit self, query: Query, exists: fn(Str) -> Bool fails E) -> Resolution
+    fails BadQuery | E {
+  if @get(query) is some(remembered) { return remembered }
+  var lookup = @path.start(query)
+  resolution = lookup.run(exists)
+  @store(query, Entry { candidates: lookup.candidate_list(), state: :fresh(resolution) })
+  resolution
+}
+
+// Reports that a location now exists. A lookup that's stale already isn't named again.
+pub fn Cache.appeared(edit self, location: Str) -> List<Affected> {
+  @report(locations.tidy(location), :appeared)
+}
+
+// Reports that a location no longer exists.
+pub fn Cache.vanished(edit self, location: Str) -> List<Affected> {
+  @report(locations.tidy(location), :vanished)
+}
+
+// Drops all that's kept for a lookup. Nothing else does, not even its going stale.
+pub fn Cache.forget(edit self, query: Query) {
+  entry = @entries.swap_remove(query) else return
+  for place in entry.candidates {
+    edit watching = @watchers.get(place) else panic("each candidate of an entry is watched")
+    watching.swap_remove(query)
+    if watching.is_empty() { @watchers.swap_remove(place) }
+  }
+}
+
+fn Cache.store(edit self, query: Query, take entry: Entry) {
+  for place in entry.candidates { @watchers.get_or_insert_by(place, () => Set()).add(query) }
+  @entries[query] = entry
+}
+
+fn Cache.report(edit self, place: Text, change: Change) -> List<Affected> {
+  var affected = List<Affected>()
+  watching = @watchers.get(place) else return []
+  for query in watching {
+    edit entry = @entries.get(query) else panic("each watcher has an entry")
+    if entry.apply(place, change) is some(effect) { affected.push(Affected { query, effect }) }
+  }
+
+  affected
+}
