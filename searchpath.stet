@@ -27,6 +27,7 @@ pub type Probe = resolutions.Probe
 
 // Remembered lookups, and what a change does to them.
 pub type Cache = caches.Cache
+pub type Pending = caches.Pending
 pub type Status = caches.Status
 pub type Affected = caches.Affected
 pub type Effect = entries.Effect
@@ -34,5 +35,6 @@ pub type Effect = entries.Effect
 // What can be refused.
 pub type BadAnswer = lookups.BadAnswer
 pub type BadDeclaration = paths.BadDeclaration
+pub type BadLookup = caches.BadLookup
 pub type BadQuery = paths.BadQuery
 pub type Flaw = locations.Flaw

@@ -4,23 +4,40 @@ must only panic explicitly
 
 import ./entries { Change, Effect, Entry }
 import ./locations
+import ./lookups { Lookup }
 import ./paths { BadQuery, Query, SearchPath }
 import ./resolutions { Resolution }
 
-pub type Status = unknown | fresh | stale
+pub type Status = unknown | pending | fresh | stale
 
 pub data Affected { query: Query, effect: Effect }
+
+// A lookup that a cache has started, and is watching for changes. Answer its requests, and then
+// give it to the same cache's `remember`.
+pub type Pending { pub lookup: Lookup, pub readonly query: Query, round: Int }
+
+pub type BadLookup = unfinished | other_candidates
+
+BadLookup is Shown {
+  fn text(self) -> Text {
+    match self {
+      :unfinished => "the lookup still needs answers"
+      :other_candidates => "the lookup isn't the one that this cache started"
+    }
+  }
+}
 
 pub type Cache {
   pub readonly path: SearchPath,
   entries: Map<Query, Entry> = Map(),
   // The lookups that a change at each location may affect, so that it needn't visit the rest.
   watchers: Map<Text, Set<Query>> = Map(),
+  last_round: Int = 0,
 }
 
 pub fn Cache.new(take path: SearchPath) -> Cache { Cache { path } }
 
-// Returns the remembered result, unless it's stale.
+// Returns the remembered result, or none if it's stale, pending or unknown.
 pub fn Cache.get(self, query: Query) -> read Resolution? {
   entry = try @entries.get(query)
   if entry.state is :fresh(resolution) { resolution } else { none }
@@ -29,6 +46,7 @@ pub fn Cache.get(self, query: Query) -> read Resolution? {
 pub fn Cache.status(self, query: Query) -> Status {
   entry = @entries.get(query) else return :unknown
   match entry.state {
+    :pending(_) => :pending
     :fresh(_) => :fresh
     :stale => :stale
   }
@@ -48,6 +66,30 @@ pub fn Cache.resolve<E>(edit self, query: Query, exists: fn(Str) -> Bool fails E
   resolution = lookup.run(exists)
   @store(query, Entry { candidates: lookup.candidate_list(), state: :fresh(resolution) })
   resolution
+}
+
+// Starts a lookup whose answers will come later, and drops any result that was remembered for it.
+pub fn Cache.start(edit self, query: Query) -> Pending fails BadQuery {
+  lookup = @path.start(query)
+
+  // Callers who start the same lookup share a round, or each retry would cancel the others.
+  if @entries.get(query) is some(entry) and entry.state is :pending(round) {
+    return Pending { lookup, query, round }
+  }
+
+  @last_round += 1
+  @store(query, Entry { candidates: lookup.candidate_list(), state: :pending(@last_round) })
+  Pending { lookup, query, round: @last_round }
+}
+
+// Remembers a finished lookup, unless a change, a `forget` or another result overtook it. Returns
+// what `get` now does, so none means that the lookup has to be started again.
+pub fn Cache.remember(edit self, pending: Pending) -> Resolution? fails BadLookup {
+  resolution = pending.lookup.resolution() else fail :unfinished
+  edit entry = try @entries.get(pending.query)
+  if pending.lookup.candidate_list() != entry.candidates { fail :other_candidates }
+  if entry.state == :pending(pending.round) { entry.state = :fresh(resolution) }
+  @get(pending.query)
 }
 
 // Reports that a location now exists. A lookup that's stale already isn't named again.

@@ -78,3 +78,49 @@ test "a lookup that's forgotten leaves nothing behind" {
   expect cache.vanished("app/page").is_empty() and cache.status(page) == :unknown
   expect cache.entries.is_empty() and cache.watchers.is_empty()
 }
+
+fn answered(edit cache: Cache, existing: [Text]) -> Pending {
+  var pending = cache.start(page)
+  for location in pending.lookup.take_requests() {
+    pending.lookup.answer(location, existing.has(location))
+  }
+
+  pending
+}
+
+test "a lookup whose answers come later is remembered once it's finished" {
+  var cache = Cache(SearchPath(["theme", "app"]))
+  expect cache.remember(cache.start(page)) fails :unfinished
+  pending = answered(edit cache, ["app/page"])
+  expect cache.status(page) == :pending and cache.get(page) is none
+  expect cache.remember(pending)?.winner() == "app/page"
+  expect cache.vanished("app/page") == page_is_stale
+}
+
+test "a lookup that a change overtook isn't remembered, even once it's been started again" {
+  var cache = Cache(SearchPath(["theme", "app"]))
+  overtaken = answered(edit cache, ["app/page"])
+  expect cache.appeared("theme/page") == page_is_stale
+  expect cache.remember(overtaken) is none and cache.status(page) == :stale
+
+  if each(false, true) { cache.forget(page) }
+  second = answered(edit cache, ["theme/page", "app/page"])
+  expect cache.remember(overtaken) is none
+  expect cache.remember(second)?.winner() == "theme/page"
+  expect cache.remember(overtaken)?.winner() == "theme/page"
+}
+
+test "two callers who start the same lookup both get a result" {
+  var cache = Cache(SearchPath(["theme", "app"]))
+  first = answered(edit cache, ["theme/page"])
+  second = answered(edit cache, ["theme/page"])
+  expect cache.remember(first)?.winner() == "theme/page"
+  _ = cache.appeared("app/page")
+  expect cache.remember(second)?.shadowed() == ["app/page"]
+}
+
+test "a lookup over another search path is refused" {
+  var cache = Cache(SearchPath(["theme"])), other = Cache(SearchPath(["app"]))
+  _ = cache.start(page)
+  expect cache.remember(answered(edit other, [])) fails :other_candidates
+}
