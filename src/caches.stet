@@ -92,28 +92,35 @@ pub fn Cache.remember(edit self, pending: Pending) -> Resolution? fails BadLooku
   @get(pending.query)
 }
 
-// Reports that a location now exists. A lookup that's stale already isn't named again.
+// Reports that a location now exists, and returns the lookups that this affects. One that's
+// stale already isn't named again. The location may be a folder that candidates are in.
 pub fn Cache.appeared(edit self, location: Str) -> List<Affected> {
   @report(locations.tidy(location), :appeared)
 }
 
-// Reports that a location no longer exists.
+// Reports that a location no longer exists, and nor does anything inside it.
 pub fn Cache.vanished(edit self, location: Str) -> List<Affected> {
   @report(locations.tidy(location), :vanished)
+}
+
+// Reports that anything may have happened at or inside a location, for a watcher that can't say
+// what. If it has lost events, report ".", which covers everything.
+pub fn Cache.changed(edit self, location: Str) -> List<Affected> {
+  @report(locations.tidy(location), :unknown)
 }
 
 // Drops all that's kept for a lookup. Nothing else does, not even its going stale.
 pub fn Cache.forget(edit self, query: Query) {
   entry = @entries.swap_remove(query) else return
-  for place in entry.candidates {
-    edit watching = @watchers.get(place) else panic("each candidate of an entry is watched")
+  for place in entry.places() {
+    edit watching = @watchers.get(place) else panic("each place of an entry is watched")
     watching.swap_remove(query)
     if watching.is_empty() { @watchers.swap_remove(place) }
   }
 }
 
 fn Cache.store(edit self, query: Query, take entry: Entry) {
-  for place in entry.candidates { @watchers.get_or_insert_by(place, () => Set()).add(query) }
+  for place in entry.places() { @watchers.get_or_insert_by(place, () => Set()).add(query) }
   @entries[query] = entry
 }
 

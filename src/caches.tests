@@ -124,3 +124,29 @@ test "a lookup over another search path is refused" {
   _ = cache.start(page)
   expect cache.remember(answered(edit other, [])) fails :other_candidates
 }
+
+test "a folder that vanishes takes the copies inside it along" {
+  var cache = cache_with_page()
+  expect cache.vanished(each("theme", "ap", "app/page/x")).is_empty()
+  expect cache.vanished(each("app", "app/", "base", ".")) == page_is_stale
+}
+
+test "a folder that appears may bring copies, or replace one that had them" {
+  var cache = cache_with_page()
+  expect cache.appeared("themes").is_empty()
+  expect cache.appeared(each("theme", "app")) == page_is_stale
+}
+
+test "a change of an unknown kind makes each lookup that tried there stale" {
+  var cache = cache_with_page()
+  expect cache.changed("app/other").is_empty()
+  expect cache.changed(each("app/page", "vendor/page", "theme", ".")) == page_is_stale
+}
+
+test "a folder's change reaches absolute roots, and a lookup that's under way" {
+  var cache = Cache(SearchPath(["/srv/app"]))
+  pending = answered(edit cache, ["/srv/app/page"])
+  if each(false, true) { _ = cache.remember(pending) }
+  expect cache.vanished(each("/srv/app", "/srv", "/", ".")) == page_is_stale
+  expect cache.remember(pending) is none
+}

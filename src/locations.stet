@@ -42,6 +42,22 @@ pub fn join(folder: Str, name: Str) -> Text {
   if folder == "." { name } else { "{folder}/{name}" }
 }
 
+// Whether a tidy location is at some depth in a tidy folder. Everything counts as being in ".",
+// since the working folder could be anywhere.
+pub fn is_inside(location: Text, folder: Text) -> Bool {
+  folder == "." or (location.starts_with(folder) and location.get(folder.size) == '/')
+}
+
+// Returns a tidy location, and each folder that it's inside.
+pub fn with_folders(location: Text) -> List<Text> {
+  var places: List<Text> = [location, "."]
+  for at, byte in location.bytes {
+    if byte == '/' { places.push(location[..at]) }
+  }
+
+  places
+}
+
 // Windows reads a backslash as a separator, and C reads a NUL as the end of a path.
 pub fn has_forbidden_character(text: Str) -> Bool { text.has('\\') or text.has(0) }
 
