@@ -1,0 +1,206 @@
+// Compares the package, as a user sees it, with a plain model that's written from the spec.
+
+import searchpath { Affected, Alias, Cache, Extent, Pending, Query, Resolution, SearchPath }
+
+// The roots overlap and repeat, so that locations are often reached in several ways.
+table Root | declared: Str | prefix: Str {
+  here     | "."           | ""
+  a        | "a"           | "a/"
+  a_again  | "./a/"        | "a/"
+  b        | "b"           | "b/"
+}
+
+table Name | text: Str {
+  a        | "a"
+  x        | "x"
+  nested   | "a/x"
+  aliased  | "@x"
+}
+
+data Setup { roots: [Root; 3], has_aliases: Bool, has_suffix: Bool, has_entry: Bool }
+
+fn Setup.search_path(self) -> SearchPath {
+  aliases = [Alias { pattern: "@*", target: "a/*" }, Alias { pattern: "@x", target: "x" }]
+  SearchPath(
+    @roots.map(root => "{root.declared}"),
+    aliases: aliases.filter(_ => @has_aliases),
+    suffixes: if @has_suffix { [".t", ""] } else { [] },
+    entries: if @has_entry { ["x"] } else { [] },
+  )
+}
+
+fn Setup.plain_candidates(self, query: Query) -> List<Text> {
+  spellings: List<Text> = if @has_aliases and query.name == "@x" {
+    ["a/x", "x"]
+  } else {
+    [query.name]
+  }
+
+  suffixes: List<Text> = if @has_suffix { [".t", ""] } else { [""] }
+  var all = List<Text>()
+  for root in @roots {
+    for spelling in spellings {
+      for suffix in suffixes { all.push_unique("{root.prefix}{spelling}{suffix}") }
+      if not @has_entry { continue }
+      for suffix in suffixes { all.push_unique("{root.prefix}{spelling}/x{suffix}") }
+    }
+  }
+
+  below = query.below else return all
+  all[(all.find(below) else panic("the test looks below a candidate")) + 1..]
+}
+
+// Files on a disk, and a cache that's told of each change to them.
+data World {
+  setup: Setup,
+  files: Set<Text>,
+  cache: Cache,
+  queries: List<Query>,
+  callers: List<Caller> = [],
+}
+
+// A lookup under way. Its answers were true when they were read, and are delivered later.
+data Caller { pending: Pending, asked: List<Text> = [], replies: List<(Text, Bool)> = [] }
+
+fn World.new(setup: Setup, names: [Name]) -> World {
+  var queries = List<Query>()
+  for name in names {
+    query = Query { name: name.text }
+    below = setup.plain_candidates(query)[0]
+    queries.extend([query, Query { ..query, extent: :winner_only }, Query { ..query, below }])
+  }
+
+  World { setup, files: Set(), cache: Cache(setup.search_path()), queries }
+}
+
+fn World.copies(self, query: Query) -> List<Text> {
+  @setup.plain_candidates(query).filter(location => @files.has(location))
+}
+
+fn World.expect_true(self, query: Query, resolution: Resolution) {
+  var tried = List<Text>(), absences = List<Text>(), copies = List<Text>()
+  for location in @setup.plain_candidates(query) {
+    if query.extent == :winner_only and not copies.is_empty() { break }
+    tried.push(location)
+    if @files.has(location) {
+      copies.push(location)
+    } else if copies.is_empty() {
+      absences.push(location)
+    }
+  }
+
+  expect resolution.tried.map(probe => probe.location) == tried
+  expect resolution.winner() == copies.first() and resolution.absences() == absences
+  expect resolution.shadowed() == copies.filter(location => location != copies[0])
+}
+
+fn World.toggle_file(edit self, location: Text) {
+  remembered = @queries.filter(query => @cache.status(query) == :fresh)
+  before = remembered.map(query => @copies(query))
+  is_new = @files.add(location)
+  if not is_new { @files.swap_remove(location) }
+  affected = if is_new { @cache.appeared(location) } else { @cache.vanished(location) }
+
+  for at, query in remembered {
+    after = @copies(query)
+    effects = affected.filter(one => one.query == query).map(one => one.effect)
+    could_be_a_folder =
+      @setup.plain_candidates(query).any(place => place.starts_with("{location}/"))
+    if after.first() != before[at].first() {
+      expect effects == [:stale]
+    } else if not could_be_a_folder {
+      shadows_changed = after != before[at] and query.extent == :all_copies
+      if shadows_changed { expect effects == [:shadows_changed] } else { expect effects.is_empty() }
+    }
+  }
+}
+
+fn World.replace_folder(edit self, folder: Text, contents: [Text], is_known: Bool) {
+  @files.retain(location => location != folder and not location.starts_with("{folder}/"))
+  for name in contents { @files.add("{folder}/{name}") }
+  _ = if is_known and contents.is_empty() {
+    @cache.vanished(folder)
+  } else {
+    @cache.changed(folder)
+  }
+}
+
+// Has one caller read more answers from the disk, deliver some, and finish if it can.
+fn World.advance(edit self, at: Size, reads: u8, deliveries: [u8]) {
+  edit caller = @callers[at]
+  for _ in 0..reads {
+    location = caller.pending.lookup.next_request() else break
+    expect not caller.asked.has(location)
+    caller.asked.push(location)
+    caller.replies.push((location, @files.has(location)))
+  }
+
+  for pick in deliveries {
+    if caller.replies.is_empty() { break }
+    (location, exists) = caller.replies.remove(Int(pick) % caller.replies.size)
+    caller.pending.lookup.answer(location, exists)
+  }
+
+  if caller.pending.lookup.resolution() is none { return }
+  pending = @callers.remove(at).pending
+  if @cache.remember(pending) is some(resolution) { @expect_true(pending.query, resolution) }
+}
+
+// Each number picks among the queries, their candidates or the callers.
+type Step =
+  | resolve(u8)
+  | start(u8)
+  | advance(u8, u8, [u8; 16])
+  | forget(u8)
+  | toggle_file(u8, u8)
+  | replace_folder(Root, Name?, Bool)
+
+fn World.query(self, pick: u8) -> Query { @queries[Int(pick) % @queries.size] }
+
+fn World.step(edit self, step: Step) {
+  match step {
+    :resolve(pick) => {
+      query = @query(pick)
+      @expect_true(query, @cache.resolve(query, location => @files.has(location)))
+    }
+    :start(pick) => @callers.push(Caller { pending: @cache.start(@query(pick)) })
+    :advance(pick, reads, deliveries) => if not @callers.is_empty() {
+      @advance(Int(pick) % @callers.size, reads, deliveries)
+    }
+    :forget(pick) => @cache.forget(@query(pick))
+    :toggle_file(pick, place) => {
+      places = @setup.plain_candidates(Query { name: @query(pick).name })
+      @toggle_file(places[Int(place) % places.size])
+    }
+    :replace_folder(root, name, is_known) => {
+      contents: List<Text> = if name is some(inside) { [inside.text] } else { [] }
+      @replace_folder(if root == :b { "b" } else { "a" }, contents, is_known)
+    }
+  }
+}
+
+test "whatever is remembered is true, while several callers and changes interleave" (
+  setup: Setup,
+  names: [Name; 2],
+  steps: List<Step>,
+) {
+  var world = World(setup, names)
+  for step in steps {
+    world.step(step)
+    for query in world.queries {
+      if world.cache.get(query) is some(resolution) { world.expect_true(query, resolution) }
+    }
+  }
+}
+
+test "a change names just the lookups that it affects" (
+  setup: Setup,
+  names: [Name; 2],
+  toggles: List<(u8, u8)>,
+) {
+  var world = World(setup, names)
+  for (pick, place) in toggles {
+    for at in 0..world.queries.size { world.step(:resolve(u8(at))) }
+    world.step(:toggle_file(pick, place))
+  }
+}
