@@ -1,0 +1,48 @@
+// Runs sizes at which any step that scanned every candidate, or every lookup, would take minutes.
+
+import searchpath { Alias, Cache, Query, SearchPath }
+
+fn check(holds: Bool, what: Str) {
+  if not holds { panic("expected that {what}") }
+}
+
+fn one_long_lookup() {
+  path = SearchPath(List.filled_by(100_000, n => "root{n}"), suffixes: [".a", ".b"])
+  var lookup = path.start(Query { name: "x" })
+  for location in lookup.take_requests().reversed() {
+    check(lookup.verdict() == :undecided, "the verdict waits for the top candidate")
+    lookup.answer(location, location.starts_with("root9999"))
+  }
+
+  check(lookup.verdict() == :found("root9999/x.a"), "the first copy wins")
+  check(lookup.resolution()?.shadowed().size == 21, "the other copies are shadowed")
+}
+
+fn many_remembered_lookups() {
+  count = 20_000
+  var cache = Cache(
+    SearchPath(
+      roots: ["site/theme", "site/plugins", "site/app"],
+      aliases: [Alias { pattern: "@/*", target: "pages/*" }],
+      suffixes: [".html", ".txt"],
+      entries: ["index"],
+    )
+  )
+
+  for n in 0..count {
+    _ = cache.resolve(Query { name: "@/{n}" }, location => location == "site/app/pages/{n}.html")
+  }
+
+  for n in 0..count by 2 {
+    check(cache.appeared("site/theme/pages/{n}.txt").size == 1, "a file affects one lookup")
+  }
+
+  check(cache.vanished("site/app").size == count / 2, "a root affects all the others")
+  for query in cache.stale() { cache.forget(query) }
+  check(cache.changed(".").is_empty(), "nothing is left")
+}
+
+fn main() {
+  one_long_lookup()
+  many_remembered_lookups()
+}
