@@ -1,7 +1,11 @@
 // Laws about several calls, which are only here to be proved. In each, `existing` has all the
 // locations that exist.
 
+import ./src/caches { Affected, Cache, entry_of }
+import ./src/entries { Change, Entry, may_become }
+import ./src/locations { tidy }
 import ./src/lookups { Lookup }
+import ./src/paths { Query }
 
 pub type Step = request | request_all | deliver(Text)
 
@@ -47,4 +51,91 @@ pub fn answering_everything_finishes(edit lookup: Lookup) -> Bool {
 
   lookup.next_request() is not none
     or (lookup.resolution() is not none and lookup.verdict() != :undecided)
+}
+
+fn report(edit cache: Cache, location: Str, change: Change) -> List<Affected> {
+  match change {
+    :appeared => cache.appeared(location)
+    :vanished => cache.vanished(location)
+    :unknown => cache.changed(location)
+  }
+}
+
+// What exists goes from `before` to `after`, and the cache is told. Then a result that was true is
+// either named as stale, or else is still true, and its winner is still the first that exists.
+pub fn no_wrong_winner_is_kept(
+  edit cache: Cache,
+  query: Query,
+  location: Str,
+  change: Change,
+  before: Set<Text>,
+  after: Set<Text>,
+) -> List<Affected> {
+  proved require every other: Text {
+    may_become(other, before.has(other), after.has(other), tidy(location), change)
+  }
+
+  proved require cache.get(query) is some(remembered) and remembered.is_true_of(before)
+
+  claim if cache.get(query) is some(kept) {
+    kept.is_true_of(after)
+      and kept.winner() == (old cache).get(query)?.winner()
+      and kept.winner()
+        == entry_of(old cache, query).candidates.first_where(candidate => after.has(candidate))
+  } else {
+    cache.status(query) == :stale and result.has(Affected { query, effect: :stale })
+  }
+
+  spec earlier = entry_of(cache, query)
+  affected = report(edit cache, location, change)
+  proof still_right(earlier, entry_of(cache, query), tidy(location), change, before, after)
+  affected
+}
+
+proof fn still_right(
+  earlier: Entry,
+  entry: Entry,
+  place: Text,
+  change: Change,
+  before: Set<Text>,
+  after: Set<Text>,
+) {
+  require earlier.is_sound(), entry.is_sound(), entry.follows(earlier, place, change)
+  require every other: Text {
+    may_become(other, before.has(other), after.has(other), place, change)
+  }
+
+  require earlier.state is :fresh(remembered) and remembered.is_true_of(before)
+
+  claim if entry.state is :fresh(kept) { kept.is_true_of(after) }
+  claim if entry.state is :fresh(kept) and earlier.state is :fresh(remembered) {
+    kept.winner() == remembered.winner()
+  }
+
+  claim if entry.state is :fresh(kept) {
+    kept.winner() == entry.candidates.first_where(candidate => after.has(candidate))
+  }
+}
+
+// A lookup isn't remembered if one of its candidates changed while it was under way, whatever
+// answers it got, and even if someone has started it again.
+pub fn an_overtaken_lookup_is_dropped(
+  edit cache: Cache,
+  query: Query,
+  location: Str,
+  change: Change,
+  finished: Lookup,
+  restarts: Bool,
+) -> ProofOnly<Bool> {
+  claim if succeeds { result }
+
+  var pending = cache.start(query)
+  place = tidy(location)
+  spec is_candidate = entry_of(cache, query).is_near(place)
+  _ = report(edit cache, location, change)
+  prove if is_candidate { cache.status(query) == :stale }
+  if restarts { _ = cache.start(query) }
+  pending.lookup = finished
+  remembered = cache.remember(pending)
+  proof_only(if is_candidate { remembered is none })
 }

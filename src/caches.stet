@@ -34,6 +34,15 @@ pub type Cache {
   watchers: Map<Text, Set<Query>> = Map(),
   last_round: Int = 0,
 }
+  claim every _, entry in @entries { entry.is_sound() }
+  claim every _, entry in @entries {
+    if entry.state is :pending(round) { round <= @last_round }
+  }
+  claim every query, entry in @entries {
+    every place: Text {
+      if entry.is_near(place) { @is_watching(query, place) }
+    }
+  }
 
 pub fn Cache.new(take path: SearchPath) -> Cache { Cache { path } }
 
@@ -70,6 +79,13 @@ pub fn Cache.resolve<E>(edit self, query: Query, exists: fn(Str) -> Bool fails E
 
 // Starts a lookup whose answers will come later, and drops any result that was remembered for it.
 pub fn Cache.start(edit self, query: Query) -> Pending fails BadQuery {
+  claim if succeeds {
+    result.query == query and @entries.get(query)?.state == :pending(result.round)
+  }
+
+  claim if succeeds { result.round <= @last_round }
+  claim if succeeds and (old self).status(query) != :pending { result.round > old @last_round }
+
   lookup = @path.start(query)
 
   // Callers who start the same lookup share a round, or each retry would cancel the others.
@@ -85,6 +101,11 @@ pub fn Cache.start(edit self, query: Query) -> Pending fails BadQuery {
 // Remembers a finished lookup, unless a change, a `forget` or another result overtook it. Returns
 // what `get` now does, so none means that the lookup has to be started again.
 pub fn Cache.remember(edit self, pending: Pending) -> Resolution? fails BadLookup {
+  claim if succeeds { identical(result, @get(pending.query)) }
+  claim if entry_of(old self, pending.query).state != :pending(pending.round) {
+    identical(@entries, old @entries)
+  }
+
   resolution = pending.lookup.resolution() else fail :unfinished
   edit entry = try @entries.get(pending.query)
   if pending.lookup.candidate_list() != entry.candidates { fail :other_candidates }
@@ -120,17 +141,73 @@ pub fn Cache.forget(edit self, query: Query) {
 }
 
 fn Cache.store(edit self, query: Query, take entry: Entry) {
-  for place in entry.places() { @watchers.get_or_insert_by(place, () => Set()).add(query) }
+  proved require entry.is_sound()
+  proved require if entry.state is :pending(round) { round <= @last_round }
+
+  claim identical(@entries.get(query), some(old entry)) and @last_round == old @last_round
+
+  places = entry.places()
+  for place in places {
+    invariant identical(@entries, old @entries) and @last_round == old @last_round
+    invariant every done in places { _rest.has(done) or @is_watching(query, done) }
+    invariant every other: Query {
+      every at: Text {
+        if (old self).is_watching(other, at) { @is_watching(other, at) }
+      }
+    }
+
+    @watchers.get_or_insert_by(place, () => Set()).add(query)
+  }
+
   @entries[query] = entry
 }
 
 fn Cache.report(edit self, place: Text, change: Change) -> List<Affected> {
+  claim every query: Query { @entries.has(query) == (old @entries).has(query) }
+  claim @last_round == old @last_round
+  claim every query, entry in @entries {
+    (old @entries).get(query) is some(earlier) and entry.follows(earlier, place, change)
+  }
+
+  claim every query: Query {
+    result.has(Affected { query, effect: :stale })
+      == (@status(query) == :stale and (old self).status(query) != :stale)
+  }
+
   var affected = List<Affected>()
   watching = @watchers.get(place) else return []
   for query in watching {
+    invariant identical(@watchers, old @watchers) and @last_round == old @last_round
+    invariant every other: Query { @entries.has(other) == (old @entries).has(other) }
+    invariant every other, now in @entries {
+      (old @entries).get(other) is some(earlier)
+        and now.is_sound()
+        and if watching.has(other) and not _rest.has(other) {
+          now.follows(earlier, place, change)
+        } else {
+          identical(now, earlier)
+        }
+    }
+
+    invariant every other: Query {
+      affected.has(Affected { query: other, effect: :stale })
+        == (@status(other) == :stale and (old self).status(other) != :stale)
+    }
+
     edit entry = @entries.get(query) else panic("each watcher has an entry")
     if entry.apply(place, change) is some(effect) { affected.push(Affected { query, effect }) }
   }
 
   affected
+}
+
+// The claims are written in terms of these definitions.
+
+// This isn't a method, since the package would then have to export Entry.
+pub spec fn entry_of(cache: Cache, query: Query) -> Entry {
+  cache.entries.get(query) else Entry { candidates: [], state: :stale }
+}
+
+spec fn Cache.is_watching(self, query: Query, place: Text) -> Bool {
+  @watchers.get(place) is some(watching) and watching.has(query)
 }

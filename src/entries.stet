@@ -18,11 +18,21 @@ pub data Entry { candidates: List<Text>, state: State }
 
 // Returns each place where a change may matter: the candidates, and the folders that they're in.
 pub fn Entry.places(self) -> Set<Text> {
+  claim every place: Text {
+    if @is_near(place) { result.has(place) }
+  }
+
   Set.of(@candidates.flat_map(location => locations.with_folders(location)))
 }
 
 // Applies a change at a tidy location. Returns none if it makes no difference.
 pub fn Entry.apply(edit self, place: Text, change: Change) -> Effect? {
+  claim @candidates == old @candidates
+  claim if (old self).is_sound() { @is_sound() }
+  claim if (old self).is_sound() { @follows(old self, place, change) }
+  claim (result is none) == (@state == old @state)
+  claim (result == :stale) == (@state is :stale and old @state is not :stale)
+
   effect: Effect? = match edit @state {
     // There's no telling whether an answer that's on its way is older or newer than the change.
     :pending(_) => if @candidates.any(location => location == place or is_inside(location, place)) {
@@ -56,5 +66,53 @@ fn is_in_doubt(probe: Probe, place: Text, change: Change) -> Bool {
     :appeared => is_inside(probe.location, place)
     :vanished => probe.exists and is_inside(probe.location, place)
     :unknown => probe.location == place or is_inside(probe.location, place)
+  }
+}
+
+// The claims are written in terms of these definitions.
+
+pub spec fn Entry.is_sound(self) -> Bool {
+  @candidates.all_distinct(location => location)
+    and if @state is :fresh(resolution) { resolution.covers(@candidates) }
+}
+
+// Whether a place is a candidate, or a folder that one is in.
+pub spec fn Entry.is_near(self, place: Text) -> Bool {
+  any location in @candidates { location == place or is_inside(location, place) }
+}
+
+// Whether an entry is still as it may be after a change: stale, or with the same winner and with no
+// answer that the change could have made false.
+pub spec fn Entry.follows(self, earlier: Entry, place: Text, change: Change) -> Bool {
+  @candidates == earlier.candidates and match @state {
+    :stale => true
+    :pending(_) => @state == earlier.state and not @is_near(place)
+    :fresh(now) => earlier.state is :fresh(before)
+      and now.tried.size == before.tried.size
+      and (every at in 0..now.tried.size { now.wins_at(at) == before.wins_at(at) })
+      and every at, probe in now.tried {
+        every exists: Bool {
+          if may_become(probe.location, before.tried[at].exists, exists, place, change) {
+            probe.exists == exists
+          }
+        }
+      }
+  }
+}
+
+// What a change means: whether it may take a location from one state of existence to another.
+pub spec fn may_become(
+  location: Text,
+  existed: Bool,
+  exists: Bool,
+  place: Text,
+  change: Change,
+) -> Bool {
+  if location == place {
+    change == :unknown or exists == (change == :appeared)
+  } else if is_inside(location, place) {
+    change != :vanished or existed or not exists
+  } else {
+    exists == existed
   }
 }

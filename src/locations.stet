@@ -50,6 +50,10 @@ pub fn is_inside(location: Text, folder: Text) -> Bool {
 
 // Returns a tidy location, and each folder that it's inside.
 pub fn with_folders(location: Text) -> List<Text> {
+  claim every place: Text {
+    if place == location or is_inside(location, place) { result.has(place) }
+  }
+
   var places: List<Text> = [location, "."]
   for at, byte in location.bytes {
     if byte == '/' { places.push(location[..at]) }

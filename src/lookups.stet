@@ -104,14 +104,9 @@ pub fn Lookup.verdict(self) -> Verdict {
 // Returns the full result, or none while it still needs an answer. With `:winner_only`, it leaves
 // out any answers from below the winner, since whether those are in depends on timing.
 pub fn Lookup.resolution(self) -> Resolution? {
-  claim if result is some(resolution) {
-    resolution.tried.size <= @order().size
-      and every at, probe in resolution.tried { probe.location == @order()[at] }
-  }
-
-  claim if result is some(resolution) {
+  claim if result is some(resolution) { resolution.covers(@order()) }
+  claim if result is some(resolution) and @extent == :all_copies {
     resolution.tried.size == @order().size
-      or (@extent == :winner_only and resolution.wins_at(resolution.tried.size - 1))
   }
 
   if @settled < @needed() { return none }
@@ -124,6 +119,9 @@ pub fn Lookup.resolution(self) -> Resolution? {
 // Answers the remaining requests one by one with `exists`, whose failure is passed on. Any request
 // that was handed out earlier has to have been answered.
 internal fn Lookup.run<E>(edit self, exists: fn(Str) -> Bool fails E) -> Resolution fails E {
+  claim @order() == (old self).order()
+  claim if succeeds { result.covers(@order()) }
+
   while @next_request() is some(location) {
     is_there = exists(location)
     @answer(location, is_there) catch _ { panic("a new request can always be answered") }

@@ -58,6 +58,13 @@ pub spec fn Resolution.wins_at(self, at: Int) -> Bool {
   0 <= at < @tried.size and @tried[at].exists and every above in 0..at { not @tried[above].exists }
 }
 
+// Whether it tried the candidates in order, up to the last or else up to its winner.
+pub spec fn Resolution.covers(self, candidates: [Text]) -> Bool {
+  @tried.size <= candidates.size
+    and (every at, probe in @tried { probe.location == candidates[at] })
+    and (@tried.size == candidates.size or @wins_at(@tried.size - 1))
+}
+
 // Whether it tells the truth, when `existing` has all the locations that exist.
 pub spec fn Resolution.is_true_of(self, existing: Set<Text>) -> Bool {
   every probe in @tried { probe.exists == existing.has(probe.location) }
