@@ -45,6 +45,8 @@ pub fn join(folder: Str, name: Str) -> Text {
 // Whether a tidy location is at some depth in a tidy folder. Everything counts as being in ".",
 // since the working folder could be anywhere.
 pub fn is_inside(location: Text, folder: Text) -> Bool {
+  claim result == (folder == "." or location.bytes.starts_with(folder.bytes + ['/']))
+
   folder == "." or (location.starts_with(folder) and location.get(folder.size) == '/')
 }
 

@@ -63,6 +63,7 @@ pub fn Lookup.take_requests(edit self) -> List<Text> {
   claim @requested() == (old self).requested() + result
   claim every location in result { not (old self).requested().has(location) }
   claim result.all_distinct(location => location)
+  claim @answers.size >= @needed()
 
   var requests = List<Text>()
   while @next_request() is some(location) {
