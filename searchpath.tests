@@ -1,0 +1,15 @@
+fn refusal_of(roots: [Text], aliases: [Alias], query: Query) -> Text {
+  path = SearchPath(roots, aliases) catch e { return "{e}" }
+  _ = path.start(query) catch e { return "{e}" }
+  "accepted"
+}
+
+test "a refusal says what was wrong, and with which text" {
+  page = Query { name: "page" }
+  expect refusal_of([""], [], page) == `the root "" is empty or has a NUL`
+  expect refusal_of(["app"], [Alias { pattern: "a", target: "b/*" }], page)
+    .starts_with(`the alias from "a" to "b/*" needs`)
+  expect refusal_of(["app"], [], Query { name: "../key" }) == `the name "../key" has a .. part`
+  expect refusal_of(["app"], [], Query { ..page, below: "lib/page" })
+    == `can't look below "lib/page", which isn't a place for this name`
+}
