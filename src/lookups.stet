@@ -93,7 +93,11 @@ pub fn Lookup.answer(edit self, location: Str, exists: Bool) fails BadAnswer {
 
   @answers[at] = exists
   if exists { @first_copy = min(at, @first_copy else at) }
-  while @settled < @answers.size and @answers[@settled] is not none { @settled += 1 }
+  while @settled < @answers.size and @answers[@settled] is not none {
+    decreases @answers.size - @settled
+
+    @settled += 1
+  }
 }
 
 // Returns the winner as soon as no outstanding answer could change it.
@@ -124,6 +128,8 @@ internal fn Lookup.run<E>(edit self, exists: fn(Str) -> Bool fails E) -> Resolut
   claim if succeeds { result.covers(@order()) }
 
   while @next_request() is some(location) {
+    decreases @candidates.size - @answers.size
+
     is_there = exists(location)
     @answer(location, is_there) catch _ { panic("a new request can always be answered") }
   }
