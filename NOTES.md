@@ -12,3 +12,17 @@
 4. An override that asks for the copy below itself never gets itself, or anything above it.
 5. I'm never handed a remembered winner that a change I reported has altered, even if the change came while the lookup was under way.
 6. No name, however it's written, leads outside my roots.
+
+## Other rules
+- An empty root is refused, since it's usually a variable that wasn't set. Write "." for the working folder. Having no roots is allowed, and finds nothing.
+- A root may have ".." parts, which are kept as they are, and may start like a URL or with "//host".
+- A name that starts with one letter and a colon counts as absolute, since Windows reads it as a drive.
+- A suffix can't have a slash. An entry name and both sides of an alias follow the rules for names.
+- If any alias that matches gives a spelling that's refused, the whole lookup is refused.
+- `below` has to be one of the name's candidates, though it needn't exist.
+- Giving the same answer twice is accepted.
+- Queries are remembered as they're written, so "a" and "./a" are two lookups.
+- A stale lookup is named once, and stays stale until it's run again, even if the change is undone.
+- Where the cache can't know, it says stale: after any change at a candidate of a pending lookup, after a folder appears around a place that was tried, and after a folder vanishes with any copy in it, even a shadowed one.
+- `Cache.start` drops the result that was remembered for its query. Until it's remembered, the lookup is pending, and `stale()` doesn't list it.
+- The order of the lookups that a change or `stale()` names isn't promised.
