@@ -17,6 +17,11 @@ test "a star matches any text, which replaces each star in the target" {
 
 test "the two ends of a pattern can't share text" { expect rewritten("ab*ba", "x*", "aba") is none }
 
+test "a pattern matches however it's spelled, since the names that it meets are tidy" {
+  expect rewritten(each("./@ui/*", "@ui//*", "@ui/./*/"), "widgets/*", "@ui/menu") == "widgets/menu"
+  expect rewritten("home/", "./pages//start/", "home") == "pages/start"
+}
+
 test "a star in a name is ordinary text" { expect rewritten("@/*", "src/*", "@/a*b") == "src/a*b" }
 
 test "an alias with a stray star, or that leads outside the roots, is refused" {

@@ -35,6 +35,12 @@ test "a name that was missing goes stale when any candidate appears" {
   expect cache.appeared(each("theme/page", "app/page")) == page_is_stale
 }
 
+test "a change is noticed however the entry name was spelled" {
+  var cache = Cache(SearchPath(["app"], entries: [each("./index", "index/", ".//index/.")]))
+  expect cache.resolve(page, _ => false).absences() == ["app/page", "app/page/index"]
+  expect cache.appeared("app/page/index") == page_is_stale
+}
+
 test "a change below the winner only updates the shadowed copies" {
   var cache = cache_with_page()
   expect cache.appeared("vendor/page") == [Affected { query: page, effect: :shadows_changed }]
@@ -108,6 +114,15 @@ test "a lookup that a change overtook isn't remembered, even once it's been star
   expect cache.remember(overtaken) is none
   expect cache.remember(second)?.winner() == "theme/page"
   expect cache.remember(overtaken)?.winner() == "theme/page"
+}
+
+test "a lookup is listed as stale only until it's started again" {
+  var cache = cache_with_page()
+  _ = cache.start(Query { name: "other" })
+  expect cache.stale().is_empty()
+  expect cache.vanished("app/page") == page_is_stale and cache.stale() == [page]
+  _ = cache.start(page)
+  expect cache.stale().is_empty()
 }
 
 test "two callers who start the same lookup both get a result" {

@@ -13,6 +13,15 @@ test "a name that could leave its root is refused" {
   expect tidy_name(each("..\\a", "a\0.html")) fails :forbidden_character
 }
 
+test "every letter is a drive, and nothing else is" {
+  first = Char(u8(each(1..128)))
+  if first is 'a'..='z' | 'A'..='Z' {
+    expect tidy_name("{first}:key") fails :absolute
+  } else if first is not '/' | '\\' {
+    expect tidy_name("{first}:key") == "{first}:key"
+  }
+}
+
 test "a name needs a part" { expect tidy_name(each("", ".", "./", ".//.")) fails :empty }
 
 test "a location has one spelling" {
