@@ -7,6 +7,7 @@ import ./locations
 import ./lookups { Lookup }
 import ./paths { BadQuery, Query, SearchPath }
 import ./resolutions { Resolution }
+import ./watchers { Watchers }
 
 pub type Status = unknown | pending | fresh | stale
 
@@ -30,8 +31,7 @@ BadLookup is Shown {
 pub type Cache {
   pub readonly path: SearchPath,
   entries: Map<Query, Entry> = Map(),
-  // The lookups that a change at each location may affect, so that it needn't visit the rest.
-  watchers: Map<Text, Set<Query>> = Map(),
+  watchers: Watchers,
   last_round: Int = 0,
 }
   claim every _, entry in @entries { entry.is_sound() }
@@ -39,12 +39,10 @@ pub type Cache {
     if entry.state is :pending(round) { round <= @last_round }
   }
   claim every query, entry in @entries {
-    every place: Text {
-      if entry.is_near(place) { @is_watching(query, place) }
-    }
+    every candidate in entry.candidates { @watchers.has(query, candidate) }
   }
 
-pub fn Cache.new(take path: SearchPath) -> Cache { Cache { path } }
+pub fn Cache.new(take path: SearchPath) -> Cache { Cache { path, watchers: Watchers() } }
 
 // Returns the remembered result, or none if it's stale, pending or unknown.
 pub fn Cache.get(self, query: Query) -> read Resolution? {
@@ -133,11 +131,7 @@ pub fn Cache.changed(edit self, location: Str) -> List<Affected> {
 // Drops all that's kept for a lookup. Nothing else does, not even its going stale.
 pub fn Cache.forget(edit self, query: Query) {
   entry = @entries.swap_remove(query) else return
-  for place in entry.places() {
-    edit watching = @watchers.get(place) else panic("each place of an entry is watched")
-    watching.swap_remove(query)
-    if watching.is_empty() { @watchers.swap_remove(place) }
-  }
+  for candidate in entry.candidates { @watchers.remove(query, candidate) }
 }
 
 fn Cache.store(edit self, query: Query, take entry: Entry) {
@@ -146,19 +140,7 @@ fn Cache.store(edit self, query: Query, take entry: Entry) {
 
   claim identical(@entries.get(query), some(old entry)) and @last_round == old @last_round
 
-  places = entry.places()
-  for place in places {
-    invariant identical(@entries, old @entries) and @last_round == old @last_round
-    invariant every done in places { _rest.has(done) or @is_watching(query, done) }
-    invariant every other: Query {
-      every at: Text {
-        if (old self).is_watching(other, at) { @is_watching(other, at) }
-      }
-    }
-
-    @watchers.get_or_insert_by(place, () => Set()).add(query)
-  }
-
+  for candidate in entry.candidates { @watchers.add(query, candidate) }
   @entries[query] = entry
 }
 
@@ -175,7 +157,7 @@ fn Cache.report(edit self, place: Text, change: Change) -> List<Affected> {
   }
 
   var affected = List<Affected>()
-  watching = @watchers.get(place) else return []
+  watching = @watchers.near(place)
   for query in watching {
     invariant identical(@watchers, old @watchers) and @last_round == old @last_round
     invariant every other: Query { @entries.has(other) == (old @entries).has(other) }
@@ -206,8 +188,4 @@ fn Cache.report(edit self, place: Text, change: Change) -> List<Affected> {
 // This isn't a method, since the package would then have to export Entry.
 pub spec fn entry_of(cache: Cache, query: Query) -> Entry {
   cache.entries.get(query) else Entry { candidates: [], state: :stale }
-}
-
-spec fn Cache.is_watching(self, query: Query, place: Text) -> Bool {
-  @watchers.get(place) is some(watching) and watching.has(query)
 }

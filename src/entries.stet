@@ -16,15 +16,6 @@ pub type State = pending(Int) | fresh(Resolution) | stale
 
 pub data Entry { candidates: List<Text>, state: State }
 
-// Returns each place where a change may matter: the candidates, and the folders that they're in.
-pub fn Entry.places(self) -> Set<Text> {
-  claim every place: Text {
-    if @is_near(place) { result.has(place) }
-  }
-
-  Set.of(@candidates.flat_map(location => locations.with_folders(location)))
-}
-
 // Applies a change at a tidy location. Returns none if it makes no difference.
 pub fn Entry.apply(edit self, place: Text, change: Change) -> Effect? {
   claim @candidates == old @candidates

@@ -50,20 +50,6 @@ pub fn is_inside(location: Text, folder: Text) -> Bool {
   folder == "." or (location.starts_with(folder) and location.get(folder.size) == '/')
 }
 
-// Returns a tidy location, and each folder that it's inside.
-pub fn with_folders(location: Text) -> List<Text> {
-  claim every place: Text {
-    if place == location or is_inside(location, place) { result.has(place) }
-  }
-
-  var places: List<Text> = [location, "."]
-  for at, byte in location.bytes {
-    if byte == '/' { places.push(location[..at]) }
-  }
-
-  places
-}
-
 // Windows reads a backslash as a separator, and C reads a NUL as the end of a path.
 pub fn has_forbidden_character(text: Str) -> Bool { text.has('\\') or text.has(0) }
 

@@ -44,7 +44,6 @@ test "a name is joined to any kind of folder" {
 }
 
 test "a location is inside the folders on its way, and not those that only start alike" {
-  expect with_folders("/srv/app/a") == ["/srv/app/a", ".", "", "/srv", "/srv/app"]
   expect is_inside("/srv/app/a", tidy(each("/", "/srv", "/srv/app/", ".")))
   expect not is_inside("/srv/app/a", each("/srv/ap", "/srv/app/a", "srv"))
 }

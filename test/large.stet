@@ -42,7 +42,23 @@ fn many_remembered_lookups() {
   check(cache.changed(".").is_empty(), "nothing is left")
 }
 
+// Memory by the square of the name's size would be about 1 GB for each of these lookups.
+fn long_names() {
+  var cache = Cache(
+    SearchPath(roots: ["theme", "plugins", "app"], suffixes: [".html", ".txt"], entries: ["index"])
+  )
+
+  folder = "a/".repeat(8_000)
+  for n in 0..100 {
+    query = Query { name: "{folder}{n}" }
+    check(cache.resolve(query, _ => false).absences().size == 12, "a long name is looked up")
+    check(cache.appeared("app/{folder}{n}.txt").size == 1, "its file affects it")
+    cache.forget(query)
+  }
+}
+
 fn main() {
   one_long_lookup()
   many_remembered_lookups()
+  long_names()
 }
