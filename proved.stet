@@ -117,8 +117,8 @@ proof fn still_right(
   }
 }
 
-// A lookup isn't remembered if one of its candidates changed while it was under way, whatever
-// answers it got, and even if someone has started it again.
+// A lookup isn't remembered if there was a change at, around or inside one of its candidates while
+// it was under way, whatever answers it got, and even if someone has started it again.
 pub fn an_overtaken_lookup_is_dropped(
   edit cache: Cache,
   query: Query,

@@ -142,7 +142,7 @@ test "a lookup over another search path is refused" {
 
 test "a folder that vanishes takes the copies inside it along" {
   var cache = cache_with_page()
-  expect cache.vanished(each("theme", "ap", "app/page/x")).is_empty()
+  expect cache.vanished(each("theme", "ap", "theme/page/x")).is_empty()
   expect cache.vanished(each("app", "app/", "base", ".")) == page_is_stale
 }
 
@@ -163,5 +163,26 @@ test "a folder's change reaches absolute roots, and a lookup that's under way" {
   pending = answered(edit cache, ["/srv/app/page"])
   if each(false, true) { _ = cache.remember(pending) }
   expect cache.vanished(each("/srv/app", "/srv", "/", ".")) == page_is_stale
+  expect cache.remember(pending) is none
+}
+
+test "a file that appears may bring the folder that a name refers to" {
+  var cache = Cache(SearchPath(["theme", "app"], suffixes: ["", ".py"]))
+  expect cache.resolve(page, location => location == "app/page.py").winner() == "app/page.py"
+  expect cache.appeared(each("theme/pages/x.py", "theme/page.d/x.py")).is_empty()
+  expect cache.appeared(each("theme/page/x.py", "theme/page/deep/x.py")) == page_is_stale
+}
+
+test "a folder that won stays when a file appears in it, but may go with one that vanishes" {
+  var cache = cache_with_page()
+  expect cache.appeared("app/page/x").is_empty()
+  expect cache.vanished("app/page/x") == page_is_stale
+}
+
+test "a change inside a candidate reaches a lookup that's under way, or may be of any kind" {
+  var cache = Cache(SearchPath(["theme", "app"]))
+  pending = answered(edit cache, ["app/page"])
+  if each(false, true) { _ = cache.remember(pending) }
+  expect cache.changed(each("theme/page/x", "app/page/x")) == page_is_stale
   expect cache.remember(pending) is none
 }

@@ -2,7 +2,7 @@
 
 must only panic explicitly
 
-import ./locations { is_inside }
+import ./locations { is_inside, overlap }
 import ./resolutions { Probe, Resolution }
 
 // Each may be a folder's. After `unknown`, anything may be there or not.
@@ -26,11 +26,7 @@ pub fn Entry.apply(edit self, place: Text, change: Change) -> Effect? {
 
   effect: Effect? = match edit @state {
     // There's no telling whether an answer that's on its way is older or newer than the change.
-    :pending(_) => if @candidates.any(location => location == place or is_inside(location, place)) {
-      :stale
-    } else {
-      none
-    }
+    :pending(_) => if @candidates.any(location => overlap(location, place)) { :stale } else { none }
     :fresh(resolution) => update(edit resolution, place, change)
     :stale => none
   }
@@ -52,11 +48,15 @@ fn update(edit resolution: Resolution, place: Text, change: Change) -> Effect? {
 
 // Whether a change leaves a probe's answer to be asked for again.
 fn is_in_doubt(probe: Probe, place: Text, change: Change) -> Bool {
+  // A candidate may be a folder, which comes with the first thing in it, and in an archive goes
+  // with the last. Only the caller knows whether a folder counts.
+  holds_place = is_inside(place, probe.location)
+  is_in_place = is_inside(probe.location, place)
   match change {
     // A folder may take another's place, so it can remove copies as well as bring them.
-    :appeared => is_inside(probe.location, place)
-    :vanished => probe.exists and is_inside(probe.location, place)
-    :unknown => probe.location == place or is_inside(probe.location, place)
+    :appeared => is_in_place or (holds_place and not probe.exists)
+    :vanished => probe.exists and (is_in_place or holds_place)
+    :unknown => overlap(probe.location, place)
   }
 }
 
@@ -67,9 +67,11 @@ pub spec fn Entry.is_sound(self) -> Bool {
     and if @state is :fresh(resolution) { resolution.covers(@candidates) }
 }
 
-// Whether a place is a candidate, or a folder that one is in.
+// Whether a place is a candidate, a folder that one is in, or something inside one.
 pub spec fn Entry.is_near(self, place: Text) -> Bool {
-  any location in @candidates { location == place or is_inside(location, place) }
+  any location in @candidates {
+    location == place or is_inside(location, place) or is_inside(place, location)
+  }
 }
 
 // Whether an entry is still as it may be after a change: stale, or with the same winner and with no
@@ -103,6 +105,9 @@ pub spec fn may_become(
     change == :unknown or exists == (change == :appeared)
   } else if is_inside(location, place) {
     change != :vanished or existed or not exists
+  } else if is_inside(place, location) {
+    // A folder may come or go along with something inside it.
+    change == :unknown or exists == existed or exists == (change == :appeared)
   } else {
     exists == existed
   }

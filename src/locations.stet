@@ -50,6 +50,9 @@ pub fn is_inside(location: Text, folder: Text) -> Bool {
   folder == "." or (location.starts_with(folder) and location.get(folder.size) == '/')
 }
 
+// Whether two tidy locations are the same, or one is inside the other.
+pub fn overlap(a: Text, b: Text) -> Bool { a == b or is_inside(a, b) or is_inside(b, a) }
+
 // Windows reads a backslash as a separator, and C reads a NUL as the end of a path.
 pub fn has_forbidden_character(text: Str) -> Bool { text.has('\\') or text.has(0) }
 

@@ -4,7 +4,7 @@ must only panic explicitly
 
 import sorted
 
-import ./locations { is_inside }
+import ./locations { overlap }
 import ./paths { Query }
 
 // The candidates are kept in order, so those in a folder are side by side. A key for each folder
@@ -37,18 +37,54 @@ pub fn Watchers.remove(edit self, query: Query, candidate: Text) {
   if watching.is_empty() { _ = @by_candidate.remove(candidate) }
 }
 
-// Returns the lookups with a candidate at or inside a tidy location.
+// Returns the lookups with a candidate at, inside or around a tidy location.
 pub fn Watchers.near(self, place: Text) -> Set<Query> {
   claim every query: Query {
     every location: Text {
-      if @has(query, location) and (location == place or is_inside(location, place)) {
+      if @has(query, location) and overlap(location, place) { result.has(query) }
+    }
+  }
+
+  var found = @starting_with(if place == "." { "" } else { "{place}/" })
+  found.add_all(@around(place))
+
+  // Every place counts as being in ".".
+  for whole in [place, "."] {
+    if @by_candidate.get(whole) is some(watching) { found.add_all(watching) }
+  }
+
+  found
+}
+
+fn Watchers.around(self, place: Text) -> Set<Query> {
+  claim every query: Query {
+    every location: Text {
+      if @has(query, location) and place.bytes.starts_with(location.bytes + ['/']) {
         result.has(query)
       }
     }
   }
 
-  var found = @starting_with(if place == "." { "" } else { "{place}/" })
-  if @by_candidate.get(place) is some(watching) { found.add_all(watching) }
+  // The folder grows in place, since a copy of each would take time by the square of the size.
+  var found = Set<Query>(), folder = ""
+  for at, byte in place.bytes {
+    invariant folder.size <= at and folder.bytes == place.bytes[..folder.size]
+    invariant folder.is_empty() or place.bytes[folder.size] == '/'
+    invariant every query: Query {
+      every location: Text {
+        if @has(query, location)
+            and location.size < at
+            and place.bytes.starts_with(location.bytes + ['/']) {
+          found.has(query)
+        }
+      }
+    }
+
+    if byte != '/' { continue }
+    folder.add(place[folder.size..at])
+    if @by_candidate.get(folder) is some(watching) { found.add_all(watching) }
+  }
+
   found
 }
 

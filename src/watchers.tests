@@ -10,6 +10,14 @@ test "a folder finds the candidates inside it, and not those that sort beside th
   expect watchers.near("/srv/app/b").is_empty()
 }
 
+test "a location finds the candidates that it's inside" {
+  var watchers = Watchers()
+  watchers.add(first, "app/a")
+  watchers.add(second, "app/a/b")
+  expect watchers.near("app/a/b/c/d") == Set.of([first, second])
+  expect watchers.near("app/a/bc").keys() == [first] and watchers.near("app/ab/c").is_empty()
+}
+
 test "a candidate is dropped with the last lookup that has it" {
   var watchers = Watchers()
   for query in [first, second] { watchers.add(query, "app/a") }

@@ -55,6 +55,9 @@ fn long_names() {
     check(cache.appeared("app/{folder}{n}.txt").size == 1, "its file affects it")
     cache.forget(query)
   }
+
+  _ = cache.resolve(Query { name: "a" }, _ => false)
+  check(cache.appeared("app/a.txt" + "/a".repeat(500_000)).size == 1, "a long location is followed")
 }
 
 fn main() {

@@ -17,7 +17,14 @@ table Name | text: Str {
   aliased  | "@x"
 }
 
-data Setup { roots: [Root; 3], has_aliases: Bool, has_suffix: Bool, has_entry: Bool }
+data Setup {
+  roots: [Root; 3],
+  has_aliases: Bool,
+  has_suffix: Bool,
+  has_entry: Bool,
+  // As in an archive, a folder then exists while anything is in it, and only files are reported.
+  counts_folders: Bool,
+}
 
 fn Setup.search_path(self) -> SearchPath {
   aliases = [Alias { pattern: "@*", target: "a/*" }, Alias { pattern: "@x", target: "x" }]
@@ -73,8 +80,13 @@ fn World.new(setup: Setup, names: [Name]) -> World {
   World { setup, files: Set(), cache: Cache(setup.search_path()), queries }
 }
 
+fn is_present(location: Str, files: Set<Text>, setup: Setup) -> Bool {
+  files.has(location)
+    or (setup.counts_folders and files.any(file => file.starts_with("{location}/")))
+}
+
 fn World.copies(self, query: Query) -> List<Text> {
-  @setup.plain_candidates(query).filter(location => @files.has(location))
+  @setup.plain_candidates(query).filter(location => is_present(location, @files, @setup))
 }
 
 fn World.expect_true(self, query: Query, resolution: Resolution) {
@@ -82,7 +94,7 @@ fn World.expect_true(self, query: Query, resolution: Resolution) {
   for location in @setup.plain_candidates(query) {
     if query.extent == :winner_only and not copies.is_empty() { break }
     tried.push(location)
-    if @files.has(location) {
+    if is_present(location, @files, @setup) {
       copies.push(location)
     } else if copies.is_empty() {
       absences.push(location)
@@ -99,14 +111,24 @@ fn World.toggle_file(edit self, location: Text) {
   before = remembered.map(query => @copies(query))
   is_new = @files.add(location)
   if not is_new { @files.swap_remove(location) }
-  affected = if is_new { @cache.appeared(location) } else { @cache.vanished(location) }
+  is_there = is_present(location, @files, @setup)
+
+  // The cache can't know whether a folder came or went with the file.
+  is_folder_in_doubt = remembered.map(query => {
+    resolution = @cache.get(query) else panic("it's fresh")
+    resolution.tried.any(
+      probe => location.starts_with("{probe.location}/") and probe.exists != is_there
+    )
+  })
+
+  affected = if is_there { @cache.appeared(location) } else { @cache.vanished(location) }
 
   for at, query in remembered {
     after = @copies(query)
     effects = affected.filter(one => one.query == query).map(one => one.effect)
     could_be_a_folder =
       @setup.plain_candidates(query).any(place => place.starts_with("{location}/"))
-    if after.first() != before[at].first() {
+    if after.first() != before[at].first() or is_folder_in_doubt[at] {
       expect effects == [:stale]
     } else if not could_be_a_folder {
       shadows_changed = after != before[at] and query.extent == :all_copies
@@ -132,7 +154,7 @@ fn World.advance(edit self, at: Size, reads: u8, deliveries: [u8]) {
     location = caller.pending.lookup.next_request() else break
     expect not caller.asked.has(location)
     caller.asked.push(location)
-    caller.replies.push((location, @files.has(location)))
+    caller.replies.push((location, is_present(location, @files, @setup)))
   }
 
   for pick in deliveries {
@@ -161,7 +183,7 @@ fn World.step(edit self, step: Step) {
   match step {
     :resolve(pick) => {
       query = @query(pick)
-      @expect_true(query, @cache.resolve(query, location => @files.has(location)))
+      @expect_true(query, @cache.resolve(query, location => is_present(location, @files, @setup)))
     }
     :start(pick) => @callers.push(Caller { pending: @cache.start(@query(pick)) })
     :advance(pick, reads, deliveries) => if not @callers.is_empty() {
