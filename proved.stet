@@ -117,25 +117,34 @@ proof fn still_right(
   }
 }
 
+pub type Retry = not_made | made | given_the_old_lookup
+
 // A lookup isn't remembered if there was a change at, around or inside one of its candidates while
-// it was under way, whatever answers it got, and even if someone has started it again.
+// it was under way. That holds whatever answers it got, even if someone has started it again, and
+// even if it's passed off as that newer one.
 pub fn an_overtaken_lookup_is_dropped(
   edit cache: Cache,
   query: Query,
   location: Str,
   change: Change,
-  finished: Lookup,
-  restarts: Bool,
+  existing: Set<Text>,
+  steps: [Step],
+  retry: Retry,
 ) -> ProofOnly<Bool> {
   claim if succeeds { result }
 
   var pending = cache.start(query)
+  _ = any_order_of_answers(edit pending.lookup, existing, steps)
   place = tidy(location)
   spec is_candidate = entry_of(cache, query).is_near(place)
   _ = report(edit cache, location, change)
   prove if is_candidate { cache.status(query) == :stale }
-  if restarts { _ = cache.start(query) }
-  pending.lookup = finished
+  if retry != :not_made {
+    var newer = cache.start(query)
+    newer.lookup = pending.lookup
+    if retry == :given_the_old_lookup { pending = newer }
+  }
+
   remembered = cache.remember(pending)
   proof_only(if is_candidate { remembered is none })
 }

@@ -2,11 +2,14 @@
 
 must only panic explicitly
 
+import xxh
+
 import ./entries { Change, Effect, Entry }
 import ./locations
 import ./lookups { Lookup }
 import ./paths { BadQuery, Query, SearchPath }
 import ./resolutions { Resolution }
+import ./rounds { Round }
 import ./watchers { Watchers }
 
 pub type Status = unknown | pending | fresh | stale
@@ -15,7 +18,7 @@ pub data Affected { query: Query, effect: Effect }
 
 // A lookup that a cache has started, and is watching for changes. Answer its requests, and then
 // give it to the same cache's `remember`.
-pub type Pending { pub lookup: Lookup, pub readonly query: Query, round: Int }
+pub type Pending { pub lookup: Lookup, pub readonly query: Query }
 
 pub type BadLookup = unfinished | other_candidates
 
@@ -33,10 +36,11 @@ pub type Cache {
   entries: Map<Query, Entry> = Map(),
   watchers: Watchers,
   last_round: Int = 0,
+  history: u64 = 0,
 }
   claim every _, entry in @entries { entry.is_sound() }
   claim every _, entry in @entries {
-    if entry.state is :pending(round) { round <= @last_round }
+    if entry.state is :pending(round) { round.number <= @last_round }
   }
   claim every query, entry in @entries {
     every candidate in entry.candidates { @watchers.has(query, candidate) }
@@ -78,36 +82,45 @@ pub fn Cache.resolve<E>(edit self, query: Query, exists: fn(Str) -> Bool fails E
 // Starts a lookup whose answers will come later, and drops any result that was remembered for it.
 pub fn Cache.start(edit self, query: Query) -> Pending fails BadQuery {
   claim if succeeds {
-    result.query == query and @entries.get(query)?.state == :pending(result.round)
+    result.query == query
+      and result.lookup.round is some(round)
+      and @entries.get(query)?.state == :pending(round)
+      and round.number <= @last_round
+      and if (old self).status(query) != :pending { round.number > old @last_round }
   }
 
-  claim if succeeds { result.round <= @last_round }
-  claim if succeeds and (old self).status(query) != :pending { result.round > old @last_round }
-
-  lookup = @path.start(query)
+  var lookup = @path.start(query)
 
   // Callers who start the same lookup share a round, or each retry would cancel the others.
   if @entries.get(query) is some(entry) and entry.state is :pending(round) {
-    return Pending { lookup, query, round }
+    lookup.round = round
+    return Pending { lookup, query }
   }
 
   @last_round += 1
-  @store(query, Entry { candidates: lookup.candidate_list(), state: :pending(@last_round) })
-  Pending { lookup, query, round: @last_round }
+  round = Round { number: @last_round, history: @history }
+  @store(query, Entry { candidates: lookup.candidate_list(), state: :pending(round) })
+  lookup.round = round
+  Pending { lookup, query }
 }
 
 // Remembers a finished lookup, unless a change, a `forget` or another result overtook it. Returns
 // what `get` now does, so none means that the lookup has to be started again.
 pub fn Cache.remember(edit self, pending: Pending) -> Resolution? fails BadLookup {
   claim if succeeds { identical(result, @get(pending.query)) }
-  claim if entry_of(old self, pending.query).state != :pending(pending.round) {
-    identical(@entries, old @entries)
-  }
+  claim identical(@entries, old @entries)
+    or (pending.lookup.round is some(round)
+      and entry_of(old self, pending.query).state == :pending(round))
 
   resolution = pending.lookup.resolution() else fail :unfinished
+  round = pending.lookup.round else fail :other_candidates
   edit entry = try @entries.get(pending.query)
-  if pending.lookup.candidate_list() != entry.candidates { fail :other_candidates }
-  if entry.state == :pending(pending.round) { entry.state = :fresh(resolution) }
+  if pending.lookup.candidate_list() != entry.candidates
+      or pending.lookup.extent != pending.query.extent {
+    fail :other_candidates
+  }
+
+  if entry.state == :pending(round) { entry.state = :fresh(resolution) }
   @get(pending.query)
 }
 
@@ -136,7 +149,7 @@ pub fn Cache.forget(edit self, query: Query) {
 
 fn Cache.store(edit self, query: Query, take entry: Entry) {
   proved require entry.is_sound()
-  proved require if entry.state is :pending(round) { round <= @last_round }
+  proved require if entry.state is :pending(round) { round.number <= @last_round }
 
   claim identical(@entries.get(query), some(old entry)) and @last_round == old @last_round
 
@@ -155,6 +168,8 @@ fn Cache.report(edit self, place: Text, change: Change) -> List<Affected> {
     result.has(Affected { query, effect: :stale })
       == (@status(query) == :stale and (old self).status(query) != :stale)
   }
+
+  @history = xxh.xxh64(place, xxh.xxh64(change.name, @history))
 
   var affected = List<Affected>()
   watching = @watchers.near(place)

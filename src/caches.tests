@@ -140,6 +140,42 @@ test "a lookup over another search path is refused" {
   expect cache.remember(answered(edit other, [])) fails :other_candidates
 }
 
+test "a lookup from another cache isn't kept if this one was told of other changes" {
+  var other = Cache(SearchPath(["theme", "app"]))
+  var cache = if each(false, true) { copy other } else { Cache(other.path) }
+  if each(false, true) { _ = other.vanished(each("theme/page", "theme/other")) }
+  early = answered(edit other, ["app/page"])
+
+  _ = cache.appeared("theme/page")
+  if each(false, true) { _ = cache.appeared("theme/other") }
+  own = answered(edit cache, ["theme/page", "app/page"])
+  expect cache.remember(early) is none and cache.status(page) == :pending
+  expect cache.remember(own)?.winner() == "theme/page"
+}
+
+test "an overtaken lookup can't be passed off as a newer one" {
+  var cache = Cache(SearchPath(["theme", "app"]))
+  overtaken = answered(edit cache, ["app/page"])
+  if each(false, true) { _ = cache.appeared("theme/page") } else { cache.forget(page) }
+  var newer = cache.start(page)
+  newer.lookup = overtaken.lookup
+  expect cache.remember(newer) is none and cache.status(page) == :pending
+}
+
+test "a lookup that no cache was watching, or that goes less far, is refused" {
+  var cache = Cache(SearchPath(["theme", "app"])), other = copy cache
+  var pending = cache.start(page)
+  pending.lookup = if each(false, true) {
+    cache.path.start(page)
+  } else {
+    other.start(Query { ..page, extent: :winner_only }).lookup
+  }
+
+  _ = pending.lookup.run(_ => true)
+  expect cache.remember(pending) fails :other_candidates
+  expect cache.status(page) == :pending
+}
+
 test "a folder that vanishes takes the copies inside it along" {
   var cache = cache_with_page()
   expect cache.vanished(each("theme", "ap", "theme/page/x")).is_empty()

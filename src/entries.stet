@@ -4,6 +4,7 @@ must only panic explicitly
 
 import ./locations { is_inside, overlap }
 import ./resolutions { Probe, Resolution }
+import ./rounds { Round }
 
 // Each may be a folder's. After `unknown`, anything may be there or not.
 pub type Change = appeared | vanished | unknown
@@ -12,7 +13,7 @@ pub type Change = appeared | vanished | unknown
 pub type Effect = stale | shadows_changed
 
 // A pending entry holds its round. Only a lookup of that round has seen no change since it began.
-pub type State = pending(Int) | fresh(Resolution) | stale
+pub type State = pending(Round) | fresh(Resolution) | stale
 
 pub data Entry { candidates: List<Text>, state: State }
 

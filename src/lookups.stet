@@ -4,6 +4,7 @@
 must only panic explicitly
 
 import ./resolutions { Probe, Resolution }
+import ./rounds { Round }
 
 // Each case holds the location.
 pub type BadAnswer = not_requested(Text) | contradiction(Text)
@@ -24,13 +25,15 @@ pub type Verdict = undecided | found(Text) | missing
 
 pub type Lookup {
   candidates: Set<Text>,
-  extent: Extent,
+  internal readonly extent: Extent,
   // One for each request so far, so the next request is for the candidate at `answers.size`.
   answers: List<Bool?> = [],
   // These two spare a scan of the answers: how many are in before the first gap, and where the
   // first "yes" is.
   settled: Size = 0,
   first_copy: Size? = none,
+  // It's kept with the answers, so that they can't be passed off as those of a later round.
+  internal round: Round? = none,
 }
   claim @settled <= @answers.size <= @candidates.size
   claim every at in 0..@settled { @answers[at] is not none }
