@@ -42,6 +42,13 @@ pub fn join(folder: Str, name: Str) -> Text {
   if folder == "." { name } else { "{folder}/{name}" }
 }
 
+// Returns why a tidy name with its ending can't go under a tidy root. The ending has to be on,
+// since it may finish what the name began, as ":x" does "c", or "e%2e" does "%2".
+pub fn flaw_under(root: Str, tail: Str) -> Flaw? {
+  if root == "." and starts_with_drive(tail) { return :absolute }
+  if is_url(root) and climbs_as_url(tail) { :parent_part } else { none }
+}
+
 // Whether a tidy location is at some depth in a tidy folder. Everything counts as being in ".",
 // since the working folder could be anywhere.
 pub fn is_inside(location: Text, folder: Text) -> Bool {
@@ -57,6 +64,24 @@ pub fn overlap(a: Text, b: Text) -> Bool { a == b or is_inside(a, b) or is_insid
 pub fn has_forbidden_character(text: Str) -> Bool { text.has('\\') or text.has(0) }
 
 fn starts_with_drive(name: Str) -> Bool { name.bytes is [letter, ':', ..] and letter.is_letter() }
+
+// Whether a tidy root starts like "https://host", "file:/srv" or "//host", and not like "C:/srv".
+fn is_url(root: Str) -> Bool {
+  (first, _) = root.cut('/')
+  (first.size > 2 and first.has(':')) or root.contains("//") or root.ends_with("/")
+}
+
+// Whether a client or a server may read a ".." part here. A client drops tabs and line breaks,
+// and reads "%2e" as a dot. A server may decode slashes too.
+fn climbs_as_url(path: Str) -> Bool {
+  kept = path.lower_ascii().replace("\t", "").replace("\n", "").replace("\r", "")
+  decoded = kept.replace("%2e", ".").replace("%2f", "/").replace("%5c", "/")
+  decoded.split('/').any(part => part.starts_with("..") and may_end_part(part.get(2)))
+}
+
+// A client drops final spaces and controls, "?" and "#" end a path, and some servers end a part at
+// a ";" or a "%00".
+fn may_end_part(next: u8?) -> Bool { next is none | some(0..=32 | '?' | '#' | ';' | '%') }
 
 fn parts_of(text: Str) -> List<Str> { text.split('/').filter(part => part != "" and part != ".") }
 

@@ -30,7 +30,8 @@ pub data Query {
   extent: Extent = :all_copies,
 }
 
-// If an alias brought a name's flaw about, `bad_name` holds the spelling that the alias gave.
+// If an alias or an ending may have brought a name's flaw about, `bad_name` holds what they made of
+// it.
 pub type BadQuery = bad_name(Text, Flaw) | not_a_candidate(Text)
 
 BadQuery is Shown {
@@ -102,12 +103,12 @@ pub fn SearchPath.resolve<E>(self, query: Query, exists: fn(Str) -> Bool fails E
 }
 
 fn SearchPath.candidate_set(self, name: Str) -> Set<Text> {
-  spellings = @spellings(name)
+  tails = @spellings(name).flat_map(spelling => @endings.map(ending => spelling + ending))
   var found = Set<Text>()
   for root in @roots {
-    for spelling in spellings {
-      base = locations.join(root, spelling)
-      for ending in @endings { found.put(base + ending) }
+    for tail in tails {
+      if locations.flaw_under(root, tail) is some(flaw) { fail BadQuery.bad_name(tail, flaw) }
+      found.put(locations.join(root, tail))
     }
   }
 

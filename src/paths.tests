@@ -1,3 +1,5 @@
+import url
+
 test "each root is searched in full before the next: suffixes first, and then entries" {
   path = SearchPath(["theme", "app"], suffixes: [".html", ".txt"], entries: ["index", "main"])
   expect path.candidates("blog") == [
@@ -92,6 +94,58 @@ test "no name, alias, suffix or entry leads outside the root" (name: [Piece; 4])
     expect candidate.starts_with("app/") and not candidate.contains("\\")
     expect candidate.split('/').all(part => part != ".." and part != "." and part != "")
   }
+}
+
+test "a suffix can't make a drive of a name" {
+  expect SearchPath(["."], suffixes: [":key"]).candidates("c") fails :bad_name("c:key", :absolute)
+  expect SearchPath(["app"], suffixes: [":key"]).candidates("c") == ["app/c:key"]
+}
+
+test "under a URL, a name is refused if a client or a server could read a .. part in it" {
+  root = each("https://h/site/views", "//h/views", "file:/srv", "file:///", "m://", "//")
+  name = each(
+    "%2e%2e/%2e%2e/secret",
+    "a/.%2E",
+    "%2e./a",
+    ".\t./a",
+    ".\n.",
+    "%2\re.",
+    "..%2fa",
+    "a%5C..%5ca",
+    "..?",
+    "..#",
+    "..;/a",
+    ".. ",
+    "..%00",
+  )
+
+  expect SearchPath(["app", root]).candidates(name) fails :bad_name(name, :parent_part)
+  expect SearchPath(["app", "/srv", "C:/srv", "/", "."]).candidates(name).size == 5
+}
+
+test "under a URL, an alias, a suffix or an entry name can't finish a .. part" {
+  roots: List<Text> = ["https://h/views"]
+  expect SearchPath(roots, suffixes: ["e."]).candidates("%2") fails :bad_name("%2e.", :parent_part)
+  expect SearchPath(roots, entries: [".%2e"]).candidates("a") fails :bad_name(
+    "a/.%2e",
+    :parent_part,
+  )
+  expect SearchPath(roots, aliases: [Alias { pattern: "x*", target: "*" }])
+    .candidates("x.%2e") fails :bad_name(".%2e", :parent_part)
+}
+
+test "under a URL, escapes and dots that lead nowhere are kept" {
+  name = each("a%20b", "100%", "@scope%2fpackage", "..a", "a..", "[...slug]", "c#", "%2e%2ea")
+  expect SearchPath(["https://h/views"]).candidates(name) == ["https://h/views/{name}"]
+}
+
+test "no name leads outside a URL, once it's decoded and resolved" {
+  var name = ""
+  for _ in 0..4 { name.add(each("", ".", "%2e", "%2E", "/", "%2f", "?", "x")) }
+  candidates = SearchPath(["https://h/views"]).candidates(name) catch _ { return }
+  parts = url.parse(candidates[0]) else panic("the pieces make a URL")
+  decoded = parts.path.percent_decode() else panic("the escapes are whole")
+  expect url.remove_dot_segments(decoded).starts_with("/views/")
 }
 
 test "resolve asks about each location once, even if roots repeat" {
