@@ -3,6 +3,8 @@
 
 must only panic explicitly
 
+part proofs/locations
+
 // Why some text can't be a name inside a root.
 pub type Flaw = empty | absolute | parent_part | forbidden_character
 
@@ -19,12 +21,15 @@ Flaw is Shown {
 
 // Returns a name without its empty and "." parts, or fails if it could lead outside a root.
 pub fn tidy_name(name: Str) -> Text fails Flaw {
+  claim if succeeds { leads_down(result) }
+
   if has_forbidden_character(name) { fail :forbidden_character }
   parts = parts_of(name)
   if parts.has("..") { fail :parent_part }
   tidied = parts.join("/")
   if name.starts_with("/") or starts_with_drive(tidied) { fail :absolute }
   if tidied.is_empty() { fail :empty }
+  proof kept_parts_lead_down(name)
   tidied
 }
 
@@ -83,7 +88,11 @@ fn climbs_as_url(path: Str) -> Bool {
 // a ";" or a "%00".
 fn may_end_part(next: u8?) -> Bool { next is none | some(0..=32 | '?' | '#' | ';' | '%') }
 
-fn parts_of(text: Str) -> List<Str> { text.split('/').filter(part => part != "" and part != ".") }
+fn parts_of(text: Str) -> List<Str> {
+  claim result == kept_parts(text)
+
+  text.split('/').filter(part => part != "" and part != ".")
+}
 
 // Returns the start of a location whose slashes all matter: that of "/srv", "//host/share",
 // "https://host" or "file:///srv".
@@ -96,4 +105,40 @@ fn anchor_of(location: Str) -> Text {
 
   if not first.ends_with(":") or not after.starts_with("/") { return "" }
   if after.starts_with("//") { "{first}///" } else { "{first}//" }
+}
+
+// The claims are written in terms of these definitions.
+
+pub spec fn kept_parts(text: [u8]) -> [[u8]] {
+  text.parts('/').filter(part => part != "" and part != ".")
+}
+
+// Whether a location is a tidy root followed by steps down. Under ".", the steps come first, so
+// they mustn't start like a drive.
+pub spec fn is_under(location: [u8], root: [u8]) -> Bool {
+  if root == "." {
+    leads_down(location) and location is not ['a'..='z' | 'A'..='Z', ':', ..]
+  } else {
+    location.starts_with(root + ['/']) and leads_down(location[root.size + 1..])
+  }
+}
+
+// Whether some text may follow a name: a suffix, and perhaps steps down after that.
+pub spec fn is_ending(ending: [u8]) -> Bool {
+  (suffix, rest) = ending.cut('/')
+  is_ordinary(suffix) and if rest is some(steps) { leads_down(steps) }
+}
+
+// Whether each part of a path is a step down into a folder, on any system.
+pub spec fn leads_down(path: [u8]) -> Bool {
+  every part in path.parts('/') { is_step(part) }
+}
+
+pub spec fn is_step(part: [u8]) -> Bool {
+  part != "" and part != "." and part != ".." and is_ordinary(part)
+}
+
+// Whether some text has nothing that separates parts, or ends a path.
+pub spec fn is_ordinary(text: [u8]) -> Bool {
+  not text.has('/') and not text.has('\\') and not text.has(0)
 }

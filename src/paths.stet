@@ -3,7 +3,7 @@
 must only panic explicitly
 
 import ./aliases { Alias, Rule }
-import ./locations { Flaw }
+import ./locations { Flaw, is_ending, is_ordinary, is_under, leads_down }
 import ./lookups { Extent, Lookup }
 import ./resolutions { Resolution }
 
@@ -51,6 +51,7 @@ pub type SearchPath {
   // What follows a name: each suffix, and then each entry name with each suffix.
   endings: List<Text>,
 }
+  claim every ending in @endings { is_ending(ending) }
 
 // Every list is in order of preference. With no suffixes, a name is tried as it's written, and the
 // suffix "" does that among others. Entries are what to look for when a name is a folder's.
@@ -60,6 +61,8 @@ pub fn SearchPath.new(
   suffixes: [Text] = [],
   entries: [Text] = [],
 ) -> SearchPath fails BadDeclaration {
+  claim if succeeds { result.roots == roots.map(root => locations.tidy(root)) }
+
   SearchPath {
     roots: roots.map(tidy_root),
     rules: aliases.map(alias => Rule.of(alias) else fail BadDeclaration.alias(alias)),
@@ -70,6 +73,11 @@ pub fn SearchPath.new(
 // Returns every location that a name may refer to, with the most preferred first. One that can be
 // reached in several ways, as when roots overlap, is listed at its first place only.
 pub fn SearchPath.candidates(self, name: Str) -> List<Text> fails BadQuery {
+  // No name leads outside the roots.
+  claim if succeeds {
+    every location in result { @encloses(location) }
+  }
+
   @candidate_set(name).into_list()
 }
 
@@ -85,6 +93,9 @@ pub fn SearchPath.start(self, query: Query) -> Lookup fails BadQuery {
   }
 
   claim if succeeds and query.below is some(below) { not result.order().has(locations.tidy(below)) }
+  claim if succeeds {
+    every location in result.order() { @encloses(location) }
+  }
 
   var candidates = @candidate_set(query.name)
   if query.below is some(below) {
@@ -103,19 +114,48 @@ pub fn SearchPath.resolve<E>(self, query: Query, exists: fn(Str) -> Bool fails E
 }
 
 fn SearchPath.candidate_set(self, name: Str) -> Set<Text> {
-  tails = @spellings(name).flat_map(spelling => @endings.map(ending => spelling + ending))
+  claim if succeeds {
+    every location in result { @encloses(location) }
+  }
+
+  tails = @tails(name)
   var found = Set<Text>()
   for root in @roots {
-    for tail in tails {
-      if locations.flaw_under(root, tail) is some(flaw) { fail BadQuery.bad_name(tail, flaw) }
-      found.put(locations.join(root, tail))
-    }
+    for tail in tails { found.put(place_under(root, tail)) }
   }
 
   found
 }
 
+// Returns what follows a root: each spelling with each ending.
+fn SearchPath.tails(self, name: Str) -> List<Text> {
+  claim if succeeds {
+    every tail in result { leads_down(tail) }
+  }
+
+  var tails = List<Text>()
+  for spelling in @spellings(name) {
+    for ending in @endings {
+      proof locations.an_ending_keeps_leading_down(spelling, ending)
+      tails.push(spelling + ending)
+    }
+  }
+
+  tails
+}
+
+fn place_under(root: Text, tail: Text) -> Text {
+  claim if succeeds and leads_down(tail) { is_under(result, root) }
+
+  if locations.flaw_under(root, tail) is some(flaw) { fail BadQuery.bad_name(tail, flaw) }
+  locations.join(root, tail)
+}
+
 fn SearchPath.spellings(self, name: Str) -> List<Text> {
+  claim if succeeds {
+    every spelling in result { leads_down(spelling) }
+  }
+
   tidied = checked(name)
 
   // A star can match part of a part, so "x*" makes ".." of "x..". Hence the second check.
@@ -141,6 +181,10 @@ fn tidy_root(root: Text) -> Text {
 }
 
 fn endings_of(declared_suffixes: [Text], entries: [Text]) -> List<Text> {
+  claim if succeeds {
+    every ending in result { is_ending(ending) }
+  }
+
   suffixes: List<Text> = if declared_suffixes.is_empty() { [""] } else { copy declared_suffixes }
   for suffix in suffixes {
     if suffix.has('/') or locations.has_forbidden_character(suffix) {
@@ -151,8 +195,17 @@ fn endings_of(declared_suffixes: [Text], entries: [Text]) -> List<Text> {
   var endings = suffixes
   for entry in entries {
     tidied = locations.tidy_name(entry) catch flaw { fail BadDeclaration.entry(entry, flaw) }
-    for suffix in suffixes { endings.push("/{tidied}{suffix}") }
+    for suffix in suffixes {
+      proof locations.an_entry_is_an_ending(tidied, suffix)
+      endings.push("/{tidied}{suffix}")
+    }
   }
 
   endings
+}
+
+// The claims are written in terms of these definitions.
+
+pub spec fn SearchPath.encloses(self, location: Text) -> Bool {
+  any root in @roots { is_under(location, root) }
 }
