@@ -21,16 +21,17 @@ Flaw is Shown {
 
 // Returns a name without its empty and "." parts, or fails if it could lead outside a root.
 pub fn tidy_name(name: Str) -> Text fails Flaw {
-  claim if succeeds { leads_down(result) }
+  claim succeeds == is_name(name)
+  claim if succeeds { result == tidied(name) and leads_down(result) }
 
   if has_forbidden_character(name) { fail :forbidden_character }
   parts = parts_of(name)
   if parts.has("..") { fail :parent_part }
-  tidied = parts.join("/")
-  if name.starts_with("/") or starts_with_drive(tidied) { fail :absolute }
-  if tidied.is_empty() { fail :empty }
+  joined = parts.join("/")
+  if name.starts_with("/") or starts_with_drive(joined) { fail :absolute }
+  if joined.is_empty() { fail :empty }
   proof kept_parts_lead_down(name)
-  tidied
+  joined
 }
 
 // Returns a location without its empty and "." parts, or a final slash. So the top folder "/"
@@ -113,11 +114,25 @@ pub spec fn kept_parts(text: [u8]) -> [[u8]] {
   text.parts('/').filter(part => part != "" and part != ".")
 }
 
+pub spec fn tidied(name: [u8]) -> [u8] { kept_parts(name).join("/") }
+
+// Whether some text is accepted as a name.
+pub spec fn is_name(text: [u8]) -> Bool {
+  not text.has('\\')
+    and not text.has(0)
+    and not text.starts_with("/")
+    and not kept_parts(text).has("..")
+    and tidied(text) != ""
+    and not has_drive(tidied(text))
+}
+
+pub spec fn has_drive(path: [u8]) -> Bool { path is ['a'..='z' | 'A'..='Z', ':', ..] }
+
 // Whether a location is a tidy root followed by steps down. Under ".", the steps come first, so
 // they mustn't start like a drive.
 pub spec fn is_under(location: [u8], root: [u8]) -> Bool {
   if root == "." {
-    leads_down(location) and location is not ['a'..='z' | 'A'..='Z', ':', ..]
+    leads_down(location) and not has_drive(location)
   } else {
     location.starts_with(root + ['/']) and leads_down(location[root.size + 1..])
   }

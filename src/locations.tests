@@ -63,3 +63,13 @@ test "a joined location is already tidy" (folder: List<Piece>, name: List<Piece>
   location = join(tidy(spell(folder)), tidied)
   expect tidy(location) == location
 }
+
+// The proofs are about tidy roots, so this is what ties them to the roots that were declared.
+test "tidying keeps a location's parts, and whether it's absolute" {
+  location = spell(List.filled_by(each(1..=6), _ => each(Piece.all)))
+  parts = location.split('/').filter(part => part != "" and part != ".")
+  inside = join(tidy(location), "name")
+  expect inside.split('/').filter(part => part != "") == parts + ["name"]
+  expect inside.starts_with("/") == location.starts_with("/")
+  expect tidy(inside) == inside
+}

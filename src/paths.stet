@@ -3,7 +3,7 @@
 must only panic explicitly
 
 import ./aliases { Alias, Rule }
-import ./locations { Flaw, is_ending, is_ordinary, is_under, leads_down }
+import ./locations { Flaw, is_ending, is_ordinary, is_name, is_under, leads_down, tidied }
 import ./lookups { Extent, Lookup }
 import ./resolutions { Resolution }
 
@@ -62,6 +62,17 @@ pub fn SearchPath.new(
   entries: [Text] = [],
 ) -> SearchPath fails BadDeclaration {
   claim if succeeds { result.roots == roots.map(root => locations.tidy(root)) }
+  claim if succeeds {
+    result.rules.size == aliases.size
+      and every at, rule in result.rules { rule.stands_for(aliases[at]) }
+  }
+
+  claim if succeeds { result.endings == declared_endings(suffixes, entries) }
+  claim succeeds
+    == ((every root in roots { root != "" and not root.bytes.has(0) })
+      and (every alias in aliases { alias.is_valid() })
+      and (every suffix in suffixes { is_ordinary(suffix) })
+      and every entry in entries { is_name(entry) })
 
   SearchPath {
     roots: roots.map(tidy_root),
@@ -73,6 +84,8 @@ pub fn SearchPath.new(
 // Returns every location that a name may refer to, with the most preferred first. One that can be
 // reached in several ways, as when roots overlap, is listed at its first place only.
 pub fn SearchPath.candidates(self, name: Str) -> List<Text> fails BadQuery {
+  claim if succeeds { result == first_of_each(@declared_order(name)) }
+
   // No name leads outside the roots.
   claim if succeeds {
     every location in result { @encloses(location) }
@@ -118,10 +131,26 @@ fn SearchPath.candidate_set(self, name: Str) -> Set<Text> {
     every location in result { @encloses(location) }
   }
 
+  claim if succeeds { result.keys() == first_of_each(@declared_order(name)) }
+  claim if succeeds { @accepts(name) }
+  claim if @tails(name) returns tails {
+    succeeds == every root in @roots {
+      every tail in tails { locations.flaw_under(root, tail) is none }
+    }
+  }
+
   tails = @tails(name)
   var found = Set<Text>()
-  for root in @roots {
-    for tail in tails { found.put(place_under(root, tail)) }
+  for done, root in @roots {
+    invariant found.keys() == first_of_each(places(@roots[..done], @tails_of(name)))
+
+    for at, tail in tails {
+      invariant found.keys() == first_of_each(
+        places(@roots[..done], @tails_of(name)) + under(root, @tails_of(name)[..at])
+      )
+
+      found.put(place_under(root, tail))
+    }
   }
 
   found
@@ -129,6 +158,8 @@ fn SearchPath.candidate_set(self, name: Str) -> Set<Text> {
 
 // Returns what follows a root: each spelling with each ending.
 fn SearchPath.tails(self, name: Str) -> List<Text> {
+  claim succeeds == @accepts(name)
+  claim if succeeds { result == @tails_of(name) }
   claim if succeeds {
     every tail in result { leads_down(tail) }
   }
@@ -152,15 +183,18 @@ fn place_under(root: Text, tail: Text) -> Text {
 }
 
 fn SearchPath.spellings(self, name: Str) -> List<Text> {
+  claim succeeds == @accepts(name)
+  claim if succeeds { result == @spellings_of(name) }
   claim if succeeds {
     every spelling in result { leads_down(spelling) }
   }
 
-  tidied = checked(name)
+  own = checked(name)
+  rewritten = @rules.filter_map(rule => rule.rewrite(own))
+  prove rewritten == @rewrites_of(name)
 
   // A star can match part of a part, so "x*" makes ".." of "x..". Hence the second check.
-  rewritten = @rules.filter_map(rule => rule.rewrite(tidied)).map(spelling => checked(spelling))
-  if rewritten.is_empty() { [tidied] } else { rewritten }
+  if rewritten.is_empty() { [own] } else { rewritten.map(spelling => checked(spelling)) }
 }
 
 // Returns none if the location isn't a candidate. Starting from the top then could lead an override
@@ -171,6 +205,9 @@ fn candidates_after(candidates: Set<Text>, location: Text) -> Set<Text>? {
 }
 
 fn checked(name: Str) -> Text {
+  claim succeeds == is_name(name)
+  claim if succeeds { result == tidied(name) and leads_down(result) }
+
   locations.tidy_name(name) catch flaw { fail BadQuery.bad_name(name, flaw) }
 }
 
@@ -181,6 +218,7 @@ fn tidy_root(root: Text) -> Text {
 }
 
 fn endings_of(declared_suffixes: [Text], entries: [Text]) -> List<Text> {
+  claim if succeeds { result == declared_endings(declared_suffixes, entries) }
   claim if succeeds {
     every ending in result { is_ending(ending) }
   }
@@ -194,10 +232,10 @@ fn endings_of(declared_suffixes: [Text], entries: [Text]) -> List<Text> {
 
   var endings = suffixes
   for entry in entries {
-    tidied = locations.tidy_name(entry) catch flaw { fail BadDeclaration.entry(entry, flaw) }
+    file = locations.tidy_name(entry) catch flaw { fail BadDeclaration.entry(entry, flaw) }
     for suffix in suffixes {
-      proof locations.an_entry_is_an_ending(tidied, suffix)
-      endings.push("/{tidied}{suffix}")
+      proof locations.an_entry_is_an_ending(file, suffix)
+      endings.push("/{file}{suffix}")
     }
   }
 
@@ -208,4 +246,53 @@ fn endings_of(declared_suffixes: [Text], entries: [Text]) -> List<Text> {
 
 pub spec fn SearchPath.encloses(self, location: Text) -> Bool {
   any root in @roots { is_under(location, root) }
+}
+
+// Every place that a name may refer to: by root, then by spelling, then by ending.
+pub spec fn SearchPath.declared_order(self, name: [u8]) -> [[u8]] {
+  places(@roots, @tails_of(name))
+}
+
+pub spec fn first_of_each(all: [[u8]]) -> [[u8]] {
+  last = all.last() else return []
+  earlier = first_of_each(all[..all.size - 1])
+  if earlier.has(last) { earlier } else { earlier + [last] }
+}
+
+spec fn places(roots: [Text], tails: [[u8]]) -> [[u8]] {
+  roots.flat_map(root => under(root, tails))
+}
+
+spec fn under(root: [u8], tails: [[u8]]) -> [[u8]] {
+  tails.map(tail => if root == "." { tail } else { root + ['/'] + tail })
+}
+
+spec fn SearchPath.tails_of(self, name: [u8]) -> [[u8]] {
+  @spellings_of(name).flat_map(spelling => @endings.map(ending => spelling + ending.bytes))
+}
+
+spec fn SearchPath.spellings_of(self, name: [u8]) -> [[u8]] {
+  if @rewrites_of(name).is_empty() {
+    [tidied(name)]
+  } else {
+    @rewrites_of(name).map(spelling => tidied(spelling))
+  }
+}
+
+spec fn SearchPath.rewrites_of(self, name: [u8]) -> [[u8]] {
+  @rules.filter_map(rule => rule.rewritten(tidied(name)))
+}
+
+spec fn SearchPath.accepts(self, name: [u8]) -> Bool {
+  is_name(name) and every spelling in @rewrites_of(name) { is_name(spelling) }
+}
+
+spec fn declared_endings(declared_suffixes: [Text], entries: [Text]) -> [[u8]] {
+  suffixes: [[u8]] = if declared_suffixes.is_empty() {
+    [[]]
+  } else {
+    declared_suffixes.map(suffix => suffix.bytes)
+  }
+
+  suffixes + entries.flat_map(entry => suffixes.map(suffix => ['/'] + tidied(entry) + suffix))
 }
