@@ -5,7 +5,8 @@ import ./src/caches { Affected, Cache, entry_of }
 import ./src/entries { Change, Entry, may_become }
 import ./src/locations { tidy }
 import ./src/lookups { Lookup }
-import ./src/paths { Query }
+import ./src/paths { Query, SearchPath }
+import ./src/resolutions { Resolution }
 
 pub type Step = request | request_all | deliver(Text)
 
@@ -51,6 +52,50 @@ pub fn answering_everything_finishes(edit lookup: Lookup) -> Bool {
 
   lookup.next_request() is not none
     or (lookup.resolution() is not none and lookup.verdict() != :undecided)
+}
+
+// Whether a result is all that a caller should get for a query: it tried that query's candidates as
+// far as was asked, it tells the truth, and its winner is the first that exists.
+spec fn is_right(
+  resolution: Resolution,
+  path: SearchPath,
+  query: Query,
+  existing: Set<Text>,
+) -> Bool {
+  resolution.is_true_of(existing) and any order: List<Text> {
+    path.is_order_for(query, order)
+      and resolution.covers(order)
+      and (query.extent == :winner_only or resolution.tried.size == order.size)
+      and resolution.winner() == order.first_where(location => existing.has(location))
+  }
+}
+
+pub fn resolve_is_right(path: SearchPath, query: Query, existing: Set<Text>) -> Resolution {
+  claim succeeds == path.start(query) succeeds
+  claim if succeeds { is_right(result, path, query, existing) }
+
+  path.resolve(query, location => existing.has(location))
+}
+
+// If all that a cache remembers is true, it gives the right result, whether or not it has to ask.
+pub fn a_cached_resolve_is_right(
+  edit cache: Cache,
+  query: Query,
+  existing: Set<Text>,
+) -> Resolution {
+  proved require is_true_of(cache, existing)
+
+  claim is_true_of(cache, existing) and identical(cache.path, old cache.path)
+  claim if cache.path.start(query) succeeds { succeeds }
+  claim if succeeds { is_right(result, cache.path, query, existing) }
+
+  cache.resolve(query, location => existing.has(location))
+}
+
+spec fn is_true_of(cache: Cache, existing: Set<Text>) -> Bool {
+  every query: Query {
+    if cache.get(query) is some(remembered) { remembered.is_true_of(existing) }
+  }
 }
 
 fn report(edit cache: Cache, location: Str, change: Change) -> List<Affected> {

@@ -39,6 +39,7 @@ pub type Cache {
   history: u64 = 0,
 }
   claim every _, entry in @entries { entry.is_sound() }
+  claim every query, entry in @entries { is_entry_for(entry, query, @path) }
   claim every _, entry in @entries {
     if entry.state is :pending(round) { round.number <= @last_round }
   }
@@ -72,6 +73,18 @@ pub fn Cache.stale(self) -> List<Query> {
 // cache is left as it was.
 pub fn Cache.resolve<E>(edit self, query: Query, exists: fn(Str) -> Bool fails E) -> Resolution
     fails BadQuery | E {
+  claim if succeeds { @get(query) == result } else { identical(self, old self) }
+  claim if succeeds and (old self).get(query) is some(remembered) { result == remembered }
+  claim if succeeds and (old self).get(query) is none {
+    every probe in result.tried {
+      if exists(probe.location) returns answer { probe.exists == answer }
+    }
+  }
+
+  claim every other: Query {
+    other == query or identical(@entries.get(other), (old @entries).get(other))
+  }
+
   if @get(query) is some(remembered) { return remembered }
   var lookup = @path.start(query)
   resolution = lookup.run(exists)
@@ -148,10 +161,13 @@ pub fn Cache.forget(edit self, query: Query) {
 }
 
 fn Cache.store(edit self, query: Query, take entry: Entry) {
-  proved require entry.is_sound()
+  proved require entry.is_sound() and is_entry_for(entry, query, @path)
   proved require if entry.state is :pending(round) { round.number <= @last_round }
 
   claim identical(@entries.get(query), some(old entry)) and @last_round == old @last_round
+  claim every other: Query {
+    other == query or identical(@entries.get(other), (old @entries).get(other))
+  }
 
   for candidate in entry.candidates { @watchers.add(query, candidate) }
   @entries[query] = entry
@@ -203,4 +219,12 @@ fn Cache.report(edit self, place: Text, change: Change) -> List<Affected> {
 // This isn't a method, since the package would then have to export Entry.
 pub spec fn entry_of(cache: Cache, query: Query) -> Entry {
   cache.entries.get(query) else Entry { candidates: [], state: :stale }
+}
+
+// Whether an entry has its own query's candidates, and a result that goes as far as was asked.
+spec fn is_entry_for(entry: Entry, query: Query, path: SearchPath) -> Bool {
+  path.is_order_for(query, entry.candidates)
+    and if entry.state is :fresh(resolution) and query.extent == :all_copies {
+      resolution.tried.size == entry.candidates.size
+    }
 }

@@ -129,8 +129,21 @@ pub fn Lookup.resolution(self) -> Resolution? {
 internal fn Lookup.run<E>(edit self, exists: fn(Str) -> Bool fails E) -> Resolution fails E {
   claim @order() == (old self).order()
   claim if succeeds { result.covers(@order()) }
+  claim if succeeds and @extent == :all_copies { result.tried.size == @order().size }
+  claim if succeeds and (old self).requested().is_empty() {
+    every probe in result.tried {
+      if exists(probe.location) returns answer { probe.exists == answer }
+    }
+  }
 
   while @next_request() is some(location) {
+    invariant @order() == (old self).order()
+    invariant if (old self).requested().is_empty() {
+      every at, answer in @answers {
+        if exists(@order()[at]) returns given { answer == given }
+      }
+    }
+
     decreases @candidates.size - @answers.size
 
     is_there = exists(location)

@@ -96,7 +96,11 @@ pub fn SearchPath.candidates(self, name: Str) -> List<Text> fails BadQuery {
 
 // Starts a lookup, whose requests the caller then answers.
 pub fn SearchPath.start(self, query: Query) -> Lookup fails BadQuery {
-  claim if succeeds { result.requested().is_empty() }
+  claim if succeeds {
+    result.requested().is_empty() and result.extent == query.extent
+  }
+
+  claim if succeeds { @is_order_for(query, result.order()) }
   claim if succeeds and query.below is none { result.order() == @candidates(query.name) }
 
   // An override searches all that's below it, and so never finds itself.
@@ -122,6 +126,18 @@ pub fn SearchPath.start(self, query: Query) -> Lookup fails BadQuery {
 // Runs a whole lookup, for a caller that can say at once whether a location exists.
 pub fn SearchPath.resolve<E>(self, query: Query, exists: fn(Str) -> Bool fails E) -> Resolution
     fails BadQuery | E {
+  claim if succeeds {
+    @start(query) returns lookup
+      and result.covers(lookup.order())
+      and if query.extent == :all_copies { result.tried.size == lookup.order().size }
+  }
+
+  claim if succeeds {
+    every probe in result.tried {
+      if exists(probe.location) returns answer { probe.exists == answer }
+    }
+  }
+
   var lookup = @start(query)
   lookup.run(exists)
 }
@@ -246,6 +262,13 @@ fn endings_of(declared_suffixes: [Text], entries: [Text]) -> List<Text> {
 
 pub spec fn SearchPath.encloses(self, location: Text) -> Bool {
   any root in @roots { is_under(location, root) }
+}
+
+// Whether these are a query's candidates: all of its name's, or those after its override.
+pub spec fn SearchPath.is_order_for(self, query: Query, candidates: [Text]) -> Bool {
+  all = first_of_each(@declared_order(query.name))
+  below = query.below else return candidates == all
+  all.find(locations.tidy(below).bytes) is some(at) and candidates == all[at + 1..]
 }
 
 // Every place that a name may refer to: by root, then by spelling, then by ending.
