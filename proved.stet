@@ -1,7 +1,7 @@
 // Laws about several calls, which are only here to be proved. In each, `existing` has all the
 // locations that exist.
 
-import ./src/caches { Affected, Cache, entry_of }
+import ./src/caches { Affected, Cache, Pending, entry_of }
 import ./src/entries { Change, Entry, may_become }
 import ./src/locations { tidy }
 import ./src/lookups { Lookup }
@@ -192,4 +192,82 @@ pub fn an_overtaken_lookup_is_dropped(
 
   remembered = cache.remember(pending)
   proof_only(if is_candidate { remembered is none })
+}
+
+// A lookup is kept if nothing has overtaken it, so the law above isn't met by dropping them all.
+pub fn a_finished_lookup_is_kept(
+  edit cache: Cache,
+  query: Query,
+  existing: Set<Text>,
+) -> Resolution? {
+  claim if (old cache).path.start(query) succeeds { succeeds }
+  claim if succeeds {
+    result is some(kept)
+      and cache.get(query) == kept
+      and is_right(kept, cache.path, query, existing)
+  }
+
+  var pending = cache.start(query)
+  answer_all(edit pending.lookup, existing)
+  proof the_first_that_exists_wins(pending.lookup, existing)
+  prove cache.path.is_order_for(query, pending.lookup.order())
+  cache.remember(pending)
+}
+
+fn answer_all(edit lookup: Lookup, existing: Set<Text>) {
+  proved require lookup.requested().is_empty()
+
+  claim succeeds and lookup.is_true_of(existing) and lookup.resolution() is not none
+  claim lookup.order() == (old lookup).order()
+
+  while lookup.next_request() is some(location) {
+    invariant lookup.is_true_of(existing) and lookup.has_all_answers()
+    invariant lookup.order() == (old lookup).order()
+
+    lookup.answer(location, existing.has(location))
+  }
+}
+
+pub type Event =
+  | resolve(Query)
+  | start(Query)
+  | remember(Pending)
+  | forget(Query)
+  | change(Text, Change, Set<Text>)
+
+// All that a cache remembers stays true through any event, so it does through any run of them. A
+// change holds its location and kind, and what exists afterward.
+pub fn the_cache_stays_true(edit cache: Cache, existing: Set<Text>, event: Event) {
+  proved require is_true_of(cache, existing)
+  proved require if event is :remember(pending) { pending.lookup.is_true_of(existing) }
+  proved require if event is :change(location, change, after) {
+    every other: Text {
+      may_become(other, existing.has(other), after.has(other), tidy(location), change)
+    }
+  }
+
+  claim is_true_of(cache, if event is :change(_, _, after) { after } else { existing })
+
+  match event {
+    :resolve(query) => _ = a_cached_resolve_is_right(edit cache, query, existing)
+    :start(query) => _ = cache.start(query)
+    :remember(pending) => _ = cache.remember(pending)
+    :forget(query) => cache.forget(query)
+    :change(location, change, after) => {
+      spec earlier = cache
+      _ = report(edit cache, location, change)
+      prove every query: Query {
+        if cache.get(query) is some(kept) { kept.is_true_of(after) }
+      } by {
+        still_right(
+          entry_of(earlier, query),
+          entry_of(cache, query),
+          tidy(location),
+          change,
+          existing,
+          after,
+        )
+      }
+    }
+  }
 }

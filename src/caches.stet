@@ -51,6 +51,8 @@ pub fn Cache.new(take path: SearchPath) -> Cache { Cache { path, watchers: Watch
 
 // Returns the remembered result, or none if it's stale, pending or unknown.
 pub fn Cache.get(self, query: Query) -> read Resolution? {
+  claim (result is not none) == (@status(query) == :fresh)
+
   entry = try @entries.get(query)
   if entry.state is :fresh(resolution) { resolution } else { none }
 }
@@ -66,6 +68,8 @@ pub fn Cache.status(self, query: Query) -> Status {
 
 // Returns the lookups that are stale, and haven't been started again.
 pub fn Cache.stale(self) -> List<Query> {
+  claim every query: Query { result.has(query) == (@status(query) == :stale) }
+
   @entries.filter_map((query, entry) => if entry.state is :stale { query } else { none })
 }
 
@@ -94,6 +98,7 @@ pub fn Cache.resolve<E>(edit self, query: Query, exists: fn(Str) -> Bool fails E
 
 // Starts a lookup whose answers will come later, and drops any result that was remembered for it.
 pub fn Cache.start(edit self, query: Query) -> Pending fails BadQuery {
+  claim succeeds == (@path.start(query) succeeds)
   claim if succeeds {
     result.query == query
       and result.lookup.round is some(round)
@@ -156,6 +161,11 @@ pub fn Cache.changed(edit self, location: Str) -> List<Affected> {
 
 // Drops all that's kept for a lookup. Nothing else does, not even its going stale.
 pub fn Cache.forget(edit self, query: Query) {
+  claim @status(query) == :unknown
+  claim every other: Query {
+    other == query or identical(@entries.get(other), (old @entries).get(other))
+  }
+
   entry = @entries.swap_remove(query) else return
   for candidate in entry.candidates { @watchers.remove(query, candidate) }
 }

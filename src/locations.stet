@@ -37,6 +37,8 @@ pub fn tidy_name(name: Str) -> Text fails Flaw {
 // Returns a location without its empty and "." parts, or a final slash. So the top folder "/"
 // becomes "", to which `join` adds the slash again. A ".." stays, since it may follow a link.
 pub fn tidy(location: Str) -> Text {
+  claim never panics
+
   anchor = anchor_of(location)
   rest = parts_of(location.trim_prefix(anchor)).join("/")
   if not rest.is_empty() { return anchor + rest }
