@@ -137,7 +137,6 @@ internal fn Lookup.run<E>(edit self, exists: fn(Str) -> Bool fails E) -> Resolut
   }
 
   while @next_request() is some(location) {
-    invariant @order() == (old self).order()
     invariant if (old self).requested().is_empty() {
       every at, answer in @answers {
         if exists(@order()[at]) returns given { answer == given }

@@ -69,7 +69,6 @@ fn Watchers.around(self, place: Text) -> Set<Query> {
   var found = Set<Query>(), folder = ""
   for at, byte in place.bytes {
     invariant folder.size <= at and folder.bytes == place.bytes[..folder.size]
-    invariant folder.is_empty() or place.bytes[folder.size] == '/'
     invariant every query: Query {
       every location: Text {
         if @has(query, location)

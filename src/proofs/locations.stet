@@ -9,19 +9,6 @@ proof fn parts_are_within(text: [u8], byte: u8) {
   if end < text.size { parts_are_within(text[end + 1..], byte) }
 }
 
-proof fn parts_of_joined(parts: [[u8]]) {
-  require parts.size > 0, every part in parts { not part.has('/') }
-
-  claim parts.join("/").parts('/') == parts
-
-  last = parts[parts.size - 1]
-  parts_one(last, '/')
-  if parts.size > 1 {
-    parts_of_joined(parts[..parts.size - 1])
-    parts_join(parts[..parts.size - 1].join("/"), '/', last)
-  }
-}
-
 proof fn kept_parts_lead_down(name: [u8]) {
   require not name.has('\\'),
     not name.has(0),
@@ -32,7 +19,6 @@ proof fn kept_parts_lead_down(name: [u8]) {
 
   parts_are_within(name, '\\')
   parts_are_within(name, 0)
-  parts_of_joined(kept_parts(name))
 }
 
 // A suffix only lengthens the last part, which can't make ".." of it, since it wasn't "" or ".".
@@ -44,13 +30,7 @@ proof fn a_suffix_keeps_leading_down(path: [u8], suffix: [u8]) {
   end = path.find_or_end('/')
   if end < path.size {
     prove path == path[..end] + ['/'] + path[end + 1..]
-    parts_join(path[..end], '/', path[end + 1..])
     a_suffix_keeps_leading_down(path[end + 1..], suffix)
-    prove path + suffix == path[..end] + ['/'] + (path[end + 1..] + suffix)
-    parts_join(path[..end], '/', path[end + 1..] + suffix)
-  } else {
-    parts_one(path, '/')
-    parts_one(path + suffix, '/')
   }
 }
 
@@ -60,7 +40,6 @@ pub proof fn an_entry_is_an_ending(entry: [u8], suffix: [u8]) {
   claim is_ending(['/'] + entry + suffix)
 
   a_suffix_keeps_leading_down(entry, suffix)
-  prove (['/'] + entry + suffix)[1..] == entry + suffix
 }
 
 pub proof fn an_ending_keeps_leading_down(path: [u8], ending: [u8]) {
@@ -70,8 +49,5 @@ pub proof fn an_ending_keeps_leading_down(path: [u8], ending: [u8]) {
 
   (suffix, rest) = ending.cut('/')
   a_suffix_keeps_leading_down(path, suffix)
-  if rest is some(steps) {
-    prove path + ending == path + suffix + ['/'] + steps
-    parts_join(path + suffix, '/', steps)
-  }
+  if rest is some(steps) { parts_join(path + suffix, '/', steps) }
 }
