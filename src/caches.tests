@@ -14,6 +14,16 @@ test "a remembered lookup asks nothing" {
   expect cache.status(page) == :fresh and cache.status(Query { name: "other" }) == :unknown
 }
 
+test "a lookup that isn't remembered asks about each location once" {
+  var cache = Cache(SearchPath(["theme", "app", "theme/"])), asked = List<Text>()
+  _ = cache.resolve(page, location => {
+    asked.push(location)
+    false
+  })
+
+  expect asked == ["theme/page", "app/page"]
+}
+
 test "a copy that appears above the winner makes the lookup stale, until it's run again" {
   var cache = cache_with_page()
   expect cache.appeared(each("theme/page", "./theme//page")) == page_is_stale
@@ -116,6 +126,13 @@ test "a lookup that a change overtook isn't remembered, even once it's been star
   expect cache.remember(overtaken)?.winner() == "theme/page"
 }
 
+test "a lookup under way is still kept after a change elsewhere" {
+  var cache = Cache(SearchPath(["theme", "app"]))
+  pending = answered(edit cache, ["app/page"])
+  expect cache.appeared(each("theme/other", "theme/pages", "lib")).is_empty()
+  expect cache.remember(pending)?.winner() == "app/page"
+}
+
 test "a lookup is listed as stale only until it's started again" {
   var cache = cache_with_page()
   _ = cache.start(Query { name: "other" })
@@ -144,6 +161,7 @@ test "a lookup from another cache isn't kept if this one was told of other chang
   var other = Cache(SearchPath(["theme", "app"]))
   var cache = if each(false, true) { copy other } else { Cache(other.path) }
   if each(false, true) { _ = other.vanished(each("theme/page", "theme/other")) }
+  if each(false, true) { _ = other.appeared("theme/other") }
   early = answered(edit other, ["app/page"])
 
   _ = cache.appeared("theme/page")

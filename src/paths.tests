@@ -102,7 +102,8 @@ test "a suffix can't make a drive of a name" {
 }
 
 test "under a URL, a name is refused if a client or a server could read a .. part in it" {
-  root = each("https://h/site/views", "//h/views", "file:/srv", "file:///", "m://", "//")
+  root =
+    each("https://h/site/views", "//h/views", "file:/srv", "s3:/views", "file:///", "m://", "//")
   name = each(
     "%2e%2e/%2e%2e/secret",
     "a/.%2E",
@@ -116,6 +117,7 @@ test "under a URL, a name is refused if a client or a server could read a .. par
     "..#",
     "..;/a",
     ".. ",
+    "..{Char(u8(1))}",
     "..%00",
   )
 
