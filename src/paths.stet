@@ -84,6 +84,7 @@ pub fn SearchPath.new(
 // Returns every location that a name may refer to, with the most preferred first. One that can be
 // reached in several ways, as when roots overlap, is listed at its first place only.
 pub fn SearchPath.candidates(self, name: Str) -> List<Text> fails BadQuery {
+  claim succeeds == (@candidate_set(name) succeeds)
   claim if succeeds { result == first_of_each(@declared_order(name)) }
 
   // No name leads outside the roots.
@@ -96,6 +97,10 @@ pub fn SearchPath.candidates(self, name: Str) -> List<Text> fails BadQuery {
 
 // Starts a lookup, whose requests the caller then answers.
 pub fn SearchPath.start(self, query: Query) -> Lookup fails BadQuery {
+  claim succeeds
+    == (@candidates(query.name) succeeds
+      and if query.below is some(below) { @candidates(query.name).has(locations.tidy(below)) })
+
   claim if succeeds {
     result.requested().is_empty() and result.extent == query.extent
   }
