@@ -4,6 +4,8 @@
 - **What is "the declared order" across roots, aliases and suffixes?** Roots come first here, so any spelling in an earlier root beats every spelling in a later one. That lets a theme override `page.html` with `page.txt` or `page/index.html`.
 - **Does an alias replace a name, or add to it?** It replaces it. Every alias that matches gives a spelling, and the name stands for itself only if none matches.
 - **Is a lookup "affected" when only a shadowed copy comes or goes?** It's named, but with another effect than stale, since its winner still holds.
+- **May the package ask for a permission, to tell caches apart?** It asks for none, so rule 5 has one gap: a cache takes another's `Pending` for its own if both had been told of exactly the same changes, and had started as many lookups. A random id would close that, but every user of `Cache.start` would have to grant `Random`.
+- **Under a root that's a URL, is a name already encoded?** It's taken to be, and is left as it's written. One that could be read as having a ".." part is refused.
 
 ## Rules that must always hold
 1. I get the first candidate that exists, in the order that I declared, however my answers arrive.
@@ -17,12 +19,15 @@
 - An empty root is refused, since it's usually a variable that wasn't set. Write "." for the working folder. Having no roots is allowed, and finds nothing.
 - A root may have ".." parts, which are kept as they are, and may start like a URL or with "//host".
 - A name that starts with one letter and a colon counts as absolute, since Windows reads it as a drive.
+- Under the root ".", a name is also refused if a suffix makes it start like a drive.
 - A suffix can't have a slash. An entry name and both sides of an alias follow the rules for names.
-- If any alias that matches gives a spelling that's refused, the whole lookup is refused.
+- If any alias that matches gives a spelling that's refused, or any one root refuses a candidate, the whole lookup is refused.
 - `below` has to be one of the name's candidates, though it needn't exist.
 - Giving the same answer twice is accepted.
 - Queries are remembered as they're written, so "a" and "./a" are two lookups.
 - A stale lookup is named once, and stays stale until it's run again, even if the change is undone.
-- Where the cache can't know, it says stale: after any change at a candidate of a pending lookup, after a folder appears around a place that was tried, and after a folder vanishes with any copy in it, even a shadowed one.
+- Where the cache can't know, it says stale: after any change at, inside or around a candidate of a pending lookup, after a folder appears around a place that was tried, and after a folder vanishes with any copy in it, even a shadowed one. The same goes for a file that appears inside a place that was absent, or vanishes from inside a copy, even below the winner.
+- A file that appears inside a copy leaves that copy as it was. If a folder has taken a file's place, report that place too.
+- `remember` fails for a lookup that no cache started, or that has other candidates or another extent than its query.
 - `Cache.start` drops the result that was remembered for its query. Until it's remembered, the lookup is pending, and `stale()` doesn't list it.
 - The order of the lookups that a change or `stale()` names isn't promised.

@@ -43,7 +43,8 @@ Each root is searched in full before the next. Within a root, each spelling of t
 
 - **Suffixes.** With none, a name is tried as it's written. To try that among others, list `""`.
 - **Aliases.** A pattern matches the whole name, and may have one `*`, whose text replaces each `*` in the target. Every alias that matches gives a spelling, in order. The name stands for itself only if none matches, and a target isn't rewritten again.
-- **Names** are separated by `/`. One is refused if it's empty or absolute, or has a `..` part, a backslash or a NUL, before or after an alias. So a name from outside can't spell its way out of the roots, though a link inside them can still lead anywhere.
+- **Names** are separated by `/`. One is refused if it's empty or absolute, or has a `..` part, a backslash or a NUL, before or after an alias. So a name from outside can't spell its way out of the roots, though a link inside them can still lead anywhere, and so can a device name such as Windows' `NUL`.
+- **URLs.** If a root starts like one, as `https://host`, `file:/srv` and `//host` do, a name is also refused if a client or a server could read a `..` part in it, as in `%2e%2e` or `..%2f`. That doesn't cover a server that decodes twice. Names aren't encoded for you, so a `?` or a `#` ends the path. Any other root is taken to be a file path, so don't use its candidates as URLs.
 - **Locations** are compared as text, once `.` parts and spare slashes are dropped. So report a change in the terms of your roots: absolute if they are, and in the same case.
 
 ## Lookups
@@ -64,31 +65,48 @@ A `Resolution` has `winner()`, `absences()` (the places above the winner), `shad
 | Call | What it does |
 |-|-|
 | `resolve(query, exists)` | Returns the remembered result, or else runs the lookup and remembers it. |
-| `start(query)`, `remember(pending)` | The same in two halves. Answer `pending.lookup` in between. If a change overtook it, `remember` returns none, and you start again. |
+| `start(query)`, `remember(pending)` | The same in two halves. Answer `pending.lookup` in between. If a change overtook it, `remember` returns none, and you start again. Give it to the cache that started it. |
 | `appeared(location)`, `vanished(location)` | Reports a change to a file or a whole folder, and returns the lookups affected. |
 | `changed(location)` | The same, if you can't say what happened there. `changed(".")` covers everything. |
 | `get(query)`, `status(query)`, `stale()` | Reads what's remembered. A stale result is never returned. |
 | `forget(query)` | Drops a lookup. |
 
-An affected lookup's effect is `:stale` if its winner may have changed. It's `:shadows_changed` if one copy came or went below the winner, and then the remembered result is updated for you. A change visits only the lookups with a candidate at or inside that location.
+An affected lookup's effect is `:stale` if its winner may have changed. It's `:shadows_changed` if one copy came or went below the winner, and then the remembered result is updated for you. A change visits only the lookups with a candidate at, inside or around that location. A candidate may be a folder, so a file that appears inside an absent one, or vanishes from one that exists, makes the lookup stale.
 
-The cache keeps every lookup until you forget it, at about 6 KB for one with a dozen candidates, so forget the misses if names come from outside. A search path never changes: for new roots, make a new cache, and drop the old one's pending lookups.
+The cache keeps every lookup until you forget it. One with a dozen candidates takes about 4 KB, plus 50 times the size of its name. So if names come from outside, limit their size and forget the misses.
+
+A search path never changes: for new roots, make a new cache, and drop the old one's pending lookups. A cache doesn't keep another's `Pending` if the two had been told of different changes when they started it. If they'd been told of just the same ones, or of none, it can't tell that one from its own.
 
 ## What's proved
-The laws about several calls are in proved.stet.
+The laws about several calls are in proved.stet. Where one takes an `exists`, it's proved for a function that gives the same answer each time.
+
+**Candidates**
+- A name's candidates are in the order given above, with each at its first place only. That covers tidying names, aliases, suffixes and entry names.
+- Every candidate is one of your tidied roots followed by parts that aren't empty, `.` or `..`, and have no backslash or NUL. Under the root `.`, it doesn't start like a drive. This is about file paths: what a URL makes of it is only tested.
+- A declaration, a name or a `below` is refused only by the rules here and in NOTES.md. The proof takes the check of URLs and drives under a root as given.
+
+**Lookups**
 - If your answers are true, the winner is the first of a lookup's candidates that exists, in whatever order they arrive. Once every request is made and answered, there is a result.
-- No location is requested twice in a lookup.
-- A result has each candidate in order with its answer, up to the last or, with `:winner_only`, up to the winner. Its absences are exactly those above the winner, and its shadowed copies exactly the others that it found.
+- A `Lookup` never hands out the same request twice.
+- A result has each candidate in order with its answer, up to the last or, with `:winner_only`, at least up to the winner. Its absences are exactly those above the winner, and its shadowed copies exactly the others that it found.
 - A lookup below an override covers exactly the candidates after it, and never the override itself.
-- After you report a change, a remembered result that was true is either named as stale and no longer returned, or else is still true and has the same winner.
-- A started lookup isn't remembered after a change to one of its candidates or their folders, even if it has been started once more.
-- Nothing indexes out of range, and no arithmetic overflows but for a 64-bit count of started lookups.
+- `path.resolve` returns such a result for its query, with the answers that `exists` gave.
+
+**The cache**
+- If all that it remembers is true, `cache.resolve` returns a true result with the right winner for its query, whether or not it has to ask.
+- All that it remembers stays true through any run of `resolve`, `start`, `remember`, `forget` and reported changes. That supposes that a lookup's answers are true when you give it to `remember`, and that you report every change. A report covers its location, what's inside it, and the folders around it, which may come with what appears or go with what vanishes.
+- After you report a change, a remembered result that was true is either named as stale and no longer returned, or else is still true and has the same winner. `stale()` lists exactly the stale lookups.
+- A started lookup isn't remembered after a change at, inside or around one of its candidates, even if it has been started once more, or is put in the newer `Pending`. One that's answered with no change in between is kept.
+
+Nothing indexes out of range, and no arithmetic overflows but for a 64-bit count of started lookups.
 
 ## What's only tested
-- Which candidates a name has, and their order: tidying, aliases, suffixes and entry names. The proofs take these as given, as they do the tidying of a location that you pass in.
-- That no name leads outside the roots.
-- That the two `resolve` calls pass your answers on faithfully, and that the cache files each result under its own query.
-- That a change to a file leaves other lookups fresh, when `:shadows_changed` is reported, and longer interleavings of callers, changes and `forget`. tests/model.tests compares these with a plain model.
-- Size: test/large.stet runs a lookup of 200,000 candidates and a cache of 20,000 lookups, in about half a second.
+- Tidying a root, a `below` or a reported location, and that a candidate is already tidy. The proofs take the tidied text as given.
+- Which roots count as URLs, and that no name leads outside one. The check runs on every candidate, and the tests compare it with decoding and resolving the URL.
+- That the two `resolve` calls ask about each location once, and pass on a failure of `exists`.
+- That `:winner_only` stops at the winner.
+- That another cache's `Pending` isn't kept. It's told by a 64-bit checksum of the reported changes.
+- That a change to a file leaves other lookups fresh, when `:shadows_changed` is reported, and longer interleavings of pending lookups with changes and `forget`. tests/model.tests compares these with a plain model, with and without folders that count as existing.
+- Size: test/large.stet runs a lookup of 200,000 candidates, a cache of 20,000 lookups and 100 names of 8,000 parts, in about two seconds. The memory figures were measured by hand, and a test checks that a long name takes one key for each candidate.
 
 Four checks of the package's own bookkeeping run as it's used, and would panic on a bug.
