@@ -150,6 +150,17 @@ test "no name leads outside a URL, once it's decoded and resolved" {
   expect url.remove_dot_segments(decoded).starts_with("/views/")
 }
 
+test "beside a URL, the working folder's candidate can't be a URL of the name's choosing" {
+  name = each("file:/etc/passwd", "https:/evil.test/x", "https:evil.test", " data:text/html,x")
+  expect SearchPath([".", "https://h/views"]).candidates(name) fails :bad_name(name, :absolute)
+  expect SearchPath(["app", each(".", "https://h/views")]).candidates(name).size == 2
+}
+
+test "under a URL, a name can't hide a first slash behind what a client drops" {
+  name = "{each("\t", "\n", "\r\t")}/evil.test/x"
+  expect SearchPath([each("file:/", "file:///")]).candidates(name) fails :bad_name(name, :absolute)
+}
+
 test "resolve asks about each location once, even if roots repeat" {
   var asked = List<Text>()
   resolution = SearchPath(["theme", "app", "theme/"]).resolve(Query { name: "a" }, location => {
