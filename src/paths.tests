@@ -161,6 +161,23 @@ test "under a URL, a name can't hide a first slash behind what a client drops" {
   expect SearchPath([each("file:/", "file:///")]).candidates(name) fails :bad_name(name, :absolute)
 }
 
+// Returns the scheme and the host that a client would go to, or none if it reads no URL here.
+fn site_of(location: Str) -> (Text, Text?)? {
+  kept = location.trim().replace("\t", "")
+  parts = try url.parse(kept)
+  (try parts.normalized_scheme(), parts.normalized_host())
+}
+
+test "every candidate that reads as a URL has the scheme and the host of a root" {
+  root = each("https://h", "file:/", "file:///", "s3:/views")
+  var name = ""
+  for _ in 0..4 { name.add(each("", "ab", ":", "/", "\t", " ", "@")) }
+  candidates = SearchPath([".", "app", root]).candidates(name) catch _ { return }
+  for site in candidates.filter_map(candidate => site_of(candidate)) {
+    expect site == site_of(root)
+  }
+}
+
 test "resolve asks about each location once, even if roots repeat" {
   var asked = List<Text>()
   resolution = SearchPath(["theme", "app", "theme/"]).resolve(Query { name: "a" }, location => {
