@@ -19,7 +19,8 @@
 - An empty root is refused, since it's usually a variable that wasn't set. Write "." for the working folder. Having no roots is allowed, and finds nothing.
 - A root may have ".." parts, which are kept as they are, and may start like a URL or with "//host".
 - A name that starts with one letter and a colon counts as absolute, since Windows reads it as a drive.
-- Under the root ".", a name is also refused if a suffix makes it start like a drive.
+- Under the root ".", a name is also refused if a suffix makes it start like a drive. If another root is a URL, the same goes for a colon in its first part, as in "admin::users", unless an alias takes it out.
+- Under a URL, a name counts as absolute if only tabs and line breaks come before its first slash.
 - A suffix can't have a slash. An entry name and both sides of an alias follow the rules for names.
 - If any alias that matches gives a spelling that's refused, or any one root refuses a candidate, the whole lookup is refused.
 - `below` has to be one of the name's candidates, though it needn't exist.

@@ -44,7 +44,7 @@ Each root is searched in full before the next. Within a root, each spelling of t
 - **Suffixes.** With none, a name is tried as it's written. To try that among others, list `""`.
 - **Aliases.** A pattern matches the whole name, and may have one `*`, whose text replaces each `*` in the target. Every alias that matches gives a spelling, in order. The name stands for itself only if none matches, and a target isn't rewritten again.
 - **Names** are separated by `/`. One is refused if it's empty or absolute, or has a `..` part, a backslash or a NUL, before or after an alias. So a name from outside can't spell its way out of the roots, though a link inside them can still lead anywhere, and so can a device name such as Windows' `NUL`.
-- **URLs.** If a root starts like one, as `https://host`, `file:/srv` and `//host` do, a name is also refused if a client or a server could read a `..` part in it, as in `%2e%2e` or `..%2f`. That doesn't cover a server that decodes twice. Names aren't encoded for you, so a `?` or a `#` ends the path. Any other root is taken to be a file path, so don't use its candidates as URLs.
+- **URLs.** If a root starts like one, as `https://host`, `file:/srv` and `//host` do, a name is also refused if a client or a server could read a `..` part in it, as in `%2e%2e` or `..%2f`. That doesn't cover a server that decodes twice. Names aren't encoded for you, so a `?` or a `#` ends the path. If `.` is a root too, a name that starts like a URL is refused, since you couldn't tell that candidate from one. Any other root is taken to be a file path, so don't use its candidates as URLs.
 - **Locations** are compared as text, once `.` parts and spare slashes are dropped. So report a change in the terms of your roots: absolute if they are, and in the same case.
 
 ## Lookups
@@ -102,7 +102,7 @@ Nothing indexes out of range, and no arithmetic overflows but for a 64-bit count
 
 ## What's only tested
 - Tidying a root, a `below` or a reported location, and that a candidate is already tidy. The proofs take the tidied text as given.
-- Which roots count as URLs, and that no name leads outside one. The check runs on every candidate, and the tests compare it with decoding and resolving the URL.
+- Which roots count as URLs, and that no name leads outside one, or to another scheme or host. The check runs on every candidate, and the tests compare it with decoding and resolving the URL.
 - That the two `resolve` calls ask about each location once, and pass on a failure of `exists`.
 - That `:winner_only` stops at the winner.
 - That another cache's `Pending` isn't kept. It's told by a 64-bit checksum of the reported changes.

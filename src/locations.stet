@@ -50,11 +50,15 @@ pub fn join(folder: Str, name: Str) -> Text {
   if folder == "." { name } else { "{folder}/{name}" }
 }
 
-// Returns why a tidy name with its ending can't go under a tidy root. The ending has to be on,
-// since it may finish what the name began, as ":x" does "c", or "e%2e" does "%2".
-pub fn flaw_under(root: Str, tail: Str) -> Flaw? {
-  if root == "." and starts_with_drive(tail) { return :absolute }
-  if is_url(root) and climbs_as_url(tail) { :parent_part } else { none }
+// Returns why a tidy name with its ending can't go under one of some tidy roots. The ending has to
+// be on, since it may finish what the name began, as ":x" does "c", or "e%2e" does "%2".
+pub fn flaw_under(root: Str, roots: [Text], tail: Str) -> Flaw? {
+  if is_url(root) { return flaw_in_url(tail) }
+  if root != "." { return none }
+
+  // The tail is the whole candidate, and a caller with a URL for a root fetches any that's a URL.
+  would_be_fetched = is_url(tail) and roots.any(other => is_url(other))
+  if would_be_fetched or starts_with_drive(tail) { :absolute } else { none }
 }
 
 // Whether a tidy location is at some depth in a tidy folder. Everything counts as being in ".",
@@ -73,18 +77,20 @@ pub fn has_forbidden_character(text: Str) -> Bool { text.has('\\') or text.has(0
 
 fn starts_with_drive(name: Str) -> Bool { name.bytes is [letter, ':', ..] and letter.is_letter() }
 
-// Whether a tidy root starts like "https://host", "file:/srv" or "//host", and not like "C:/srv".
+// Whether tidy text starts like "https://host", "file:/srv" or "//host", and not like "C:/srv".
 fn is_url(root: Str) -> Bool {
   (first, _) = root.cut('/')
   (first.size > 2 and first.has(':')) or root.contains("//") or root.ends_with("/")
 }
 
-// Whether a client or a server may read a ".." part here. A client drops tabs and line breaks,
+// Returns the flaw that a client or a server may read here. A client drops tabs and line breaks,
 // and reads "%2e" as a dot. A server may decode slashes too.
-fn climbs_as_url(path: Str) -> Bool {
+fn flaw_in_url(path: Str) -> Flaw? {
   kept = path.lower_ascii().replace("\t", "").replace("\n", "").replace("\r", "")
+  if kept.starts_with("/") { return :absolute }
   decoded = kept.replace("%2e", ".").replace("%2f", "/").replace("%5c", "/")
-  decoded.split('/').any(part => part.starts_with("..") and may_end_part(part.get(2)))
+  climbs = decoded.split('/').any(part => part.starts_with("..") and may_end_part(part.get(2)))
+  if climbs { :parent_part } else { none }
 }
 
 // A client drops final spaces and controls, "?" and "#" end a path, and some servers end a part at

@@ -156,7 +156,7 @@ fn SearchPath.candidate_set(self, name: Str) -> Set<Text> {
   claim if succeeds { @accepts(name) }
   claim if @tails(name) returns tails {
     succeeds == every root in @roots {
-      every tail in tails { locations.flaw_under(root, tail) is none }
+      every tail in tails { locations.flaw_under(root, @roots, tail) is none }
     }
   }
 
@@ -170,7 +170,7 @@ fn SearchPath.candidate_set(self, name: Str) -> Set<Text> {
         places(@roots[..done], @tails_of(name)) + under(root, @tails_of(name)[..at])
       )
 
-      found.put(place_under(root, tail))
+      found.put(place_under(root, @roots, tail))
     }
   }
 
@@ -196,10 +196,10 @@ fn SearchPath.tails(self, name: Str) -> List<Text> {
   tails
 }
 
-fn place_under(root: Text, tail: Text) -> Text {
+fn place_under(root: Text, roots: [Text], tail: Text) -> Text {
   claim if succeeds and leads_down(tail) { is_under(result, root) }
 
-  if locations.flaw_under(root, tail) is some(flaw) { fail BadQuery.bad_name(tail, flaw) }
+  if locations.flaw_under(root, roots, tail) is some(flaw) { fail BadQuery.bad_name(tail, flaw) }
   locations.join(root, tail)
 }
 
