@@ -206,6 +206,12 @@ test "a folder that appears may bring copies, or replace one that had them" {
   expect cache.appeared(each("theme", "app")) == page_is_stale
 }
 
+test "a folder that takes the winner's place may not count as a copy" {
+  var cache = cache_with_page()
+  expect cache.appeared("app/page") == page_is_stale
+  expect cache.resolve(page, location => location == "base/page").winner() == "base/page"
+}
+
 test "a change of an unknown kind makes each lookup that tried there stale" {
   var cache = cache_with_page()
   expect cache.changed("app/other").is_empty()
