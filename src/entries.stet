@@ -103,7 +103,8 @@ pub spec fn may_become(
   change: Change,
 ) -> Bool {
   if location == place {
-    change == :unknown or exists == (change == :appeared)
+    // What appears in a copy's place may be a folder, which the caller needn't count.
+    change == :unknown or exists == (change == :appeared) or (change == :appeared and existed)
   } else if is_inside(location, place) {
     change != :vanished or existed or not exists
   } else if is_inside(place, location) {

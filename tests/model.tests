@@ -147,6 +147,13 @@ fn World.replace_folder(edit self, folder: Text, contents: [Text], is_known: Boo
   }
 }
 
+// Puts a folder in a file's place, and reports only the folder.
+fn World.replace_file(edit self, location: Text) {
+  @files.retain(file => file != location and not file.starts_with("{location}/"))
+  @files.add("{location}/other")
+  _ = @cache.appeared(location)
+}
+
 // Has one caller read more answers from the disk, deliver some, and finish if it can.
 fn World.advance(edit self, at: Size, reads: u8, deliveries: [u8]) {
   edit caller = @callers[at]
@@ -168,13 +175,14 @@ fn World.advance(edit self, at: Size, reads: u8, deliveries: [u8]) {
   if @cache.remember(pending) is some(resolution) { @expect_true(pending.query, resolution) }
 }
 
-// Each number picks among the queries, their candidates or the callers.
+// Each number picks among the queries, their candidates, the files or the callers.
 type Step =
   | resolve(u8)
   | start(u8)
   | advance(u8, u8, [u8; 16])
   | forget(u8)
   | toggle_file(u8, u8)
+  | replace_file(u8)
   | replace_folder(Root, Name?, Bool)
 
 fn World.query(self, pick: u8) -> Query { @queries[Int(pick) % @queries.size] }
@@ -193,6 +201,9 @@ fn World.step(edit self, step: Step) {
     :toggle_file(pick, place) => {
       places = @setup.plain_candidates(Query { name: @query(pick).name })
       @toggle_file(places[Int(place) % places.size])
+    }
+    :replace_file(pick) => if not @files.is_empty() {
+      @replace_file(@files.key_at(Int(pick) % @files.size))
     }
     :replace_folder(root, name, is_known) => {
       contents: List<Text> = if name is some(inside) { [inside.text] } else { [] }
