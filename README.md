@@ -71,7 +71,9 @@ A `Resolution` has `winner()`, `absences()` (the places above the winner), `shad
 | `get(query)`, `status(query)`, `stale()` | Reads what's remembered. A stale result is never returned. |
 | `forget(query)` | Drops a lookup. |
 
-An affected lookup's effect is `:stale` if its winner may have changed. It's `:shadows_changed` if one copy came or went below the winner, and then the remembered result is updated for you. A change visits only the lookups with a candidate at, inside or around that location. A candidate may be a folder, so a file that appears inside an absent one, or vanishes from one that exists, makes the lookup stale.
+An affected lookup's effect is `:stale` if its winner may have changed. It's `:shadows_changed` if one copy came or went below the winner, and then the remembered result is updated for you. A change visits only the lookups with a candidate at, inside or around that location. A candidate may be a folder, so a file that appears inside an absent one, or vanishes from one that exists, makes the lookup stale. So does anything that appears in a copy's place.
+
+At an absent candidate below the winner, `appeared` is taken as your word that it now exists. So if you answer false for folders, report a new one with `changed`, or it may be listed as a shadowed copy.
 
 The cache keeps every lookup until you forget it. One with a dozen candidates takes about 4 KB, plus 50 times the size of its name. So if names come from outside, limit their size and forget the misses.
 

@@ -58,9 +58,9 @@ test "a change below the winner only updates the shadowed copies" {
   expect cache.get(page)?.winner() == "app/page" and cache.get(page)?.shadowed() == ["vendor/page"]
 }
 
-test "a change elsewhere, or one that's already known, affects nothing" {
+test "a change elsewhere, or an absence that's already known, affects nothing" {
   var cache = cache_with_page()
-  expect cache.appeared(each("theme/other", "theme/pages", "app/page", "base/page")).is_empty()
+  expect cache.appeared(each("theme/other", "theme/pages")).is_empty()
   expect cache.vanished("theme/page").is_empty() and cache.status(page) == :fresh
 }
 
@@ -206,9 +206,9 @@ test "a folder that appears may bring copies, or replace one that had them" {
   expect cache.appeared(each("theme", "app")) == page_is_stale
 }
 
-test "a folder that takes the winner's place may not count as a copy" {
+test "a folder that takes a copy's place may not count as one" {
   var cache = cache_with_page()
-  expect cache.appeared("app/page") == page_is_stale
+  expect cache.appeared(each("app/page", "base/page")) == page_is_stale
   expect cache.resolve(page, location => location == "base/page").winner() == "base/page"
 }
 

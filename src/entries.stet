@@ -54,8 +54,8 @@ fn is_in_doubt(probe: Probe, place: Text, change: Change) -> Bool {
   holds_place = is_inside(place, probe.location)
   is_in_place = is_inside(probe.location, place)
   match change {
-    // A folder may take another's place, so it can remove copies as well as bring them.
-    :appeared => is_in_place or (holds_place and not probe.exists)
+    // A folder may take a file's place or another's, so it can remove copies as well as bring them.
+    :appeared => is_in_place or if probe.exists { probe.location == place } else { holds_place }
     :vanished => probe.exists and (is_in_place or holds_place)
     :unknown => overlap(probe.location, place)
   }

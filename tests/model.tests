@@ -113,11 +113,12 @@ fn World.toggle_file(edit self, location: Text) {
   if not is_new { @files.swap_remove(location) }
   is_there = is_present(location, @files, @setup)
 
-  // The cache can't know whether a folder came or went with the file.
+  // The cache can't know whether a folder came or went with the file, or has taken a copy's place.
   is_folder_in_doubt = remembered.map(query => {
     resolution = @cache.get(query) else panic("it's fresh")
     resolution.tried.any(
-      probe => location.starts_with("{probe.location}/") and probe.exists != is_there
+      probe => (location.starts_with("{probe.location}/") and probe.exists != is_there)
+        or (location == probe.location and probe.exists and is_there)
     )
   })
 
