@@ -246,3 +246,23 @@ test "a change inside a candidate reaches a lookup that's under way, or may be o
   expect cache.changed(each("theme/page/x", "app/page/x")) == page_is_stale
   expect cache.remember(pending) is none
 }
+
+test "a change is noticed though a slash was doubled at the top of its location" {
+  (root, location) = each(
+    ("/", "//page"),
+    ("C:/", "C://page"),
+    ("C://srv", "C:/srv/page"),
+    ("//srv/app", "/srv/app/page"),
+    ("memory://", "memory:///page"),
+    ("file:///srv", "file:/srv/page"),
+  )
+
+  var cache = Cache(SearchPath([root]))
+  _ = cache.resolve(page, _ => true)
+  expect cache.vanished(location) == page_is_stale
+}
+
+test "a change to a folder that the working folder is in reaches relative roots" {
+  var cache = cache_with_page()
+  expect cache.changed(each("..", "./../../", "/")) == page_is_stale
+}
