@@ -28,6 +28,7 @@
 - Queries are remembered as they're written, so "a" and "./a" are two lookups.
 - A stale lookup is named once, and stays stale until it's run again, even if the change is undone.
 - Where the cache can't know, it says stale: after any change at, inside or around a candidate of a pending lookup, after a folder appears around a place that was tried, and after a folder vanishes with any copy in it, even a shadowed one. The same goes for a file that appears inside a place that was absent, or vanishes from inside a copy, even below the winner.
+- A change also makes a lookup stale if it would be near a candidate with more or fewer slashes at the top, as "//page" is to "/page", or "C://a" to "C:/a". One at "/", "..", "../.." and so on makes every lookup with a candidate stale, since the working folder is in there.
 - A file that appears inside a copy leaves that copy as it was. If a folder has taken a file's place, report that place too.
 - `remember` fails for a lookup that no cache started, or that has other candidates or another extent than its query.
 - `Cache.start` drops the result that was remembered for its query. Until it's remembered, the lookup is pending, and `stale()` doesn't list it.

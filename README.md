@@ -45,7 +45,7 @@ Each root is searched in full before the next. Within a root, each spelling of t
 - **Aliases.** A pattern matches the whole name, and may have one `*`, whose text replaces each `*` in the target. Every alias that matches gives a spelling, in order. The name stands for itself only if none matches, and a target isn't rewritten again.
 - **Names** are separated by `/`. One is refused if it's empty or absolute, or has a `..` part, a backslash or a NUL, before or after an alias. So a name from outside can't spell its way out of the roots, though a link inside them can still lead anywhere, and so can a device name such as Windows' `NUL`.
 - **URLs.** If a root starts like one, as `https://host`, `file:/srv` and `//host` do, a name is also refused if a client or a server could read a `..` part in it, as in `%2e%2e` or `..%2f`. That doesn't cover a server that decodes twice. Names aren't encoded for you, so a `?` or a `#` ends the path. If `.` is a root too, a name that starts like a URL is refused, since you couldn't tell that candidate from one. Any other root is taken to be a file path, so don't use its candidates as URLs.
-- **Locations** are compared as text, once `.` parts and spare slashes are dropped. So report a change in the terms of your roots: absolute if they are, and in the same case.
+- **Locations** are compared as text, once `.` parts and spare slashes are dropped. So report a change in the terms of your roots: absolute if they are, in the same case, with the same `..` parts and escapes, and with `/` between parts, even on Windows. A backslash is ordinary text here, so write your roots with `/` too.
 
 ## Lookups
 A `Query` has a `name`, and may have `below` and `extent`. With `extent: :winner_only`, the lookup stops at its winner, which saves requests but finds no shadowed copies. You decide what counts as existing, so if only files will do, answer false for a folder.

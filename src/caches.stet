@@ -197,8 +197,11 @@ fn Cache.report(edit self, place: Text, change: Change) -> List<Affected> {
 
   @history = xxh.xxh64(place, xxh.xxh64(change.name, @history))
 
+  others = locations.other_readings(place)
+  var watching = @watchers.near(place)
+  for other in others { watching.add_all(@watchers.near(other)) }
+
   var affected = List<Affected>()
-  watching = @watchers.near(place)
   for query in watching {
     invariant identical(@watchers, old @watchers) and @last_round == old @last_round
     invariant every other: Query { @entries.has(other) == (old @entries).has(other) }
@@ -218,7 +221,9 @@ fn Cache.report(edit self, place: Text, change: Change) -> List<Affected> {
     }
 
     edit entry = @entries.get(query) else panic("each watcher has an entry")
-    if entry.apply(place, change) is some(effect) { affected.push(Affected { query, effect }) }
+    if entry.apply(place, change, others) is some(effect) {
+      affected.push(Affected { query, effect })
+    }
   }
 
   affected

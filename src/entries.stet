@@ -17,23 +17,30 @@ pub type State = pending(Round) | fresh(Resolution) | stale
 
 pub data Entry { candidates: List<Text>, state: State }
 
-// Applies a change at a tidy location. Returns none if it makes no difference.
-pub fn Entry.apply(edit self, place: Text, change: Change) -> Effect? {
+// Applies a change at a tidy location, which may also have reached some others. Returns none if it
+// makes no difference.
+pub fn Entry.apply(edit self, place: Text, change: Change, others: [Text]) -> Effect? {
   claim @candidates == old @candidates
   claim if (old self).is_sound() { @is_sound() }
   claim if (old self).is_sound() { @follows(old self, place, change) }
   claim (result is none) == (@state == old @state)
   claim (result == :stale) == (@state is :stale and old @state is not :stale)
 
+  may_be_reached = others.any(other => @overlaps(other))
   effect: Effect? = match edit @state {
-    // There's no telling whether an answer that's on its way is older or newer than the change.
-    :pending(_) => if @candidates.any(location => overlap(location, place)) { :stale } else { none }
-    :fresh(resolution) => update(edit resolution, place, change)
     :stale => none
+    _ if may_be_reached => :stale
+    // There's no telling whether an answer that's on its way is older or newer than the change.
+    :pending(_) => if @overlaps(place) { :stale } else { none }
+    :fresh(resolution) => update(edit resolution, place, change)
   }
 
   if effect == :stale { @state = :stale }
   effect
+}
+
+fn Entry.overlaps(self, place: Text) -> Bool {
+  @candidates.any(location => overlap(location, place))
 }
 
 fn update(edit resolution: Resolution, place: Text, change: Change) -> Effect? {

@@ -45,6 +45,18 @@ pub fn tidy(location: Str) -> Text {
   if anchor.is_empty() { "." } else { anchor.trim_suffix("/") }
 }
 
+// Returns the other tidy locations that a change at this one may reach, though their text differs.
+pub fn other_readings(place: Text) -> List<Text> {
+  // The working folder is somewhere in ".." and in "/".
+  if place != "." and parts_of(place).all(part => part == "..") { return ["."] }
+
+  // `tidy` has to keep the slashes of "//host" and "file://host", but one may be a spare.
+  (top, rest) = place.cut('/')
+  if not top.is_empty() and not top.ends_with(":") { return [] }
+  steps = (rest else "").trim_chars("/")
+  ["/", "//", "///"].map(slashes => tidy("{top}{slashes}{steps}")).filter(other => other != place)
+}
+
 // Takes a tidy folder and a tidy name, and returns a tidy location.
 pub fn join(folder: Str, name: Str) -> Text {
   if folder == "." { name } else { "{folder}/{name}" }

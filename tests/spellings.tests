@@ -34,3 +34,12 @@ test "a change is noticed at every folder above a relative root" {
     if each(false, true) { slashes() } else { "./{"../".repeat(depth + each(0..3))}" },
   )
 }
+
+test "under any kind of root, a change elsewhere or below the winner leaves a lookup fresh" {
+  top = each("", "../", "/", "//host/", "C:/", "file:///", "https://host/")
+  var cache = Cache(SearchPath(["{top}theme", "{top}app"]))
+  _ = cache.resolve(page, _ => true)
+  expect cache.changed(each("{top}lib", "{top}app/other", "../../app", "D:/app", "//other/app"))
+    .is_empty()
+  expect cache.vanished("{top}app/page") == [Affected { query: page, effect: :shadows_changed }]
+}
