@@ -1,5 +1,7 @@
 // Runs sizes at which any step that scanned every candidate, or every lookup, would take minutes.
 
+import tasks
+
 import searchpath { Alias, Cache, Query, SearchPath }
 
 fn check(holds: Bool, what: Str) {
@@ -60,8 +62,19 @@ fn long_names() {
   check(cache.appeared("app/a.txt" + "/a".repeat(500_000)).size == 1, "a long location is followed")
 }
 
+// This takes a hundredth of a second, and a minute if the time goes by the square of the size.
+fn a_change_at_a_huge_name() {
+  name = "a/".repeat(500_000) + "x"
+  tasks.isolated(limits: tasks.Limits { cpu: :total(5s) }, () => {
+    var cache = Cache(SearchPath(["theme", "app"], suffixes: ["", ".txt"]))
+    _ = cache.resolve(Query { name }, _ => false)
+    check(cache.appeared("app/{name}").size == 1, "its file affects it")
+  })
+}
+
 fn main() {
   one_long_lookup()
   many_remembered_lookups()
   long_names()
+  a_change_at_a_huge_name()
 }
