@@ -72,9 +72,34 @@ fn a_change_at_a_huge_name() {
   })
 }
 
+// Takes a name through every call, with changes at it, above it, inside it and just beside it.
+fn use_in_every_way(name: Text) {
+  path =
+    SearchPath(["/theme", "https://h/app"], [Alias { pattern: "*", target: "*" }], ["", ".txt"])
+  var cache = Cache(path)
+  [top, next, ..] = path.candidates(name) else panic("there are four candidates")
+  query = Query { name, below: top }
+  for location in [next, "{next.cut_last('/').0}", "{next}/{name}"] {
+    _ = cache.start(query)
+    check(cache.vanished(location).size == 1, "a change overtakes a huge name")
+    _ = cache.resolve(query, _ => false)
+    check(cache.appeared("{next}x/{name}").is_empty(), "a change beside it affects nothing")
+    check(cache.changed(location).size == 1, "a change makes it stale")
+    cache.forget(query)
+  }
+}
+
+fn huge_names_of_every_shape() {
+  for piece in ["a", "a/", "é/", "a//", "./", "%2f", "..a/"] {
+    name = piece.repeat(300_000) + "x"
+    tasks.isolated(limits: tasks.Limits { cpu: :total(15s) }, () => use_in_every_way(name))
+  }
+}
+
 fn main() {
   one_long_lookup()
   many_remembered_lookups()
   long_names()
+  huge_names_of_every_shape()
   a_change_at_a_huge_name()
 }
