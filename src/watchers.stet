@@ -65,26 +65,42 @@ fn Watchers.around(self, place: Text) -> Set<Query> {
     }
   }
 
-  // The folder grows in place, since a copy of each would take time by the square of the size.
-  var found = Set<Query>(), folder = ""
-  for at, byte in place.bytes {
-    invariant folder.size <= at and folder.bytes == place.bytes[..folder.size]
+  // Looking up every folder would take time by the square of the size. So this goes upward, and
+  // skips the folders that sort between one and the candidate before it.
+  var found = Set<Query>(), limit = place.size
+  while place.bytes[..limit].find_last('/') is some(end) {
+    invariant 0 <= limit <= place.size
     invariant every query: Query {
       every location: Text {
         if @has(query, location)
-            and location.size < at
+            and location.size >= limit
             and place.bytes.starts_with(location.bytes + ['/']) {
           found.has(query)
         }
       }
     }
 
-    if byte != '/' { continue }
-    folder.add(place[folder.size..at])
+    decreases limit
+
+    folder: Text = place[..end]
     if @by_candidate.get(folder) is some(watching) { found.add_all(watching) }
+    limit = min(end, @longest_start_of(folder) + 1)
   }
 
   found
+}
+
+// Returns a size that's at least that of any shorter candidate with which a folder starts.
+fn Watchers.longest_start_of(self, folder: Text) -> Size {
+  claim every location: Text {
+    if @by_candidate.has(location) and location != folder and folder.bytes.starts_with(location) {
+      location.size <= result
+    }
+  }
+
+  var earlier = @by_candidate.iter().less_than(folder).descending()
+  nearest = earlier.next() else return 0
+  nearest.key.bytes.common_prefix(folder.bytes).size
 }
 
 fn Watchers.starting_with(self, prefix: Text) -> Set<Query> {

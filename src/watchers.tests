@@ -34,3 +34,14 @@ test "a name of many parts takes one key, and not one for each folder" {
   expect watchers.by_candidate.keys() == [candidate]
   expect watchers.near("app" + "/a".repeat(each(0, 1, 4_000, 8_000))).keys() == [first]
 }
+
+test "a location finds just the candidates that it overlaps, whatever sorts between them" {
+  all: List<Text> = ["a", "a.b", "a/a", "a/b", "a/b.c", "a/b/è", "a/b/é", "a/b/é/d"]
+  candidates = all.filter(_ => each(false, true))
+  var watchers = Watchers()
+  for name in candidates { watchers.add(Query { name }, name) }
+  for place in all {
+    overlapping = candidates.filter(candidate => overlap(candidate, place))
+    expect watchers.near(place) == Set.of(overlapping.map(name => Query { name }))
+  }
+}
