@@ -199,7 +199,13 @@ fn Cache.report(edit self, place: Text, change: Change) -> List<Affected> {
 
   others = locations.other_readings(place)
   var watching = @watchers.near(place)
-  for other in others { watching.add_all(@watchers.near(other)) }
+  for other in others {
+    invariant every query, entry in @entries {
+      if entry.is_near(place) { watching.has(query) }
+    }
+
+    watching.add_all(@watchers.near(other))
+  }
 
   var affected = List<Affected>()
   for query in watching {
