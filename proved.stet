@@ -248,6 +248,13 @@ pub fn the_cache_stays_true(edit cache: Cache, existing: Set<Text>, event: Event
 
   claim is_true_of(cache, if event is :change(_, _, after) { after } else { existing })
 
+  // A caller who holds a winner hears of changes only while the cache knows of its lookup.
+  claim every query: Query {
+    if (old cache).status(query) != :unknown and cache.status(query) == :unknown {
+      event is :forget(forgotten) and forgotten == query
+    }
+  }
+
   match event {
     :resolve(query) => _ = a_cached_resolve_is_right(edit cache, query, existing)
     :start(query) => _ = cache.start(query)

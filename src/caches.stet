@@ -47,7 +47,11 @@ pub type Cache {
     every candidate in entry.candidates { @watchers.has(query, candidate) }
   }
 
-pub fn Cache.new(take path: SearchPath) -> Cache { Cache { path, watchers: Watchers() } }
+pub fn Cache.new(take path: SearchPath) -> Cache {
+  claim every query: Query { result.status(query) == :unknown }
+
+  Cache { path, watchers: Watchers() }
+}
 
 // Returns the remembered result, or none if it's stale, pending or unknown.
 pub fn Cache.get(self, query: Query) -> read Resolution? {
@@ -107,6 +111,11 @@ pub fn Cache.start(edit self, query: Query) -> Pending fails BadQuery {
       and if (old self).status(query) != :pending { round.number > old @last_round }
   }
 
+  claim if fails { identical(self, old self) }
+  claim every other: Query {
+    other == query or identical(@entries.get(other), (old @entries).get(other))
+  }
+
   var lookup = @path.start(query)
 
   // Callers who start the same lookup share a round, or each retry would cancel the others.
@@ -129,6 +138,11 @@ pub fn Cache.remember(edit self, pending: Pending) -> Resolution? fails BadLooku
   claim identical(@entries, old @entries)
     or (pending.lookup.round is some(round)
       and entry_of(old self, pending.query).state == :pending(round))
+
+  claim @entries.has(pending.query) == (old @entries).has(pending.query)
+  claim every other: Query {
+    other == pending.query or identical(@entries.get(other), (old @entries).get(other))
+  }
 
   resolution = pending.lookup.resolution() else fail :unfinished
   round = pending.lookup.round else fail :other_candidates
