@@ -55,6 +55,11 @@ pub fn Lookup.next_request(edit self) -> Text? {
     == (old self).requested() + if result is some(location) { [location] } else { [] }
   claim @order() == (old self).order()
 
+  // A request is held back only once a copy is known and the winner is all that's wanted.
+  claim (result is none)
+    == ((old self).requested().size == @order().size
+      or (@extent == :winner_only and any answer in old @answers { answer == true }))
+
   at = @answers.size
   if at >= @needed() { return none }
   @answers.push(none)
@@ -105,6 +110,12 @@ pub fn Lookup.answer(edit self, location: Str, exists: Bool) fails BadAnswer {
 
 // Returns the winner as soon as no outstanding answer could change it.
 pub fn Lookup.verdict(self) -> Verdict {
+  // It's undecided just if the first candidate that isn't known to be absent has no answer.
+  claim (result == :undecided) == any at in 0..@order().size {
+    (at >= @answers.size or @answers[at] is none)
+      and every above in 0..at { above < @answers.size and @answers[above] == false }
+  }
+
   if @first_copy is some(at) and at < @settled { return :found(@candidates.key_at(at)) }
   if @settled == @candidates.size { :missing } else { :undecided }
 }
