@@ -151,6 +151,17 @@ test "two callers who start the same lookup both get a result" {
   expect cache.remember(second)?.shadowed() == ["app/page"]
 }
 
+test "a lookup under way is still kept after others are started, finished and forgotten" {
+  var cache = Cache(SearchPath(["theme", "app"]))
+  pending = answered(edit cache, ["app/page"])
+  other = each(Query { name: "other" }, Query { ..page, extent: :winner_only })
+  _ = cache.start(other)
+  _ = cache.resolve(other, location => location == "app/page")
+  cache.forget(other)
+  expect cache.remember(pending)?.winner() == "app/page"
+  expect cache.vanished("app/page") == page_is_stale
+}
+
 test "a lookup over another search path is refused" {
   var cache = Cache(SearchPath(["theme"])), other = Cache(SearchPath(["app"]))
   _ = cache.start(page)
