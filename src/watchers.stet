@@ -69,7 +69,6 @@ fn Watchers.around(self, place: Text) -> Set<Query> {
   // skips the folders that sort between one and the candidate before it.
   var found = Set<Query>(), limit = place.size
   while place.bytes[..limit].find_last('/') is some(end) {
-    invariant 0 <= limit <= place.size
     invariant every query: Query {
       every location: Text {
         if @has(query, location)
