@@ -157,7 +157,8 @@ pub fn Cache.remember(edit self, pending: Pending) -> Resolution? fails BadLooku
 }
 
 // Reports that a location now exists, and returns the lookups that this affects. One that's
-// stale already isn't named again. The location may be a folder that candidates are in.
+// stale already isn't named again. The location may be a folder that candidates are in, but if
+// folders don't count as existing, report one with `changed`.
 pub fn Cache.appeared(edit self, location: Str) -> List<Affected> {
   @report(locations.tidy(location), :appeared)
 }
