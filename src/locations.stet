@@ -90,9 +90,9 @@ pub fn has_forbidden_character(text: Str) -> Bool { text.has('\\') or text.has(0
 fn starts_with_drive(name: Str) -> Bool { name.bytes is [letter, ':', ..] and letter.is_letter() }
 
 // Whether tidy text starts like "https://host", "file:/srv" or "//host", and not like "C:/srv".
-fn is_url(root: Str) -> Bool {
-  (first, _) = root.cut('/')
-  (first.size > 2 and first.has(':')) or root.contains("//") or root.ends_with("/")
+fn is_url(location: Str) -> Bool {
+  (first, _) = location.cut('/')
+  (first.size > 2 and first.has(':')) or location.contains("//") or location.ends_with("/")
 }
 
 // Returns the flaw that a client or a server may read here. A client drops tabs and line breaks,
