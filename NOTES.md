@@ -1,12 +1,7 @@
 # Notes
 
 ## Open questions about the spec
-- **What is "the declared order" across roots, aliases and suffixes?** Roots come first here, so any spelling in an earlier root beats every spelling in a later one. That lets a theme override `page.html` with `page.txt` or `page/index.html`.
-- **Does an alias replace a name, or add to it?** It replaces it. Every alias that matches gives a spelling, and the name stands for itself only if none matches.
-- **Is a lookup "affected" when only a shadowed copy comes or goes?** It's named, but with another effect than stale, since its winner still holds.
-- **May the package ask for a permission, to tell caches apart?** It asks for none, so rule 5 has one gap: a cache takes another's `Pending` for its own if both had been told of exactly the same changes, and had started as many lookups. So if a cache is replaced while its first lookups are under way, the new one may keep a winner from before a change that only the old one was told of. Two new caches are equal values, so closing that takes an id: a random one, for which every user would have to grant `Random`, or one that the caller gives `Cache.new`.
 - **Under a root that's a URL, is a name already encoded?** It's taken to be, and is left as it's written. One that could be read as having a ".." part is refused. So "mod.js?v=2" works, but "secret.env#" gets past every suffix, and all its candidates under that root are one file. And a change to "page" doesn't reach a lookup of "%70age". The package could encode each name instead, which would end all three.
-- **Should `appeared` be believed, below the winner?** It is, so that the result can be updated without asking. But if folders don't count, a new one that's reported that way is listed as a shadowed copy, against rule 3, and has to be reported with `changed`. The alternative is to make the lookup stale whenever a candidate appears.
 - **Does a backslash separate the parts of a root or a reported location?** It doesn't, so under the root `C:\app` a change at `C:\app\page` is missed. Reading it as a slash would suit Windows, and misread a folder elsewhere that has one in its name.
 - **Is a stale lookup still stale once it's been started again?** It's pending, so if its caller gives up, `stale()` doesn't list it until the next change near it. A failed `resolve` does leave it stale. The alternative is to list it until it's remembered, and have callers skip those under way.
 
@@ -19,6 +14,10 @@
 6. No name, however it's written, leads outside my roots.
 
 ## Other rules
+- Roots outrank aliases and suffixes: any spelling in an earlier root beats every spelling in a later one.
+- An alias replaces a name, which stands for itself only if no alias matches.
+- A copy that comes or goes below the winner is `shadows_changed`, and `appeared` is believed at an absent candidate there.
+- The package asks for no permission, and a cache takes no id. So a `Pending` has to go back to the cache that started it.
 - An empty root is refused, since it's usually a variable that wasn't set. Write "." for the working folder. Having no roots is allowed, and finds nothing.
 - A root may have ".." parts, which are kept as they are, and may start like a URL or with "//host". If it stops before the host, as "https://" does, the name's first part is the host.
 - Every root is tidied as a path, so "https://h/a//b" loses a slash, and "./c:/x" becomes "c:/x".
