@@ -277,3 +277,44 @@ test "a change to a folder that the working folder is in reaches relative roots"
   var cache = cache_with_page()
   expect cache.changed(each("..", "./../../", "/")) == page_is_stale
 }
+
+const menu = Query { name: "menu" }
+
+fn html_cache(roots: [Text] = ["theme", "app"]) -> Cache {
+  Cache(SearchPath(roots, suffixes: [".html"]))
+}
+
+test "a change that's written with backslashes makes its own lookup stale, and no other" {
+  var cache = html_cache()
+  for query in [page, menu] {
+    _ = cache.resolve(query, location => location == "app/page.html")
+  }
+
+  expect cache.appeared(`theme\page.html`) == page_is_stale
+  expect cache.get(page) is none and cache.status(menu) == :fresh
+}
+
+test "a root that's written with backslashes keeps its spelling, and hears of changes in either" {
+  var cache = html_cache([`C:\site\views`])
+  expect cache.resolve(page, _ => true).winner() == `C:\site\views/page.html`
+  expect cache.vanished(`C:\site\views2\page.html`).is_empty()
+  location = each(`C:\site\views\page.html`, "C:/site/views/page.html", `C:\site`)
+  expect cache.vanished(location) == page_is_stale
+}
+
+test "shadowed copies aren't updated on the guess that a backslash is a slash" {
+  var cache = html_cache()
+  _ = cache.resolve(page, location => location == "theme/page.html")
+  if each(false, true) {
+    expect cache.appeared(`app\page.html`) == page_is_stale
+  } else {
+    expect cache.appeared("app/page.html") == [Affected { query: page, effect: :shadows_changed }]
+  }
+}
+
+test "a change that's written with backslashes overtakes a lookup" {
+  var cache = html_cache([`.\app`])
+  pending = answered(edit cache, [`.\app/page.html`])
+  expect cache.changed(`app\page.html`) == page_is_stale
+  expect cache.remember(pending) is none
+}
