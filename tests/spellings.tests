@@ -1,6 +1,6 @@
 // The proofs start from tidy locations. These tests start from what a caller may write.
 
-import searchpath { Affected, Cache, Query, SearchPath }
+import searchpath { Affected, Cache, Effect, Query, SearchPath }
 
 const page = Query { name: "page" }
 
@@ -20,7 +20,7 @@ fn expect_noticed(root: Text, location: Str) {
   expect affected == [Affected { query: page, effect: :stale }]
 }
 
-fn slashes() -> Str { each("/", "//", "///", "/./") }
+fn slashes() -> Str { each("/", "//", "///", "/./", `\`, `\\`, `\.\`, `/\`, `\/`) }
 
 test "a change is noticed however its slashes and its root's are written" {
   top = each("", ".", "srv", "C:", "file:")
@@ -42,4 +42,55 @@ test "under any kind of root, a change elsewhere or below the winner leaves a lo
   expect cache.changed(each("{top}lib", "{top}app/other", "../../app", "D:/app", "//other/app"))
     .is_empty()
   expect cache.vanished("{top}app/page") == [Affected { query: page, effect: :shadows_changed }]
+}
+
+// Returns every text of up to three pieces.
+fn short_locations() -> List<Text> {
+  pieces: List<Text> = ["", "/", `\`, ".", "./", "..", "C:", "page"]
+  Set.of(pieces.flat_map(a => pieces.flat_map(b => pieces.map(c => a + b + c)))).keys()
+}
+
+fn is_overtaken(root: Text, location: Str) -> Bool {
+  var cache = Cache(SearchPath([root]))
+  _ = cache.start(page)
+  not cache.changed(location).is_empty()
+}
+
+test "a change reaches just the lookups that it would if each backslash were a slash" {
+  root = each(short_locations().filter(location => location != ""))
+
+  // A caller opens the candidate, so the root counts as it's spelled there too.
+  folder = "{SearchPath([root]).candidates("page")[0].trim_suffix("page")}."
+  for location in short_locations() {
+    expect is_overtaken(root, location) == [root, folder].any(
+      spelling => is_overtaken(spelling.replace(`\`, "/"), location.replace(`\`, "/"))
+    )
+  }
+}
+
+test "a result is only updated by a change that's written as each candidate that it reaches is" {
+  folders: List<Text> = ["s/a", `s\a`, "s/b", `s\b`]
+  roots = List.filled_by(3, _ => each(folders))
+  location = "{each(folders)}{each("/", `\`)}page"
+  var cache = Cache(SearchPath(roots))
+  _ = cache.resolve(page, _ => true)
+  candidates = cache.path.candidates("page")
+  gone = candidates.filter(candidate => candidate.replace(`\`, "/") == location.replace(`\`, "/"))
+
+  effects = cache.vanished(location).map(one => one.effect)
+  if gone.has(candidates[0]) or gone.any(candidate => candidate != location) {
+    expect effects == [:stale]
+  } else {
+    expect effects == gone.map(_ => Effect.shadows_changed)
+    expect cache.get(page)?.shadowed() == candidates[1..].filter(other => not gone.has(other))
+  }
+
+  cache.forget(page)
+  expect cache.changed(".").is_empty()
+}
+
+test "a folder that takes the winner's place is noticed however its location ends" {
+  var cache = Cache(SearchPath(["app"]))
+  _ = cache.resolve(page, _ => true)
+  expect cache.appeared("app/page{slashes()}") == [Affected { query: page, effect: :stale }]
 }
