@@ -2,7 +2,6 @@
 
 ## Open questions about the spec
 - **Under a root that's a URL, is a name already encoded?** It's taken to be, and is left as it's written. One that could be read as having a ".." part is refused. So "mod.js?v=2" works, but "secret.env#" gets past every suffix, and all its candidates under that root are one file. And a change to "page" doesn't reach a lookup of "%70age". The package could encode each name instead, which would end all three.
-- **Does a backslash separate the parts of a root or a reported location?** It doesn't, so under the root `C:\app` a change at `C:\app\page` is missed. Reading it as a slash would suit Windows, and misread a folder elsewhere that has one in its name.
 - **Is a stale lookup still stale once it's been started again?** It's pending, so if its caller gives up, `stale()` doesn't list it until the next change near it. A failed `resolve` does leave it stale. The alternative is to list it until it's remembered, and have callers skip those under way.
 
 ## Rules that must always hold
@@ -10,7 +9,7 @@
 2. I'm never asked about the same location twice in one lookup.
 3. The result tells me the truth: each absence was absent, each shadowed copy exists, and none is left out.
 4. An override that asks for the copy below itself never gets itself, or anything above it.
-5. I'm never handed a remembered winner that a change I reported has altered, even if the change came while the lookup was under way.
+5. I'm never handed a remembered winner that a change I reported has altered, even if the change came while the lookup was under way, and whether the report and my roots use slashes or backslashes.
 6. No name, however it's written, leads outside my roots.
 
 ## Other rules
@@ -32,6 +31,8 @@
 - A stale lookup is named once, and stays stale until it's run again, even if the change is undone.
 - Where the cache can't know, it says stale: after any change at, inside or around a candidate of a pending lookup, after a folder appears around a place that was tried, and after a folder vanishes with any copy in it, even a shadowed one. The same goes for a file that appears inside a place that was absent, or vanishes from inside a copy, even below the winner.
 - A change also makes a lookup stale if it would be near a candidate with more or fewer slashes at the top, as "//page" is to "/page", or "C://a" to "C:/a". One at "/", "..", "../.." and so on makes every lookup with a candidate stale, since the working folder is in there.
+- Reading backslashes as slashes is judged for each candidate, tried or not. If a report reaches any one only that way, the lookup goes stale, even if it also matches another as written, or only says that an absent place vanished. A report at `page/\` counts as such a guess, since as written it's inside `page` and not at it.
+- The root `./\app` is tidied to `\app`, so a change under either "app" or "/app" reaches it.
 - A file that appears inside a copy leaves that copy as it was. If a folder has taken a file's place, report that place too.
 - `remember` fails for a lookup that no cache started, or that has other candidates or another extent than its query.
 - `Cache.start` drops the result that was remembered for its query. Until it's remembered, the lookup is pending, and `stale()` doesn't list it.

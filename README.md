@@ -45,7 +45,8 @@ Each root is searched in full before the next. Within a root, each spelling of t
 - **Aliases.** A pattern matches the whole name, and may have one `*`, whose text replaces each `*` in the target. Every alias that matches gives a spelling, in order. The name stands for itself only if none matches, and a target isn't rewritten again.
 - **Names** are separated by `/`. One is refused if it's empty or absolute, or has a `..` part, a backslash or a NUL, before or after an alias. So a name from outside can't spell its way out of the roots, though a link inside them can still lead anywhere, and so can a device name such as Windows' `NUL`.
 - **URLs.** If a root starts like one, as `https://host`, `file:/srv` and `//host` do, a name is also refused if a client or a server could read a `..` part in it, as in `%2e%2e` or `..%2f`. That doesn't cover a server that decodes twice. Names aren't encoded for you, so a `?` or a `#` ends the path, and `secret.env#` gets past your suffixes. Percent-encode each part of a name that comes from outside. If `.` is a root too, a name that starts like a URL is refused, since you couldn't tell that candidate from one. Any other root is taken to be a file path, so don't use its candidates as URLs.
-- **Locations** are compared as text, once `.` parts and spare slashes are dropped. So report a change in the terms of your roots: absolute if they are, in the same case, with the same `..` parts and escapes, and with `/` between parts, even on Windows. A backslash is ordinary text here, so write your roots with `/` too.
+- **Locations** are compared as text, once `.` parts and spare slashes are dropped. So report a change in the terms of your roots: absolute if they are, in the same case, and with the same `..` parts and escapes.
+- **Backslashes** stay as they're written in a root, so `C:\site` has the candidate `C:\site/page`, and that's how `below` has to spell it. A report is also read as if each backslash, in it and in the roots, were a slash. If it's at, inside or around some candidate only on that reading, the lookup goes stale, and no result is updated.
 
 ## Lookups
 A `Query` has a `name`, and may have `below` and `extent`. With `extent: :winner_only`, the lookup stops at its winner, which saves requests but finds no shadowed copies. You decide what counts as existing, so if only files will do, answer false for a folder.
@@ -75,7 +76,7 @@ An affected lookup's effect is `:stale` if its winner may have changed. It's `:s
 
 At an absent candidate below the winner, `appeared` is taken as your word that it now exists. So if you answer false for folders, report a new one with `changed`, or it may be listed as a shadowed copy.
 
-The cache keeps every lookup until you forget it. One with a dozen candidates takes about 4 KB, plus 50 times the size of its name. So if names come from outside, limit their size and forget the misses.
+The cache keeps every lookup until you forget it. One with a dozen candidates takes about 4 KB, plus 50 times the size of its name, and up to twice that under roots with backslashes. So if names come from outside, limit their size and forget the misses.
 
 A search path never changes: for new roots, make a new cache, and drop the old one's pending lookups. A cache doesn't keep another's `Pending` if the two had been told of different changes when they started it. If they'd been told of just the same ones, or of none, it can't tell that one from its own, and may keep an outdated winner. So to start over with the same search path, call `changed(".")`, and don't make a new cache.
 
@@ -100,6 +101,7 @@ The laws about several calls are in proved.stet. Where one takes an `exists`, it
 - A new cache is empty, and all that it remembers stays true through any run of `resolve`, `start`, `remember`, `forget` and reported changes. That supposes that a lookup's answers are true when you give it to `remember`, and that you report every change. A report covers its location, what's inside it, and the folders around it, which may come with what appears or go with what vanishes. It also supposes that an absent candidate counts as existing once you say that it `appeared`.
 - No such call drops a lookup from the cache, but `forget` of that lookup.
 - After you report a change, a remembered result that was true is either named as stale and no longer returned, or else is still true and has the same winner. `stale()` lists exactly the stale lookups.
+- A lookup is stale after a report that's near one of its candidates only when backslashes are read as slashes. Working out those readings is only tested.
 - A started lookup isn't remembered after a change at, inside or around one of its candidates, even if it has been started once more, or is put in the newer `Pending`. One that's answered in order, with no other call on the cache in between, is kept.
 
 Nothing indexes out of range, and no arithmetic overflows but for a 64-bit count of started lookups.
@@ -107,10 +109,11 @@ Nothing indexes out of range, and no arithmetic overflows but for a 64-bit count
 ## What's only tested
 - Tidying a root, a `below` or a reported location, and that a candidate is already tidy. The proofs take the tidied text as given.
 - That a change is noticed with other slashes at the top of its location, or at `..` or `/` under a relative root.
+- What a report and a candidate read as when backslashes are slashes. tests/spellings.tests tries every short root with every short location.
 - Which roots count as URLs, and that no name leads outside one, or to another scheme or host. The check runs on every candidate, and the tests compare it with decoding and resolving the URL.
 - That the two `resolve` calls ask about each location once, and pass on a failure of `exists`.
 - That another cache's `Pending` isn't kept. It's told by a 64-bit checksum of the reported changes.
 - That a change to a file leaves other lookups fresh, when `:shadows_changed` is reported, and longer interleavings of pending lookups with changes and `forget`. tests/model.tests compares these with a plain model, with and without folders that count as existing.
-- Size: test/large.stet runs a lookup of 200,000 candidates, a cache of 20,000 lookups, 100 names of 8,000 parts and changes at names of about 1 MB, in about three seconds. The memory figures were measured by hand, and a test checks that a long name takes one key for each candidate.
+- Size: test/large.stet runs a lookup of 200,000 candidates, a cache of 20,000 lookups, 100 names of 8,000 parts and changes at names of about 1 MB, and similar sizes with backslashes, in about four seconds. The memory figures were measured by hand, and a test checks that a long name takes one key for each candidate.
 
 Four checks of the package's own bookkeeping run as it's used, and would panic on a bug.

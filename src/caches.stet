@@ -43,9 +43,7 @@ pub type Cache {
   claim every _, entry in @entries {
     if entry.state is :pending(round) { round.number <= @last_round }
   }
-  claim every query, entry in @entries {
-    every candidate in entry.candidates { @watchers.has(query, candidate) }
-  }
+  claim every query, entry in @entries { is_watched(query, entry.candidates, @watchers) }
 
 pub fn Cache.new(take path: SearchPath) -> Cache {
   claim every query: Query { result.status(query) == :unknown }
@@ -160,18 +158,18 @@ pub fn Cache.remember(edit self, pending: Pending) -> Resolution? fails BadLooku
 // stale already isn't named again. The location may be a folder that candidates are in, but if
 // folders don't count as existing, report one with `changed`.
 pub fn Cache.appeared(edit self, location: Str) -> List<Affected> {
-  @report(locations.tidy(location), :appeared)
+  @report(locations.tidy(location), @path.guesses(location), :appeared)
 }
 
 // Reports that a location no longer exists, and nor does anything inside it.
 pub fn Cache.vanished(edit self, location: Str) -> List<Affected> {
-  @report(locations.tidy(location), :vanished)
+  @report(locations.tidy(location), @path.guesses(location), :vanished)
 }
 
 // Reports that anything may have happened at or inside a location, for a watcher that can't say
 // what. If it has lost events, report ".", which covers everything.
 pub fn Cache.changed(edit self, location: Str) -> List<Affected> {
-  @report(locations.tidy(location), :unknown)
+  @report(locations.tidy(location), @path.guesses(location), :unknown)
 }
 
 // Drops all that's kept for a lookup. Nothing else does, not even its going stale.
@@ -182,7 +180,7 @@ pub fn Cache.forget(edit self, query: Query) {
   }
 
   entry = @entries.swap_remove(query) else return
-  for candidate in entry.candidates { @watchers.remove(query, candidate) }
+  for location in Set.of(entry.watched()) { @watchers.remove(query, location) }
 }
 
 fn Cache.store(edit self, query: Query, take entry: Entry) {
@@ -194,15 +192,19 @@ fn Cache.store(edit self, query: Query, take entry: Entry) {
     other == query or identical(@entries.get(other), (old @entries).get(other))
   }
 
-  for candidate in entry.candidates { @watchers.add(query, candidate) }
+  for location in entry.watched() { @watchers.add(query, location) }
   @entries[query] = entry
 }
 
-fn Cache.report(edit self, place: Text, change: Change) -> List<Affected> {
+fn Cache.report(edit self, place: Text, guesses: [Text], change: Change) -> List<Affected> {
   claim every query: Query { @entries.has(query) == (old @entries).has(query) }
   claim @last_round == old @last_round
   claim every query, entry in @entries {
     (old @entries).get(query) is some(earlier) and entry.follows(earlier, place, change)
+  }
+
+  claim every _, entry in @entries {
+    if entry.is_near_only_by_guess(place, guesses) { entry.state is :stale }
   }
 
   claim every query: Query {
@@ -210,16 +212,12 @@ fn Cache.report(edit self, place: Text, change: Change) -> List<Affected> {
       == (@status(query) == :stale and (old self).status(query) != :stale)
   }
 
-  @history = xxh.xxh64(place, xxh.xxh64(change.name, @history))
+  @history = xxh.xxh64(guesses.join("/"), xxh.xxh64(place, xxh.xxh64(change.name, @history)))
 
   others = locations.other_readings(place)
-  var watching = @watchers.near(place)
-  for other in others {
-    invariant every query, entry in @entries {
-      if entry.is_near(place) { watching.has(query) }
-    }
-
-    watching.add_all(@watchers.near(other))
+  watching = @watchers.near_any(Set.of([place] + others + guesses))
+  prove every query, entry in @entries {
+    if entry.is_near(place) or entry.is_near_only_by_guess(place, guesses) { watching.has(query) }
   }
 
   var affected = List<Affected>()
@@ -231,6 +229,7 @@ fn Cache.report(edit self, place: Text, change: Change) -> List<Affected> {
         and now.is_sound()
         and if watching.has(other) and not _rest.has(other) {
           now.follows(earlier, place, change)
+            and if now.is_near_only_by_guess(place, guesses) { now.state is :stale }
         } else {
           identical(now, earlier)
         }
@@ -241,9 +240,21 @@ fn Cache.report(edit self, place: Text, change: Change) -> List<Affected> {
         == (@status(other) == :stale and (old self).status(other) != :stale)
     }
 
+    spec before = self
+    spec named = affected
+    prove identical(@entries.get(query), (old @entries).get(query))
+    prove before.status(query) == (old self).status(query)
     edit entry = @entries.get(query) else panic("each watcher has an entry")
-    if entry.apply(place, change, others) is some(effect) {
-      affected.push(Affected { query, effect })
+    outcome = entry.apply(place, change, others, guesses)
+    prove (outcome == :stale) == (@status(query) == :stale and before.status(query) != :stale)
+    if outcome is some(effect) { affected.push(Affected { query, effect }) }
+
+    prove every other: Query { other == query or @status(other) == before.status(other) }
+    prove if before.status(query) == :stale { @status(query) == :stale }
+    prove every other: Query {
+      affected.has(Affected { query: other, effect: :stale })
+        == (named.has(Affected { query: other, effect: :stale })
+          or (other == query and outcome == :stale))
     }
   }
 
@@ -263,4 +274,14 @@ spec fn is_entry_for(entry: Entry, query: Query, path: SearchPath) -> Bool {
     and if entry.state is :fresh(resolution) and query.extent == :all_copies {
       resolution.tried.size == entry.candidates.size
     }
+}
+
+// Whether a lookup is watched at each candidate, both as it's spelled and with slashes.
+spec fn is_watched(query: Query, candidates: [Text], watchers: Watchers) -> Bool {
+  opaque
+
+  every candidate in candidates {
+    watchers.has(query, candidate)
+      and if locations.slashed(candidate) is some(location) { watchers.has(query, location) }
+  }
 }

@@ -318,3 +318,12 @@ test "a change that's written with backslashes overtakes a lookup" {
   expect cache.changed(`app\page.html`) == page_is_stale
   expect cache.remember(pending) is none
 }
+
+test "a lookup from another cache isn't kept if their changes differ only once they're slashed" {
+  var other = html_cache(), cache = html_cache()
+  _ = other.appeared(`\theme\page.html`)
+  early = answered(edit other, ["app/page.html"])
+  _ = cache.appeared(`./\theme\page.html`)
+  _ = cache.start(page)
+  expect cache.remember(early) is none
+}

@@ -2,7 +2,7 @@
 
 must only panic explicitly
 
-import ./locations { is_inside, overlap }
+import ./locations { is_inside, overlap, slashed }
 import ./resolutions { Probe, Resolution }
 import ./rounds { Round }
 
@@ -17,16 +17,29 @@ pub type State = pending(Round) | fresh(Resolution) | stale
 
 pub data Entry { candidates: List<Text>, state: State }
 
-// Applies a change at a tidy location, which may also have reached some others. Returns none if it
-// makes no difference.
-pub fn Entry.apply(edit self, place: Text, change: Change, others: [Text]) -> Effect? {
+// Returns the locations near which a change may affect this lookup. Some may come twice.
+pub fn Entry.watched(self) -> List<Text> {
+  @candidates + @candidates.filter_map(candidate => slashed(candidate))
+}
+
+// Applies a change at a tidy location, which may also have reached some others, or else the guesses
+// if backslashes are slashes. Returns none if it makes no difference.
+pub fn Entry.apply(
+  edit self,
+  place: Text,
+  change: Change,
+  others: [Text],
+  guesses: [Text],
+) -> Effect? {
   claim @candidates == old @candidates
   claim if (old self).is_sound() { @is_sound() }
   claim if (old self).is_sound() { @follows(old self, place, change) }
+  claim if @is_near_only_by_guess(place, guesses) { @state is :stale }
   claim (result is none) == (@state == old @state)
   claim (result == :stale) == (@state is :stale and old @state is not :stale)
 
   may_be_reached = others.any(other => @overlaps(other))
+    or @candidates.any(candidate => is_reached_only_by_guess(candidate, place, guesses))
   effect: Effect? = match edit @state {
     :stale => none
     _ if may_be_reached => :stale
@@ -41,6 +54,14 @@ pub fn Entry.apply(edit self, place: Text, change: Change, others: [Text]) -> Ef
 
 fn Entry.overlaps(self, place: Text) -> Bool {
   @candidates.any(location => overlap(location, place))
+}
+
+fn is_reached_only_by_guess(candidate: Text, place: Text, guesses: [Text]) -> Bool {
+  location = slashed(candidate) else candidate
+
+  // Being at a candidate counts by itself, since "page/\" is inside "page" as it's written.
+  (guesses.has(location) and candidate != place)
+    or (guesses.any(guess => overlap(location, guess)) and not overlap(candidate, place))
 }
 
 fn update(edit resolution: Resolution, place: Text, change: Change) -> Effect? {
@@ -79,6 +100,16 @@ pub spec fn Entry.is_sound(self) -> Bool {
 pub spec fn Entry.is_near(self, place: Text) -> Bool {
   any location in @candidates {
     location == place or is_inside(location, place) or is_inside(place, location)
+  }
+}
+
+// Whether some candidate isn't near a place, but is near a guess once its backslashes are slashes.
+pub spec fn Entry.is_near_only_by_guess(self, place: Text, guesses: [Text]) -> Bool {
+  opaque
+
+  any candidate in @candidates {
+    not overlap(candidate, place)
+      and any guess in guesses { overlap(slashed(candidate) else candidate, guess) }
   }
 }
 

@@ -57,6 +57,14 @@ pub fn other_readings(place: Text) -> List<Text> {
   ["/", "//", "///"].map(slashes => tidy("{top}{slashes}{steps}")).filter(other => other != place)
 }
 
+// Returns the tidy location that this would be if its backslashes were slashes, or none if it has
+// no backslash. That's only a guess, since outside Windows a file can have one in its name.
+pub fn slashed(location: Str) -> Text? {
+  claim never panics
+
+  if location.has('\\') { tidy(location.replace("\\", "/")) } else { none }
+}
+
 // Takes a tidy folder and a tidy name, and returns a tidy location.
 pub fn join(folder: Str, name: Str) -> Text {
   if folder == "." { name } else { "{folder}/{name}" }

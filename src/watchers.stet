@@ -56,6 +56,33 @@ pub fn Watchers.near(self, place: Text) -> Set<Query> {
   found
 }
 
+pub fn Watchers.near_any(self, places: Set<Text>) -> Set<Query> {
+  claim every query: Query {
+    every location: Text {
+      every place in places {
+        if @has(query, location) and overlap(location, place) { result.has(query) }
+      }
+    }
+  }
+
+  var found = Set<Query>()
+  for place in places {
+    invariant every query: Query {
+      every location: Text {
+        every done in places {
+          if not _rest.has(done) and @has(query, location) and overlap(location, done) {
+            found.has(query)
+          }
+        }
+      }
+    }
+
+    found.add_all(@near(place))
+  }
+
+  found
+}
+
 fn Watchers.around(self, place: Text) -> Set<Query> {
   claim every query: Query {
     every location: Text {

@@ -96,10 +96,27 @@ fn huge_names_of_every_shape() {
   }
 }
 
+fn backslashes_at_every_size() {
+  var many = Cache(SearchPath([`C:\site\theme`, `C:\site\app`], suffixes: [".html", ".txt"]))
+  for n in 0..20_000 { _ = many.resolve(Query { name: "{n}" }, _ => false) }
+  for n in 0..20_000 {
+    check(many.appeared("C:\\site\\app\\{n}.txt").size == 1, "a guess affects one lookup")
+  }
+
+  _ = many.resolve(Query { name: "a/".repeat(500_000) + "x" }, _ => false)
+  check(many.appeared(`C:\site\app\` + `a\`.repeat(500_000)).size == 1, "a huge guess is followed")
+
+  var wide = Cache(SearchPath(List.filled_by(100_000, n => "site\\root{n}")))
+  _ = wide.resolve(Query { name: "x" }, _ => false)
+  check(wide.appeared("site/root99999/x").size == 1, "a guess reaches the last of many roots")
+  wide.forget(Query { name: "x" })
+}
+
 fn main() {
   one_long_lookup()
   many_remembered_lookups()
   long_names()
   huge_names_of_every_shape()
   a_change_at_a_huge_name()
+  tasks.isolated(limits: tasks.Limits { cpu: :total(15s) }, () => backslashes_at_every_size())
 }

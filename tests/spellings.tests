@@ -56,15 +56,18 @@ fn is_overtaken(root: Text, location: Str) -> Bool {
   not cache.changed(location).is_empty()
 }
 
-test "a change reaches just the lookups that it would if each backslash were a slash" {
+test "a change reaches just the lookups that it would if backslashes were plain text, or slashes" {
   root = each(short_locations().filter(location => location != ""))
 
   // A caller opens the candidate, so the root counts as it's spelled there too.
   folder = "{SearchPath([root]).candidates("page")[0].trim_suffix("page")}."
   for location in short_locations() {
-    expect is_overtaken(root, location) == [root, folder].any(
+    as_text = is_overtaken(root.replace(`\`, "_"), location.replace(`\`, "_"))
+    as_slashes = [root, folder].any(
       spelling => is_overtaken(spelling.replace(`\`, "/"), location.replace(`\`, "/"))
     )
+
+    expect is_overtaken(root, location) == (as_text or as_slashes)
   }
 }
 
