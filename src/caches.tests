@@ -133,13 +133,49 @@ test "a lookup under way is still kept after a change elsewhere" {
   expect cache.remember(pending)?.winner() == "app/page"
 }
 
-test "a lookup is listed as stale only until it's started again" {
+test "a lookup is still listed as stale once it's started again" {
   var cache = cache_with_page()
   _ = cache.start(Query { name: "other" })
   expect cache.stale().is_empty()
   expect cache.vanished("app/page") == page_is_stale and cache.stale() == [page]
   _ = cache.start(page)
+  expect cache.stale() == [page]
+}
+
+fn cache_with_abandoned_retry() -> Cache {
+  var cache = html_cache()
+  _ = cache.resolve(page, location => location == "app/page.html")
+  _ = cache.appeared("theme/page.html")
+  _ = cache.start(page)
+  cache
+}
+
+test "a retry is pending, and is listed until its result is remembered" {
+  var cache = cache_with_abandoned_retry()
+  _ = cache.start(menu)
+  expect cache.status(page) == :pending and cache.status(menu) == :pending
+  expect cache.stale() == [page]
+
+  pending = answered(edit cache, ["theme/page.html", "app/page.html"])
+  expect cache.remember(pending)?.winner() == "theme/page.html"
   expect cache.stale().is_empty()
+}
+
+test "a retry that's overtaken is named again, and is listed once until it's forgotten" {
+  var cache = cache_with_abandoned_retry()
+  expect cache.vanished("theme/page.html") == page_is_stale and cache.stale() == [page]
+  _ = cache.start(page)
+  expect cache.stale() == [page]
+  cache.forget(page)
+  _ = cache.start(page)
+  expect cache.stale().is_empty()
+}
+
+test "starting a fresh lookup doesn't list it, even if it was once stale" {
+  var cache = cache_with_abandoned_retry()
+  _ = cache.resolve(page, _ => true)
+  _ = cache.start(page)
+  expect cache.status(page) == :pending and cache.stale().is_empty()
 }
 
 test "two callers who start the same lookup both get a result" {
