@@ -278,3 +278,33 @@ pub fn the_cache_stays_true(edit cache: Cache, existing: Set<Text>, event: Event
     }
   }
 }
+
+// A lookup is listed from when it goes stale until it has a result or is forgotten, whatever else
+// happens, and whether or not the answers are true.
+pub fn a_stale_lookup_stays_listed(
+  edit cache: Cache,
+  query: Query,
+  existing: Set<Text>,
+  event: Event,
+) {
+  spec was_listed = (old cache).stale().has(query)
+  claim cache.stale().has(query)
+    == (cache.status(query) == :stale or (was_listed and cache.status(query) == :pending))
+
+  claim if was_listed and not cache.stale().has(query) {
+    match event {
+      :resolve(resolved) => resolved == query and cache.get(query) is not none
+      :remember(pending) => pending.query == query and cache.get(query) is not none
+      :forget(forgotten) => forgotten == query
+      :start(_) | :change(_, _, _) => false
+    }
+  }
+
+  match event {
+    :resolve(other) => _ = cache.resolve(other, location => existing.has(location))
+    :start(other) => _ = cache.start(other)
+    :remember(pending) => _ = cache.remember(pending)
+    :forget(other) => cache.forget(other)
+    :change(location, change, _) => _ = report(edit cache, location, change)
+  }
+}

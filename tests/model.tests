@@ -238,3 +238,22 @@ test "a change names just the lookups that it affects" (
     world.step(:toggle_file(pick, place))
   }
 }
+
+test "a lookup is listed once, from when it goes stale until it has a result or is forgotten" (
+  setup: Setup,
+  name: Name,
+  steps: List<Step>,
+) {
+  var world = World(setup, [name]), owed = Set<Query>()
+  for step in steps {
+    world.step(step)
+    if step is :forget(pick) { owed.swap_remove(world.query(pick)) }
+    for query in world.queries {
+      if world.cache.status(query) == :stale { owed.add(query) }
+      if world.cache.get(query) is not none { owed.swap_remove(query) }
+    }
+
+    listed = world.cache.stale()
+    expect Set.of(listed) == owed and listed.size == owed.size
+  }
+}
