@@ -2,7 +2,6 @@
 
 ## Open questions about the spec
 - **Under a root that's a URL, is a name already encoded?** It's taken to be, and is left as it's written. One that could be read as having a ".." part is refused. So "mod.js?v=2" works, but "secret.env#" gets past every suffix, and all its candidates under that root are one file. And a change to "page" doesn't reach a lookup of "%70age". The package could encode each name instead, which would end all three.
-- **Is a stale lookup still stale once it's been started again?** It's pending, so if its caller gives up, `stale()` doesn't list it until the next change near it. A failed `resolve` does leave it stale. The alternative is to list it until it's remembered, and have callers skip those under way.
 
 ## Rules that must always hold
 1. I get the first candidate that exists, in the order that I declared, however my answers arrive.
@@ -11,6 +10,7 @@
 4. An override that asks for the copy below itself never gets itself, or anything above it.
 5. I'm never handed a remembered winner that a change I reported has altered, even if the change came while the lookup was under way, and whether the report and my roots use slashes or backslashes.
 6. No name, however it's written, leads outside my roots.
+7. A lookup that went stale is listed until it has a new result or I forget it.
 
 ## Other rules
 - Roots outrank aliases and suffixes: any spelling in an earlier root beats every spelling in a later one.
@@ -28,12 +28,12 @@
 - `below` has to be one of the name's candidates, though it needn't exist.
 - Giving the same answer twice is accepted.
 - Queries are remembered as they're written, so "a" and "./a" are two lookups.
-- A stale lookup is named once, and stays stale until it's run again, even if the change is undone.
+- A stale lookup is named once, and stays stale until it's run again, even if the change is undone. A change that overtakes its retry names it again.
 - Where the cache can't know, it says stale: after any change at, inside or around a candidate of a pending lookup, after a folder appears around a place that was tried, and after a folder vanishes with any copy in it, even a shadowed one. The same goes for a file that appears inside a place that was absent, or vanishes from inside a copy, even below the winner.
 - A change also makes a lookup stale if it would be near a candidate with more or fewer slashes at the top, as "//page" is to "/page", or "C://a" to "C:/a". One at "/", "..", "../.." and so on makes every lookup with a candidate stale, since the working folder is in there.
 - Reading backslashes as slashes is judged for each candidate, tried or not. If a report reaches any one only that way, the lookup goes stale, even if it also matches another as written, or only says that an absent place vanished. A report at `page/\` counts as such a guess, since as written it's inside `page` and not at it.
 - The root `./\app` is tidied to `\app`, so a change under either "app" or "/app" reaches it.
 - A file that appears inside a copy leaves that copy as it was. If a folder has taken a file's place, report that place too.
 - `remember` fails for a lookup that no cache started, or that has other candidates or another extent than its query.
-- `Cache.start` drops the result that was remembered for its query. Until it's remembered, the lookup is pending, and `stale()` doesn't list it.
+- `Cache.start` drops the result that was remembered for its query. Until it's remembered, the lookup is pending, and `stale()` lists it only if it did before.
 - The order of the lookups that a change or `stale()` names isn't promised.

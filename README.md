@@ -74,6 +74,8 @@ A `Resolution` has `winner()`, `absences()` (the places above the winner), `shad
 
 An affected lookup's effect is `:stale` if its winner may have changed. It's `:shadows_changed` if one copy came or went below the winner, and then the remembered result is updated for you. A change visits only the lookups with a candidate at, inside or around that location. A candidate may be a folder, so a file that appears inside an absent one, or vanishes from one that exists, makes the lookup stale. So does anything that appears in a copy's place.
 
+`stale()` lists a lookup, once, from when it goes stale until a result is remembered for it or you forget it. So a retry that you give up on isn't lost. Its status is `:pending` from when you start it again, which lets you skip those under way, but the cache can't tell those from one that was abandoned.
+
 At an absent candidate below the winner, `appeared` is taken as your word that it now exists. So if you answer false for folders, report a new one with `changed`, or it may be listed as a shadowed copy.
 
 The cache keeps every lookup until you forget it. One with a dozen candidates takes about 4 KB, plus 50 times the size of its name, and up to twice that under roots with backslashes. So if names come from outside, limit their size and forget the misses.
@@ -100,7 +102,8 @@ The laws about several calls are in proved.stet. Where one takes an `exists`, it
 - If all that it remembers is true, `cache.resolve` returns a true result with the right winner for its query, whether or not it has to ask.
 - A new cache is empty, and all that it remembers stays true through any run of `resolve`, `start`, `remember`, `forget` and reported changes. That supposes that a lookup's answers are true when you give it to `remember`, and that you report every change. A report covers its location, what's inside it, and the folders around it, which may come with what appears or go with what vanishes. It also supposes that an absent candidate counts as existing once you say that it `appeared`.
 - No such call drops a lookup from the cache, but `forget` of that lookup.
-- After you report a change, a remembered result that was true is either named as stale and no longer returned, or else is still true and has the same winner. `stale()` lists exactly the stale lookups.
+- After you report a change, a remembered result that was true is either named as stale and no longer returned, or else is still true and has the same winner.
+- `stale()` lists exactly the lookups that have gone stale, and have neither had a result nor been forgotten since. That it lists each just once is only tested.
 - A lookup is stale after a report that's near one of its candidates only when backslashes are read as slashes. Working out those readings is only tested.
 - A started lookup isn't remembered after a change at, inside or around one of its candidates, even if it has been started once more, or is put in the newer `Pending`. One that's answered in order, with no other call on the cache in between, is kept.
 

@@ -68,11 +68,14 @@ pub fn Cache.status(self, query: Query) -> Status {
   }
 }
 
-// Returns the lookups that are stale, and haven't been started again.
+// Returns the lookups that have gone stale, and have had no result since. That includes any that
+// were started again, which are pending, since their callers may have given up.
 pub fn Cache.stale(self) -> List<Query> {
-  claim every query: Query { result.has(query) == (@status(query) == :stale) }
+  claim every query: Query {
+    result.has(query) == (@entries.get(query) is some(entry) and entry.is_owed_a_result())
+  }
 
-  @entries.filter_map((query, entry) => if entry.state is :stale { query } else { none })
+  @entries.filter_map((query, entry) => if entry.is_owed_a_result() { query } else { none })
 }
 
 // Returns the remembered result, or else runs the lookup and remembers that. If `exists` fails, the
@@ -109,6 +112,7 @@ pub fn Cache.start(edit self, query: Query) -> Pending fails BadQuery {
       and if (old self).status(query) != :pending { round.number > old @last_round }
   }
 
+  claim @stale().has(query) == (old self).stale().has(query)
   claim if fails { identical(self, old self) }
   claim every other: Query {
     other == query or identical(@entries.get(other), (old @entries).get(other))
@@ -124,7 +128,8 @@ pub fn Cache.start(edit self, query: Query) -> Pending fails BadQuery {
 
   @last_round += 1
   round = Round { number: @last_round, history: @history }
-  @store(query, Entry { candidates: lookup.candidate_list(), state: :pending(round) })
+  is_retry = @status(query) == :stale
+  @store(query, Entry { candidates: lookup.candidate_list(), state: :pending(round), is_retry })
   lookup.round = round
   Pending { lookup, query }
 }

@@ -15,7 +15,17 @@ pub type Effect = stale | shadows_changed
 // A pending entry holds its round. Only a lookup of that round has seen no change since it began.
 pub type State = pending(Round) | fresh(Resolution) | stale
 
-pub data Entry { candidates: List<Text>, state: State }
+pub data Entry {
+  candidates: List<Text>,
+  state: State,
+  // Whether it was stale when its latest round began.
+  is_retry: Bool = false,
+}
+
+// Whether it has gone stale, and has had no result since.
+pub fn Entry.is_owed_a_result(self) -> Bool {
+  @state is :stale or (@state is :pending(_) and @is_retry)
+}
 
 // Returns the locations near which a change may affect this lookup. Some may come twice.
 pub fn Entry.watched(self) -> List<Text> {
@@ -118,7 +128,7 @@ pub spec fn Entry.is_near_only_by_guess(self, place: Text, guesses: [Text]) -> B
 pub spec fn Entry.follows(self, earlier: Entry, place: Text, change: Change) -> Bool {
   @candidates == earlier.candidates and match @state {
     :stale => true
-    :pending(_) => @state == earlier.state and not @is_near(place)
+    :pending(_) => @state == earlier.state and @is_retry == earlier.is_retry and not @is_near(place)
     :fresh(now) => earlier.state is :fresh(before)
       and now.tried.size == before.tried.size
       and (every at in 0..now.tried.size { now.wins_at(at) == before.wins_at(at) })
