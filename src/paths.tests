@@ -222,3 +222,8 @@ test "looking below a place that the name can't refer to is refused" {
     "a/y"
   )
 }
+
+test "a drive that's followed by a backslash isn't a URL" {
+  expect SearchPath([`C:\site`]).candidates("%2e%2e") == [`C:\site/%2e%2e`]
+  expect SearchPath([".", `C:\site`]).candidates("admin::users").size == 2
+}
