@@ -227,3 +227,13 @@ test "a drive that's followed by a backslash isn't a URL" {
   expect SearchPath([`C:\site`]).candidates("%2e%2e") == [`C:\site/%2e%2e`]
   expect SearchPath([".", `C:\site`]).candidates("admin::users").size == 2
 }
+
+test "a file path accepts the same names whichever slashes it's written with" {
+  root = each("C:/", "C:/site/views", "/?/C:/site", "../a:b", "/srv/12:30", "app/views")
+  name = each("page", "%2e%2e", "..;", "\t/a", "admin::users", "c#", "a?b", "../a")
+  counts = [root, root.replace("/", `\`)].map(spelling => {
+    SearchPath([".", spelling], suffixes: [".html"]).candidates(name).size catch _ { 0 }
+  })
+
+  expect counts[0] == counts[1]
+}
