@@ -97,9 +97,10 @@ pub fn has_forbidden_character(text: Str) -> Bool { text.has('\\') or text.has(0
 
 fn starts_with_drive(name: Str) -> Bool { name.bytes is [letter, ':', ..] and letter.is_letter() }
 
-// Whether tidy text starts like "https://host", "file:/srv" or "//host", and not like "C:/srv".
+// Whether tidy text starts like "https://host", "file:/srv" or "//host", and not like "C:/srv" or
+// "C:\srv".
 fn is_url(location: Str) -> Bool {
-  (first, _) = location.cut('/')
+  (first, _) = location.cut('/').0.cut('\\')
   (first.size > 2 and first.has(':')) or location.contains("//") or location.ends_with("/")
 }
 
