@@ -237,3 +237,21 @@ test "a file path accepts the same names whichever slashes it's written with" {
 
   expect counts[0] == counts[1]
 }
+
+test "under a URL, a name can't end the path before its suffix" {
+  path =
+    SearchPath(["https://h/views"], [Alias { pattern: "#ui/*", target: "widgets/*" }], [".html"])
+  expect path.candidates("#ui/menu") == ["https://h/views/widgets/menu.html"]
+  expect path.candidates("a%23b") == ["https://h/views/a%23b.html"]
+  (name, spelling) =
+    each(("secret.env#", "secret.env#"), ("secret.env?x", "secret.env?x"), ("#ui/a#", "widgets/a#"))
+  expect path.candidates(name) fails :bad_name(spelling, _)
+}
+
+test "a ? or a # is allowed where it gets past no suffix that's required" {
+  lib: List<Text> = ["https://h/lib"]
+  expect SearchPath(lib, suffixes: ["", ".js"]).candidates("mod.js?v=2")
+    == ["https://h/lib/mod.js?v=2", "https://h/lib/mod.js?v=2.js"]
+  expect SearchPath(lib, suffixes: [".js?v=2"]).candidates("mod") == ["https://h/lib/mod.js?v=2"]
+  expect SearchPath(["app"], suffixes: [".html"]).candidates("c#") == ["app/c#.html"]
+}
