@@ -255,3 +255,29 @@ test "a ? or a # is allowed where it gets past no suffix that's required" {
   expect SearchPath(lib, suffixes: [".js?v=2"]).candidates("mod") == ["https://h/lib/mod.js?v=2"]
   expect SearchPath(["app"], suffixes: [".html"]).candidates("c#") == ["app/c#.html"]
 }
+
+fn fetches_html(location: Str) -> Bool {
+  parts = url.parse(location) else panic("the pieces make a URL")
+  parts.path.ends_with(".html")
+}
+
+test "a name is accepted just if each URL that it leads to fetches a file with the suffix" {
+  roots: List<Text> = ["app", each("https://h/views", "//h", "file:/srv")]
+  aliases = [
+    Alias { pattern: "#*", target: "x*" },
+    Alias { pattern: "#*x", target: each("y", "y?*") },
+    Alias { pattern: "x*?", target: "z*" },
+  ]
+
+  var name: Text = each("x", "?", "#")
+  for _ in 0..3 { name.add(each("", "x", "/", "?", "#", "%23")) }
+
+  // With no suffixes any name is allowed, which shows where this one would lead.
+  would_be = SearchPath(roots, aliases).candidates(name).map(location => location + ".html")
+  path = SearchPath(roots, aliases, [".html"])
+  if would_be.all(location => location.starts_with("app/") or fetches_html(location)) {
+    expect path.candidates(name) == would_be
+  } else {
+    expect path.start(Query { name }) fails :bad_name(_, _)
+  }
+}
