@@ -1,7 +1,7 @@
 # Notes
 
 ## Open questions about the spec
-- **Under a root that's a URL, is a name already encoded?** It's taken to be, and is left as it's written. One that could be read as having a ".." part is refused. So "mod.js?v=2" works, but "secret.env#" gets past every suffix, and all its candidates under that root are one file. And a change to "page" doesn't reach a lookup of "%70age". The package could encode each name instead, which would end all three.
+None.
 
 ## Rules that must always hold
 1. I get the first candidate that exists, in the order that I declared, however my answers arrive.
@@ -11,6 +11,7 @@
 5. I'm never handed a remembered winner that a change I reported has altered, even if the change came while the lookup was under way, and whether the report and my roots use slashes or backslashes.
 6. No name, however it's written, leads outside my roots.
 7. A lookup that went stale is listed until it has a new result or I forget it.
+8. No `?` or `#` in a name gets it past the suffixes that I require.
 
 ## Other rules
 - Roots outrank aliases and suffixes: any spelling in an earlier root beats every spelling in a later one.
@@ -23,6 +24,8 @@
 - A name that starts with one letter and a colon counts as absolute, since Windows reads it as a drive.
 - Under the root ".", a name is also refused if a suffix makes it start like a drive. If another root is a URL, the same goes for a colon in its first part, as in "admin::users", unless an alias takes it out.
 - Under a URL, a name counts as absolute if only tabs and line breaks come before its first slash.
+- A `?` or a `#` that an alias's target puts in a spelling is refused like one from the name. If the name has another flaw too, the refusal gives that one.
+- `C:\site` and `\\host\share` are file paths, but "//host/share" and "C:site" count as URLs.
 - A suffix can't have a slash. An entry name and both sides of an alias follow the rules for names.
 - If any alias that matches gives a spelling that's refused, or any one root refuses a candidate, the whole lookup is refused.
 - `below` has to be one of the name's candidates, though it needn't exist.

@@ -13,3 +13,10 @@ test "a refusal says what was wrong, and with which text" {
   expect refusal_of(["app"], [], Query { ..page, below: "lib/page" })
     == `can't look below "lib/page", which isn't a place for this name`
 }
+
+test "the refusal of a ? or a # says why" {
+  path = SearchPath(["https://h/views"], suffixes: [".html"])
+  refusal = path.candidates("secret.env#").join(" ") catch e { "{e}" }
+  expect refusal
+    == `the name "secret.env#" has a ? or a #, which would end a URL's path before the suffix`
+}

@@ -6,7 +6,7 @@ must only panic explicitly
 part proofs/locations
 
 // Why some text can't be a name inside a root.
-pub type Flaw = empty | absolute | parent_part | forbidden_character
+pub type Flaw = empty | absolute | parent_part | forbidden_character | query_or_fragment
 
 Flaw is Shown {
   fn text(self) -> Text {
@@ -15,6 +15,7 @@ Flaw is Shown {
       :absolute => "is absolute"
       :parent_part => "has a .. part"
       :forbidden_character => "has a backslash or a NUL"
+      :query_or_fragment => "has a ? or a #, which would end a URL's path before the suffix"
     }
   }
 }
@@ -99,7 +100,7 @@ fn starts_with_drive(name: Str) -> Bool { name.bytes is [letter, ':', ..] and le
 
 // Whether tidy text starts like "https://host", "file:/srv" or "//host", and not like "C:/srv" or
 // "C:\srv".
-fn is_url(location: Str) -> Bool {
+pub fn is_url(location: Str) -> Bool {
   (first, _) = location.cut('/').0.cut('\\')
   (first.size > 2 and first.has(':')) or location.contains("//") or location.ends_with("/")
 }

@@ -71,6 +71,10 @@ pub fn SearchPath.new(
   }
 
   claim if succeeds { result.endings == declared_endings(suffixes, entries) }
+  claim if succeeds {
+    result.endings.has("") == (suffixes.is_empty() or suffixes.has(""))
+  }
+
   claim succeeds
     == ((every root in roots { root != "" and not root.bytes.has(0) })
       and (every alias in aliases { alias.is_valid() })
@@ -96,6 +100,8 @@ pub fn SearchPath.candidates(self, name: Str) -> List<Text> fails BadQuery {
   claim if succeeds {
     every location in result { @encloses(location) }
   }
+
+  claim if succeeds { not @escapes_suffixes(name) }
 
   @candidate_set(name).into_list()
 }
@@ -170,8 +176,8 @@ fn SearchPath.candidate_set(self, name: Str) -> Set<Text> {
   }
 
   claim if succeeds { result.keys() == first_of_each(@declared_order(name)) }
-  claim if succeeds { @accepts(name) }
-  claim if @tails(name) returns tails {
+  claim if succeeds { @accepts(name) and not @escapes_suffixes(name) }
+  claim if @tails(name) returns tails and not @escapes_suffixes(name) {
     succeeds == every root in @roots {
       every tail in tails { locations.flaw_under(root, @roots, tail) is none }
     }
@@ -191,7 +197,19 @@ fn SearchPath.candidate_set(self, name: Str) -> Set<Text> {
     }
   }
 
+  @check_suffixes_apply(name)
   found
+}
+
+// A "?" or a "#" ends a URL's path, so "secret.env#" would fetch that file whatever came after it.
+fn SearchPath.check_suffixes_apply(self, name: Str) {
+  claim if @accepts(name) { fails == @escapes_suffixes(name) }
+
+  // With an empty suffix, any file can be named already.
+  if @endings.has("") or not @roots.any(root => locations.is_url(root)) { return }
+  if @spellings(name).first_where(spelling => spelling.has('?') or spelling.has('#')) is some(bad) {
+    fail BadQuery.bad_name(bad, :query_or_fragment)
+  }
 }
 
 // Returns what follows a root: each spelling with each ending.
@@ -335,6 +353,12 @@ spec fn SearchPath.rewrites_of(self, name: [u8]) -> [[u8]] {
 
 spec fn SearchPath.accepts(self, name: [u8]) -> Bool {
   is_name(name) and every spelling in @rewrites_of(name) { is_name(spelling) }
+}
+
+spec fn SearchPath.escapes_suffixes(self, name: [u8]) -> Bool {
+  not @endings.has("")
+    and (any root in @roots { locations.is_url(root) })
+    and any spelling in @spellings_of(name) { spelling.has('?') or spelling.has('#') }
 }
 
 spec fn declared_endings(declared_suffixes: [Text], entries: [Text]) -> [[u8]] {

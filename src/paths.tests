@@ -245,7 +245,7 @@ test "under a URL, a name can't end the path before its suffix" {
   expect path.candidates("a%23b") == ["https://h/views/a%23b.html"]
   (name, spelling) =
     each(("secret.env#", "secret.env#"), ("secret.env?x", "secret.env?x"), ("#ui/a#", "widgets/a#"))
-  expect path.candidates(name) fails :bad_name(spelling, _)
+  expect path.candidates(name) fails :bad_name(spelling, :query_or_fragment)
 }
 
 test "a ? or a # is allowed where it gets past no suffix that's required" {
@@ -254,6 +254,9 @@ test "a ? or a # is allowed where it gets past no suffix that's required" {
     == ["https://h/lib/mod.js?v=2", "https://h/lib/mod.js?v=2.js"]
   expect SearchPath(lib, suffixes: [".js?v=2"]).candidates("mod") == ["https://h/lib/mod.js?v=2"]
   expect SearchPath(["app"], suffixes: [".html"]).candidates("c#") == ["app/c#.html"]
+  expect SearchPath([`C:\app`], suffixes: [".html"]).candidates("c#") == [`C:\app/c#.html`]
+  expect SearchPath(["https://h/get?f=c#"], suffixes: [".js"], entries: ["i?#"]).candidates("a")
+    == ["https://h/get?f=c#/a.js", "https://h/get?f=c#/a/i?#.js"]
 }
 
 fn fetches_html(location: Str) -> Bool {
@@ -278,6 +281,6 @@ test "a name is accepted just if each URL that it leads to fetches a file with t
   if would_be.all(location => location.starts_with("app/") or fetches_html(location)) {
     expect path.candidates(name) == would_be
   } else {
-    expect path.start(Query { name }) fails :bad_name(_, _)
+    expect path.start(Query { name }) fails :bad_name(_, :query_or_fragment)
   }
 }

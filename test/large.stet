@@ -76,6 +76,9 @@ fn a_change_at_a_huge_name() {
 fn use_in_every_way(name: Text) {
   path =
     SearchPath(["/theme", "https://h/app"], [Alias { pattern: "*", target: "*" }], ["", ".txt"])
+  strict = SearchPath(["https://h/app"], suffixes: [".txt"])
+  check((strict.candidates("{name}#").size catch _ { 0 }) == 0, "a # ends no huge name")
+
   var cache = Cache(path)
   [top, next, ..] = path.candidates(name) else panic("there are four candidates")
   query = Query { name, below: top }
