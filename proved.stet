@@ -89,7 +89,12 @@ pub fn a_cached_resolve_is_right(
   claim if cache.path.start(query) succeeds { succeeds }
   claim if succeeds { is_right(result, cache.path, query, existing) }
 
-  cache.resolve(query, location => existing.has(location))
+  resolution = cache.resolve(query, location => existing.has(location))
+  spec order = entry_of(cache, query).candidates
+  prove cache.path.is_order_for(query, order) and resolution.covers(order)
+  prove resolution.is_true_of(existing)
+  prove resolution.winner() == order.first_where(location => existing.has(location))
+  resolution
 }
 
 spec fn is_true_of(cache: Cache, existing: Set<Text>) -> Bool {
