@@ -12,6 +12,9 @@ None.
 6. No name, however it's written, leads outside my roots.
 7. A lookup that went stale is listed until it has a new result or I forget it.
 8. No `?` or `#` in a name gets it past the suffixes that I require.
+9. After any run of switches and reported changes, each result that I'm handed is the one that a new cache with the current search path would give.
+10. A switch that alters a remembered winner names that lookup as stale.
+11. I'm never asked for an answer that the lookup has kept.
 
 ## Other rules
 - Roots outrank aliases and suffixes: any spelling in an earlier root beats every spelling in a later one.
@@ -31,12 +34,18 @@ None.
 - `below` has to be one of the name's candidates, though it needn't exist.
 - Giving the same answer twice is accepted.
 - Queries are remembered as they're written, so "a" and "./a" are two lookups.
-- A stale lookup is named once, and stays stale until it's run again, even if the change is undone. A change that overtakes its retry names it again.
+- A stale lookup is named once, and stays stale until it's run again, even if the change is undone. A change or a switch that overtakes its retry names it again.
 - Where the cache can't know, it says stale: after any change at, inside or around a candidate of a pending lookup, after a folder appears around a place that was tried, and after a folder vanishes with any copy in it, even a shadowed one. The same goes for a file that appears inside a place that was absent, or vanishes from inside a copy, even below the winner.
 - A change also makes a lookup stale if it would be near a candidate with more or fewer slashes at the top, as "//page" is to "/page", or "C://a" to "C:/a". One at "/", "..", "../.." and so on makes every lookup with a candidate stale, since the working folder is in there.
 - Reading backslashes as slashes is judged for each candidate, tried or not. If a report reaches any one only that way, the lookup goes stale, even if it also matches another as written, or only says that an absent place vanished. A report at `page/\` counts as such a guess, since as written it's inside `page` and not at it.
 - The root `./\app` is tidied to `\app`, so a change under either "app" or "/app" reaches it.
 - A file that appears inside a copy leaves that copy as it was. If a folder has taken a file's place, report that place too.
-- `remember` fails for a lookup that no cache started, or that has other candidates or another extent than its query.
+- `remember` fails for a lookup that no cache started, or that has other candidates or another extent than its query. One that was started for that query before a switch may have other candidates, and is just overtaken. Another cache's lookup can be taken for such a one.
 - `Cache.start` drops the result that was remembered for its query. Until it's remembered, the lookup is pending, and `stale()` lists it only if it did before.
-- The order of the lookups that a change or `stale()` names isn't promised.
+- The order of the lookups that a change, a switch or `stale()` names isn't promised, nor the order in which a switch asks for different lookups.
+- A switch judges a fresh lookup only by the answers that its result lists as tried, and any that the switch asks for. Shadowed copies that only change their order are `shadows_changed`.
+- A lookup that the search path refuses has no candidates. So it keeps no answers, and no report reaches it. It goes stale even if it had no candidates before.
+- Only a fresh lookup's answers are kept. Those given to a `Pending` that's abandoned or overtaken are lost, and so are those given to a `resolve` or a switch that fails.
+- A report that would overtake a lookup if it were pending drops all of its kept answers, even if it agrees with them.
+- A kept answer isn't a request, so `answer` refuses its location as one that wasn't asked.
+- A switch that asks finishes each fresh lookup, even once it's clear that the winner has moved. It may ask about a location that another lookup has kept or remembered.
