@@ -13,14 +13,16 @@ pub type Step = request | request_all | deliver(Text)
 // Makes requests and delivers true answers in any order, even answers that are repeated or weren't
 // asked for. Returns the requests.
 pub fn any_order_of_answers(edit lookup: Lookup, existing: Set<Text>, steps: [Step]) -> List<Text> {
-  proved require lookup.requested().is_empty()
+  proved require lookup.is_true_of(existing)
 
   claim result.all_distinct(location => location)
+  claim every location in result { (old lookup).answer_for(location) is none }
   claim lookup.order() == (old lookup).order() and lookup.is_true_of(existing)
 
   var requests = List<Text>()
   for step in steps {
-    invariant requests == lookup.requested()
+    invariant requests.all_distinct(location => location)
+    invariant every location in requests { lookup.has_requested(location) }
     invariant lookup.order() == (old lookup).order() and lookup.is_true_of(existing)
 
     match step {
@@ -220,7 +222,7 @@ pub fn a_finished_lookup_is_kept(
 }
 
 fn answer_all(edit lookup: Lookup, existing: Set<Text>) {
-  proved require lookup.requested().is_empty()
+  proved require lookup.has_all_answers() and lookup.is_true_of(existing)
 
   claim succeeds and lookup.is_true_of(existing) and lookup.resolution() is not none
   claim lookup.order() == (old lookup).order()

@@ -26,8 +26,11 @@ pub type Verdict = undecided | found(Text) | missing
 pub type Lookup {
   candidates: Set<Text>,
   internal readonly extent: Extent,
-  // One for each request so far, so the next request is for the candidate at `answers.size`.
-  answers: List<Bool?> = [],
+  // These have an item for each candidate. A kept answer is one that's there without a request.
+  answers: List<Bool?>,
+  is_requested: List<Bool>,
+  // How many candidates, from the top, have been handed out or skipped.
+  passed: Size = 0,
   // These two spare a scan of the answers: how many are in before the first gap, and where the
   // first "yes" is.
   settled: Size = 0,
@@ -35,7 +38,10 @@ pub type Lookup {
   // It's kept with the answers, so that they can't be passed off as those of a later round.
   internal round: Round? = none,
 }
-  claim @settled <= @answers.size <= @candidates.size
+  claim @answers.size == @candidates.size and @is_requested.size == @candidates.size
+  claim @settled <= @answers.size and @passed <= @answers.size
+  claim every at in 0..@passed { @is_requested[at] or @answers[at] is not none }
+  claim every at in @passed..@is_requested.size { not @is_requested[at] }
   claim every at in 0..@settled { @answers[at] is not none }
   claim @settled == @answers.size or @answers[@settled] is none
   claim if @first_copy is some(at) { at < @answers.size and @answers[at] == true }
@@ -44,38 +50,85 @@ pub type Lookup {
   }
 
 internal fn Lookup.new(take candidates: Set<Text>, extent: Extent) -> Lookup {
-  Lookup { candidates, extent }
+  answers: List<Bool?> = List.filled(candidates.size, none)
+  is_requested = List.filled(candidates.size, false)
+  Lookup { candidates, extent, answers, is_requested }
+}
+
+// Takes answers that were given earlier, so that they aren't asked for again. It leaves out any
+// that aren't about its candidates.
+internal fn Lookup.keep(edit self, kept: [Probe]) {
+  claim @order() == (old self).order() and @is_requested == old @is_requested
+  claim every probe in kept {
+    if @order().has(probe.location) { @answer_for(probe.location) is not none }
+  }
+
+  claim every at, answer in @answers {
+    answer == (old @answers)[at]
+      or (answer is some(exists) and kept.has(Probe { location: @order()[at], exists }))
+  }
+
+  for probe in kept {
+    at = @candidates.position(probe.location) else continue
+    if @answers[at] is none { @record(at, probe.exists) }
+  }
 }
 
 // Returns a location whose existence is needed, or none if all of those have been handed out. It
 // doesn't wait for earlier requests to be answered.
 pub fn Lookup.next_request(edit self) -> Text? {
-  claim if result is some(location) { not (old self).requested().has(location) }
-  claim @requested()
-    == (old self).requested() + if result is some(location) { [location] } else { [] }
-  claim @order() == (old self).order()
+  claim if result is some(location) {
+    not (old self).has_requested(location) and @answer_for(location) is none
+  }
 
-  // A request is held back only once a copy is known and the winner is all that's wanted.
-  claim (result is none)
-    == ((old self).requested().size == @order().size
-      or (@extent == :winner_only and any answer in old @answers { answer == true }))
+  claim every location: Text {
+    @has_requested(location) == ((old self).has_requested(location) or result == location)
+  }
 
-  at = @answers.size
-  if at >= @needed() { return none }
-  @answers.push(none)
-  @candidates.key_at(at)
+  claim @order() == (old self).order() and @answers == old @answers
+
+  // It's the first that's lacking, so once a request has found the winner, there are no more.
+  claim (result is none) == every at in 0..@order().size { not (old self).lacks(at) }
+  claim if result is some(location) {
+    @candidates.position(location) is some(at)
+      and (old self).lacks(at)
+      and every above in 0..at { not (old self).lacks(above) }
+  }
+
+  claim if @extent == :winner_only and result is not none {
+    every at, answer in @answers { not (answer == true and @is_requested[at]) }
+  }
+
+  while @passed < @needed() {
+    decreases @candidates.size - @passed
+
+    at = @passed
+    @passed += 1
+    if @answers[at] is not none { continue }
+    @is_requested[at] = true
+    return @candidates.key_at(at)
+  }
+
+  none
 }
 
 // Hands out all the remaining requests at once.
 pub fn Lookup.take_requests(edit self) -> List<Text> {
-  claim @requested() == (old self).requested() + result
-  claim every location in result { not (old self).requested().has(location) }
+  claim every location: Text {
+    @has_requested(location) == ((old self).has_requested(location) or result.has(location))
+  }
+
+  claim every location in result {
+    not (old self).has_requested(location) and @answer_for(location) is none
+  }
+
   claim result.all_distinct(location => location)
-  claim @answers.size >= @needed()
+  claim @order() == (old self).order() and @answers == old @answers
+  claim every at in 0..@order().size { not @lacks(at) }
 
   var requests = List<Text>()
   while @next_request() is some(location) {
-    decreases @candidates.size - @answers.size
+    decreases @candidates.size - @passed
 
     requests.push(location)
   }
@@ -87,17 +140,22 @@ pub fn Lookup.take_requests(edit self) -> List<Text> {
 // refused changes nothing.
 pub fn Lookup.answer(edit self, location: Str, exists: Bool) fails BadAnswer {
   claim succeeds
-    == ((old self).requested().has(location) and (old self).answer_for(location) != (not exists))
+    == ((old self).has_requested(location) and (old self).answer_for(location) != (not exists))
   claim if succeeds { @answer_for(location) == exists } else { identical(self, old self) }
   claim every other: Text {
     other == location or @answer_for(other) == (old self).answer_for(other)
   }
 
-  claim @requested() == (old self).requested() and @order() == (old self).order()
+  claim @is_requested == old @is_requested and @order() == (old self).order()
 
   at = @candidates.position(location) else fail :not_requested(location)
-  if at >= @answers.size { fail :not_requested(location) }
+  if not @is_requested[at] { fail :not_requested(location) }
   if @answers[at] == (not exists) { fail :contradiction(location) }
+  @record(at, exists)
+}
+
+fn Lookup.record(edit self, at: Size, exists: Bool) {
+  require at < @answers.size, @answers[at] != (not exists)
 
   @answers[at] = exists
   if exists { @first_copy = min(at, @first_copy else at) }
@@ -112,8 +170,7 @@ pub fn Lookup.answer(edit self, location: Str, exists: Bool) fails BadAnswer {
 pub fn Lookup.verdict(self) -> Verdict {
   // It's undecided just if the first candidate that isn't known to be absent has no answer.
   claim (result == :undecided) == any at in 0..@order().size {
-    (at >= @answers.size or @answers[at] is none)
-      and every above in 0..at { above < @answers.size and @answers[above] == false }
+    @answers[at] is none and every above in 0..at { @answers[above] == false }
   }
 
   if @first_copy is some(at) and at < @settled { return :found(@candidates.key_at(at)) }
@@ -141,20 +198,19 @@ internal fn Lookup.run<E>(edit self, exists: fn(Str) -> Bool fails E) -> Resolut
   claim @order() == (old self).order()
   claim if succeeds { result.covers(@order()) }
   claim if succeeds and @extent == :all_copies { result.tried.size == @order().size }
-  claim if succeeds and (old self).requested().is_empty() {
+  claim if succeeds and (old self).has_all_answers() {
     every probe in result.tried {
-      if exists(probe.location) returns answer { probe.exists == answer }
+      (old self).answer_for(probe.location) == probe.exists
+        or if exists(probe.location) returns answer { probe.exists == answer }
     }
   }
 
   while @next_request() is some(location) {
-    invariant if (old self).requested().is_empty() {
-      every at, answer in @answers {
-        if exists(@order()[at]) returns given { answer == given }
-      }
+    invariant every at, answer in @answers {
+      answer == (old @answers)[at] or if exists(@order()[at]) returns given { answer == given }
     }
 
-    decreases @candidates.size - @answers.size
+    decreases @candidates.size - @passed
 
     is_there = exists(location)
     @answer(location, is_there) catch _ { panic("a new request can always be answered") }
@@ -174,14 +230,29 @@ fn Lookup.needed(self) -> Size {
 
 pub spec fn Lookup.order(self) -> [Text] { @candidates.keys() }
 
-pub spec fn Lookup.requested(self) -> [Text] { @order()[..@answers.size] }
+pub spec fn Lookup.has_requested(self, location: Text) -> Bool {
+  @candidates.position(location) is some(at) and @is_requested[at]
+}
+
+pub spec fn Lookup.has_no_requests(self) -> Bool {
+  every is_requested in @is_requested { not is_requested }
+}
+
+pub spec fn Lookup.has_no_answers(self) -> Bool {
+  every answer in @answers { answer is none }
+}
+
+// Whether a candidate still has to be asked about. If the winner is all that's wanted, none below a
+// known copy does.
+pub spec fn Lookup.lacks(self, at: Int) -> Bool {
+  0 <= at < @answers.size
+    and not @is_requested[at]
+    and @answers[at] is none
+    and (@extent == :all_copies or every above in 0..at { @answers[above] != true })
+}
 
 pub spec fn Lookup.answer_for(self, location: Text) -> Bool? {
-  if @candidates.position(location) is some(at) and at < @answers.size {
-    @answers[at]
-  } else {
-    none
-  }
+  if @candidates.position(location) is some(at) { @answers[at] } else { none }
 }
 
 // Whether every answer so far is true, when `existing` has all the locations that exist.
@@ -190,5 +261,5 @@ pub spec fn Lookup.is_true_of(self, existing: Set<Text>) -> Bool {
 }
 
 pub spec fn Lookup.has_all_answers(self) -> Bool {
-  every answer in @answers { answer is not none }
+  every at, answer in @answers { answer is not none or not @is_requested[at] }
 }

@@ -92,3 +92,33 @@ test "a lookup for the winner alone gives the same result with or without late a
   expect lookup.resolution()?.tried
     == [Probe { location: "a", exists: false }, Probe { location: "b", exists: true }]
 }
+
+fn lookup_keeping(kept: [(Text, Bool)], extent: Extent = :all_copies) -> Lookup {
+  var lookup = lookup_of(["a", "b", "c", "d"], extent)
+  lookup.keep(kept.map(((location, exists)) => Probe { location, exists }))
+  lookup
+}
+
+test "a kept answer isn't asked for, and can't be given" {
+  var lookup = lookup_keeping([("c", true), ("z", true), ("a", false)])
+  expect lookup.take_requests() == ["b", "d"]
+  expect lookup.answer("c", each(false, true)) fails :not_requested("c")
+  lookup.answer("d", true)
+  lookup.answer("b", false)
+  expect lookup.resolution()?.absences() == ["a", "b"] and lookup.resolution()?.shadowed() == ["d"]
+}
+
+test "kept answers count toward the verdict before any request" {
+  expect lookup_keeping([("b", true), ("a", false)]).verdict() == :found("b")
+  expect lookup_keeping([("b", true)]).verdict() == :undecided
+  expect lookup_keeping([("a", false), ("b", false), ("c", false), ("d", false)]).verdict()
+    == :missing
+}
+
+test "a lookup for the winner alone asks about the gaps above a kept copy, and nothing below" {
+  var lookup = lookup_keeping([("c", true)], :winner_only)
+  expect lookup.take_requests() == ["a", "b"]
+  lookup.answer("a", false)
+  lookup.answer("b", false)
+  expect lookup.resolution()?.winner() == "c" and lookup.next_request() is none
+}

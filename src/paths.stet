@@ -113,7 +113,7 @@ pub fn SearchPath.start(self, query: Query) -> Lookup fails BadQuery {
       and if query.below is some(below) { @candidates(query.name).has(locations.tidy(below)) })
 
   claim if succeeds {
-    result.requested().is_empty() and result.extent == query.extent
+    result.has_no_requests() and result.has_no_answers() and result.extent == query.extent
   }
 
   claim if succeeds { @is_order_for(query, result.order()) }
