@@ -1,4 +1,4 @@
-// Remembers lookups, and names those that a change affects.
+// Remembers lookups, and names those that a change or a switch affects.
 
 must only panic explicitly
 
@@ -36,6 +36,8 @@ pub type Cache {
   entries: Map<Query, Entry> = Map(),
   watchers: Watchers,
   last_round: Int = 0,
+  // Rounds up to this one began under an earlier search path.
+  last_round_before_switch: Int = 0,
   history: u64 = 0,
 }
   claim every _, entry in @entries { entry.is_sound() }
@@ -127,15 +129,15 @@ pub fn Cache.start(edit self, query: Query) -> Pending fails BadQuery {
   }
 
   @last_round += 1
-  round = Round { number: @last_round, history: @history }
+  round = Round { number: @last_round, history: @history, query }
   is_retry = @status(query) == :stale
   @store(query, Entry { candidates: lookup.candidate_list(), state: :pending(round), is_retry })
   lookup.round = round
   Pending { lookup, query }
 }
 
-// Remembers a finished lookup, unless a change, a `forget` or another result overtook it. Returns
-// what `get` now does, so none means that the lookup has to be started again.
+// Remembers a finished lookup, unless a change, a switch, a `forget` or another result overtook it.
+// Returns what `get` now does, so none means that the lookup has to be started again.
 pub fn Cache.remember(edit self, pending: Pending) -> Resolution? fails BadLookup {
   claim if succeeds { identical(result, @get(pending.query)) }
   claim identical(@entries, old @entries)
@@ -150,12 +152,16 @@ pub fn Cache.remember(edit self, pending: Pending) -> Resolution? fails BadLooku
   resolution = pending.lookup.resolution() else fail :unfinished
   round = pending.lookup.round else fail :other_candidates
   edit entry = try @entries.get(pending.query)
-  if pending.lookup.candidate_list() != entry.candidates
-      or pending.lookup.extent != pending.query.extent {
+  if pending.lookup.extent != pending.query.extent { fail :other_candidates }
+
+  is_current = entry.state == :pending(round)
+  may_have_old_candidates =
+    not is_current and round.query == pending.query and round.number <= @last_round_before_switch
+  if not may_have_old_candidates and pending.lookup.candidate_list() != entry.candidates {
     fail :other_candidates
   }
 
-  if entry.state == :pending(round) { entry.state = :fresh(resolution) }
+  if is_current { entry.state = :fresh(resolution) }
   @get(pending.query)
 }
 
@@ -175,6 +181,29 @@ pub fn Cache.vanished(edit self, location: Str) -> List<Affected> {
 // what. If it has lost events, report ".", which covers everything.
 pub fn Cache.changed(edit self, location: Str) -> List<Affected> {
   @report(locations.tidy(location), @path.guesses(location), :unknown)
+}
+
+// Uses another search path from now on, and returns the lookups that this affects. It asks nothing,
+// so a result stays fresh only if its own answers still give a whole one, with the same winner.
+pub fn Cache.switch(edit self, take path: SearchPath) -> List<Affected> {
+  var next = Cache {
+    path,
+    watchers: Watchers(),
+    last_round: @last_round,
+    last_round_before_switch: @last_round,
+    history: @history,
+  }
+
+  var affected = List<Affected>()
+  for query, earlier in @entries {
+    started: Lookup? = next.path.start(query) catch _ { none }
+    entry = if take started is some(lookup) { earlier.switched(lookup) } else { Entry.refused() }
+    if entry.effect_since(earlier) is some(effect) { affected.push(Affected { query, effect }) }
+    next.store(query, entry)
+  }
+
+  self = next
+  affected
 }
 
 // Drops all that's kept for a lookup. Nothing else does, not even its going stale.
@@ -273,9 +302,11 @@ pub spec fn entry_of(cache: Cache, query: Query) -> Entry {
   cache.entries.get(query) else Entry { candidates: [], state: :stale }
 }
 
-// Whether an entry has its own query's candidates, and a result that goes as far as was asked.
+// Whether an entry has its own query's candidates, and a result that goes as far as was asked. One
+// that's refused is stale, and has none.
 spec fn is_entry_for(entry: Entry, query: Query, path: SearchPath) -> Bool {
-  path.is_order_for(query, entry.candidates)
+  (path.is_order_for(query, entry.candidates)
+      or (entry.state is :stale and entry.candidates.is_empty()))
     and if entry.state is :fresh(resolution) and query.extent == :all_copies {
       resolution.tried.size == entry.candidates.size
     }

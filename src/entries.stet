@@ -1,8 +1,9 @@
-// What's remembered of one lookup, and how a change affects it.
+// What's remembered of one lookup, and how a change or a switch affects it.
 
 must only panic explicitly
 
 import ./locations { is_inside, overlap, slashed }
+import ./lookups { Lookup }
 import ./resolutions { Probe, Resolution }
 import ./rounds { Round }
 
@@ -60,6 +61,34 @@ pub fn Entry.apply(
 
   if effect == :stale { @state = :stale }
   effect
+}
+
+// Returns what it becomes under another search path, given a new lookup of its query there.
+pub fn Entry.switched(self, take lookup: Lookup) -> Entry {
+  candidates = lookup.candidate_list()
+  if candidates == @candidates { return self }
+
+  if @state is :fresh(before) {
+    lookup.keep(before.tried)
+    if lookup.resolution() is some(after) and after.winner() == before.winner() {
+      return Entry { candidates, state: :fresh(after) }
+    }
+  }
+
+  Entry { candidates, state: :stale }
+}
+
+// Returns the entry of a lookup that the search path refuses.
+pub fn Entry.refused() -> Entry { Entry { candidates: [], state: :stale } }
+
+// Returns how a switch affected it, or none if the caller needn't be told.
+pub fn Entry.effect_since(self, earlier: Entry) -> Effect? {
+  match (earlier.state, @state) {
+    (:stale, _) => none
+    (_, :stale) => :stale
+    (:fresh(before), :fresh(after)) if after.shadowed() != before.shadowed() => :shadows_changed
+    else => none
+  }
 }
 
 fn Entry.overlaps(self, place: Text) -> Bool {

@@ -1,0 +1,146 @@
+// Switches a cache to another search path. The numbered tests are the cases of that ticket.
+
+import searchpath { Affected, Alias, Cache, Pending, Query, Resolution, SearchPath }
+
+const page = Query { name: "page" }
+const menu = Query { name: "menu" }
+const page_winner = Query { name: "page", extent: :winner_only }
+
+fn path_of(roots: [Text]) -> SearchPath { SearchPath(roots, suffixes: [".html"]) }
+
+// Returns a cache over theme and app that has resolved some queries.
+fn cache_with(queries: [Query], files: [Text] = ["app/page.html"]) -> Cache {
+  var cache = Cache(path_of(["theme", "app"]))
+  for query in queries { _ = cache.resolve(query, location => files.has(location)) }
+  cache
+}
+
+fn stale(queries: [Query]) -> List<Affected> {
+  queries.map(query => Affected { query, effect: :stale })
+}
+
+fn answered(edit cache: Cache, query: Query, files: [Text] = ["app/page.html"]) -> Pending {
+  var pending = cache.start(query)
+  for location in pending.lookup.take_requests() {
+    pending.lookup.answer(location, files.has(location))
+  }
+
+  pending
+}
+
+// Resolves a query, and expects to be asked about just these locations.
+fn resolve_asking(
+  edit cache: Cache,
+  query: Query,
+  expected: [Text],
+  files: [Text] = ["app/page.html"],
+) -> Resolution {
+  var asked = List<Text>()
+  resolution = cache.resolve(query, location => {
+    asked.push(location)
+    files.has(location)
+  })
+
+  expect asked == expected
+  resolution
+}
+
+test "case 1: dropping a root names only the lookup that won there" {
+  var cache = cache_with([page, menu], ["app/page.html", "theme/menu.html"])
+  expect cache.switch(path_of(["app"])) == stale([menu])
+  expect cache.status(page) == :fresh and cache.get(page)?.absences().size == 0
+  expect cache.resolve(menu, _ => false).winner() is none
+  expect cache.appeared("theme/page.html").is_empty()
+}
+
+test "case 2: dropping a shadowed copy's root changes the shadows" {
+  var cache = cache_with([page], ["theme/page.html", "app/page.html"])
+  expect cache.switch(path_of(["theme"])) == [Affected { query: page, effect: :shadows_changed }]
+  expect cache.status(page) == :fresh and cache.get(page)?.shadowed().size == 0
+}
+
+test "case 5: a switch overtakes a lookup, even if it's undone" {
+  var cache = cache_with([])
+  pending = answered(edit cache, page)
+  expect cache.switch(path_of(["app"])) == stale([page])
+  expect cache.remember(pending) is none
+  expect cache.switch(path_of(["theme", "app"])).is_empty()
+  expect cache.remember(pending) is none and cache.stale() == [page]
+}
+
+fn path_with_alias(target: Text) -> SearchPath {
+  SearchPath(["theme", "app"], [Alias { pattern: "@ui/*", target }], [".html"])
+}
+
+test "case 6: a lookup under way is still kept if its candidates are the same" {
+  var cache = Cache(path_with_alias("widgets/*"))
+  aliased = Query { name: "@ui/menu" }
+  pending = answered(edit cache, page)
+  _ = answered(edit cache, aliased)
+  expect cache.switch(path_with_alias("parts/*")) == stale([aliased])
+  expect cache.remember(pending)?.winner() == "app/page.html"
+}
+
+test "case 8: a lookup that's refused is listed until it's forgotten or has a result" {
+  sharp = Query { name: "c#" }
+  below = Query { name: "page", below: "theme/page.html" }
+  var cache = cache_with([sharp, below])
+  expect cache.switch(path_of(["https://h/views", "app"])) == stale([sharp, below])
+  expect cache.resolve(sharp, _ => true) fails :bad_name("c#", :query_or_fragment)
+  expect cache.resolve(below, _ => true) fails :not_a_candidate("theme/page.html")
+  expect cache.start(below) fails :not_a_candidate("theme/page.html")
+  expect cache.stale() == [sharp, below]
+
+  cache.forget(sharp)
+  expect cache.switch(path_of(["theme", "app"])).is_empty() and cache.stale() == [below]
+  expect resolve_asking(edit cache, below, ["app/page.html"]).winner() == "app/page.html"
+  expect cache.stale().is_empty()
+}
+
+test "a lookup with no candidates goes stale if it's refused" {
+  last = Query { name: "page", below: "app/page.html" }
+  var cache = cache_with([last])
+  expect cache.switch(path_of(["app"])).is_empty() and cache.status(last) == :fresh
+  expect cache.switch(path_of(["theme"])) == stale([last])
+}
+
+test "shadowed copies that only change their order have changed" {
+  var cache = Cache(path_of(["theme", "app", "lib"]))
+  _ = cache.resolve(page, _ => true)
+  expect cache.switch(path_of(["theme", "lib", "app"]))
+    == [Affected { query: page, effect: :shadows_changed }]
+  expect cache.get(page)?.shadowed() == ["lib/page.html", "app/page.html"]
+}
+
+test "with no roots, a name that was missing is still fresh" {
+  var cache = cache_with([page, menu])
+  expect cache.switch(path_of([])) == stale([page]) and cache.get(menu)?.tried.size == 0
+}
+
+test "a report is read by the new roots' backslashes" {
+  var cache = cache_with([page_winner])
+  _ = cache.switch(path_of([`site\app`]))
+  _ = cache.resolve(page_winner, _ => true)
+  expect cache.vanished("site/app/page.html") == stale([page_winner])
+}
+
+test "a lookup that a switch overtook doesn't fail, whatever has happened since" {
+  var cache = cache_with([])
+  overtaken = answered(edit cache, page)
+  if each(false, true) { cache.forget(page) }
+  _ = cache.switch(path_of(each(["app"], ["lib", "app"])))
+  if each(false, true) { cache.forget(page) }
+  newer = answered(edit cache, page)
+  expect cache.remember(overtaken) is none
+  result = cache.remember(newer)
+  expect result?.winner() == "app/page.html" and cache.remember(overtaken) == result
+}
+
+test "a lookup of another query, or from another cache, is still refused after a switch" {
+  var cache = cache_with([]), other = Cache(path_of(["lib"]))
+  var pending = answered(edit cache, page)
+  pending.lookup = answered(edit cache, menu).lookup
+  _ = cache.switch(path_of(["theme", "app"]))
+  expect cache.remember(pending) fails :other_candidates
+  expect cache.remember(answered(edit other, page)) fails :other_candidates
+}
