@@ -8,7 +8,7 @@ import ./entries { Change, Effect, Entry }
 import ./locations
 import ./lookups { Lookup }
 import ./paths { BadQuery, Query, SearchPath }
-import ./resolutions { Resolution }
+import ./resolutions { Probe, Resolution }
 import ./rounds { Round }
 import ./watchers { Watchers }
 
@@ -88,7 +88,8 @@ pub fn Cache.resolve<E>(edit self, query: Query, exists: fn(Str) -> Bool fails E
   claim if succeeds and (old self).get(query) is some(remembered) { result == remembered }
   claim if succeeds and (old self).get(query) is none {
     every probe in result.tried {
-      if exists(probe.location) returns answer { probe.exists == answer }
+      entry_of(old self, query).kept.has(probe)
+        or if exists(probe.location) returns answer { probe.exists == answer }
     }
   }
 
@@ -98,6 +99,7 @@ pub fn Cache.resolve<E>(edit self, query: Query, exists: fn(Str) -> Bool fails E
 
   if @get(query) is some(remembered) { return remembered }
   var lookup = @path.start(query)
+  lookup.keep(@kept_for(query))
   resolution = lookup.run(exists)
   @store(query, Entry { candidates: lookup.candidate_list(), state: :fresh(resolution) })
   resolution
@@ -121,6 +123,8 @@ pub fn Cache.start(edit self, query: Query) -> Pending fails BadQuery {
   }
 
   var lookup = @path.start(query)
+  kept = @kept_for(query)
+  lookup.keep(kept)
 
   // Callers who start the same lookup share a round, or each retry would cancel the others.
   if @entries.get(query) is some(entry) and entry.state is :pending(round) {
@@ -131,7 +135,8 @@ pub fn Cache.start(edit self, query: Query) -> Pending fails BadQuery {
   @last_round += 1
   round = Round { number: @last_round, history: @history, query }
   is_retry = @status(query) == :stale
-  @store(query, Entry { candidates: lookup.candidate_list(), state: :pending(round), is_retry })
+  candidates = lookup.candidate_list()
+  @store(query, Entry { candidates, state: :pending(round), is_retry, kept })
   lookup.round = round
   Pending { lookup, query }
 }
@@ -161,7 +166,11 @@ pub fn Cache.remember(edit self, pending: Pending) -> Resolution? fails BadLooku
     fail :other_candidates
   }
 
-  if is_current { entry.state = :fresh(resolution) }
+  if is_current {
+    entry.state = :fresh(resolution)
+    entry.kept = []
+  }
+
   @get(pending.query)
 }
 
@@ -185,6 +194,7 @@ pub fn Cache.changed(edit self, location: Str) -> List<Affected> {
 
 // Uses another search path from now on, and returns the lookups that this affects. It asks nothing,
 // so a result stays fresh only if its own answers still give a whole one, with the same winner.
+// One that goes stale keeps the answers that it can still use.
 pub fn Cache.switch(edit self, take path: SearchPath) -> List<Affected> {
   var next = Cache {
     path,
@@ -217,6 +227,10 @@ pub fn Cache.forget(edit self, query: Query) {
   for location in Set.of(entry.watched()) { @watchers.remove(query, location) }
 }
 
+fn Cache.kept_for(self, query: Query) -> List<Probe> {
+  if @entries.get(query) is some(entry) { entry.kept } else { [] }
+}
+
 fn Cache.store(edit self, query: Query, take entry: Entry) {
   proved require entry.is_sound() and is_entry_for(entry, query, @path)
   proved require if entry.state is :pending(round) { round.number <= @last_round }
@@ -238,7 +252,7 @@ fn Cache.report(edit self, place: Text, guesses: [Text], change: Change) -> List
   }
 
   claim every _, entry in @entries {
-    if entry.is_near_only_by_guess(place, guesses) { entry.state is :stale }
+    if entry.is_near_only_by_guess(place, guesses) { entry.is_discarded() }
   }
 
   claim every query: Query {
@@ -263,7 +277,7 @@ fn Cache.report(edit self, place: Text, guesses: [Text], change: Change) -> List
         and now.is_sound()
         and if watching.has(other) and not _rest.has(other) {
           now.follows(earlier, place, change)
-            and if now.is_near_only_by_guess(place, guesses) { now.state is :stale }
+            and if now.is_near_only_by_guess(place, guesses) { now.is_discarded() }
         } else {
           identical(now, earlier)
         }

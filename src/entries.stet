@@ -21,6 +21,8 @@ pub data Entry {
   state: State,
   // Whether it was stale when its latest round began.
   is_retry: Bool = false,
+  // Answers from before a switch made it stale, which needn't be asked for again.
+  kept: List<Probe> = [],
 }
 
 // Whether it has gone stale, and has had no result since.
@@ -45,7 +47,7 @@ pub fn Entry.apply(
   claim @candidates == old @candidates
   claim if (old self).is_sound() { @is_sound() }
   claim if (old self).is_sound() { @follows(old self, place, change) }
-  claim if @is_near_only_by_guess(place, guesses) { @state is :stale }
+  claim if @is_near_only_by_guess(place, guesses) { @is_discarded() }
   claim (result is none) == (@state == old @state)
   claim (result == :stale) == (@state is :stale and old @state is not :stale)
 
@@ -60,6 +62,7 @@ pub fn Entry.apply(
   }
 
   if effect == :stale { @state = :stale }
+  if not @kept.is_empty() and (may_be_reached or @overlaps(place)) { @kept = [] }
   effect
 }
 
@@ -68,6 +71,7 @@ pub fn Entry.switched(self, take lookup: Lookup) -> Entry {
   candidates = lookup.candidate_list()
   if candidates == @candidates { return self }
 
+  lookup.keep(@kept)
   if @state is :fresh(before) {
     lookup.keep(before.tried)
     if lookup.resolution() is some(after) and after.winner() == before.winner() {
@@ -75,7 +79,7 @@ pub fn Entry.switched(self, take lookup: Lookup) -> Entry {
     }
   }
 
-  Entry { candidates, state: :stale }
+  Entry { candidates, state: :stale, kept: lookup.known() }
 }
 
 // Returns the entry of a lookup that the search path refuses.
@@ -132,8 +136,12 @@ fn is_in_doubt(probe: Probe, place: Text, change: Change) -> Bool {
 
 pub spec fn Entry.is_sound(self) -> Bool {
   @candidates.all_distinct(location => location)
-    and if @state is :fresh(resolution) { resolution.covers(@candidates) }
+    and (every probe in @kept { @candidates.has(probe.location) })
+    and if @state is :fresh(resolution) { resolution.covers(@candidates) and @kept.is_empty() }
 }
+
+// Whether it's stale, with no answers left to use.
+pub spec fn Entry.is_discarded(self) -> Bool { @state is :stale and @kept.is_empty() }
 
 // Whether a place is a candidate, a folder that one is in, or something inside one.
 pub spec fn Entry.is_near(self, place: Text) -> Bool {
@@ -153,9 +161,10 @@ pub spec fn Entry.is_near_only_by_guess(self, place: Text, guesses: [Text]) -> B
 }
 
 // Whether an entry is still as it may be after a change: stale, or with the same winner and with no
-// answer that the change could have made false.
+// answer that the change could have made false. Kept answers outlast only a change elsewhere.
 pub spec fn Entry.follows(self, earlier: Entry, place: Text, change: Change) -> Bool {
-  @candidates == earlier.candidates and match @state {
+  may_keep = @kept.is_empty() or (@kept == earlier.kept and not @is_near(place))
+  @candidates == earlier.candidates and may_keep and match @state {
     :stale => true
     :pending(_) => @state == earlier.state and @is_retry == earlier.is_retry and not @is_near(place)
     :fresh(now) => earlier.state is :fresh(before)

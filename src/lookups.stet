@@ -221,6 +221,24 @@ internal fn Lookup.run<E>(edit self, exists: fn(Str) -> Bool fails E) -> Resolut
 
 internal fn Lookup.candidate_list(self) -> List<Text> { @candidates.keys() }
 
+// Returns all the answers that it has, even those from below the winner.
+internal fn Lookup.known(self) -> List<Probe> {
+  claim every location: Text {
+    every exists: Bool {
+      result.has(Probe { location, exists }) == (@answer_for(location) == exists)
+    }
+  }
+
+  var known = List<Probe>()
+  for at, answer in @answers {
+    if answer is some(exists) {
+      known.push(Probe { location: @candidates.key_at(at), exists })
+    }
+  }
+
+  known
+}
+
 // Returns how many candidates, from the top, the result has to cover.
 fn Lookup.needed(self) -> Size {
   if @extent == :winner_only and @first_copy is some(at) { at + 1 } else { @candidates.size }

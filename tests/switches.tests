@@ -49,7 +49,7 @@ test "case 1: dropping a root names only the lookup that won there" {
   var cache = cache_with([page, menu], ["app/page.html", "theme/menu.html"])
   expect cache.switch(path_of(["app"])) == stale([menu])
   expect cache.status(page) == :fresh and cache.get(page)?.absences().size == 0
-  expect cache.resolve(menu, _ => false).winner() is none
+  expect resolve_asking(edit cache, menu, []).winner() is none
   expect cache.appeared("theme/page.html").is_empty()
 }
 
@@ -57,6 +57,25 @@ test "case 2: dropping a shadowed copy's root changes the shadows" {
   var cache = cache_with([page], ["theme/page.html", "app/page.html"])
   expect cache.switch(path_of(["theme"])) == [Affected { query: page, effect: :shadows_changed }]
   expect cache.status(page) == :fresh and cache.get(page)?.shadowed().size == 0
+}
+
+test "case 2: swapping two roots moves the winner, and nothing has to be asked" {
+  var cache = cache_with([page], ["theme/page.html", "app/page.html"])
+  expect cache.switch(path_of(["app", "theme"])) == stale([page]) and cache.get(page) is none
+  resolution = resolve_asking(edit cache, page, [])
+  expect resolution.winner() == "app/page.html" and resolution.shadowed() == ["theme/page.html"]
+}
+
+test "case 3: a root below the winner is asked about alone, unless a report came first" {
+  var cache = cache_with([page, page_winner])
+  expect cache.switch(path_of(["theme", "app", "lib"])) == stale([page])
+  if each(false, true) {
+    expect resolve_asking(edit cache, page, ["lib/page.html"]).winner() == "app/page.html"
+  } else {
+    expect cache.appeared("theme/page.html") == stale([page_winner])
+    all: List<Text> = ["theme/page.html", "app/page.html", "lib/page.html"]
+    expect resolve_asking(edit cache, page, all, all[..2]).winner() == "theme/page.html"
+  }
 }
 
 test "case 5: a switch overtakes a lookup, even if it's undone" {
@@ -79,6 +98,18 @@ test "case 6: a lookup under way is still kept if its candidates are the same" {
   _ = answered(edit cache, aliased)
   expect cache.switch(path_with_alias("parts/*")) == stale([aliased])
   expect cache.remember(pending)?.winner() == "app/page.html"
+}
+
+test "case 7: kept answers outlast an abandoned retry" {
+  var cache = cache_with([page_winner])
+  expect cache.switch(path_of(["plugin", "theme", "app", "lib"])) == stale([page_winner])
+  _ = cache.start(page_winner)
+  var pending = cache.start(page_winner)
+  expect pending.lookup.take_requests() == ["plugin/page.html"]
+  expect pending.lookup.verdict() == :undecided
+  pending.lookup.answer("plugin/page.html", false)
+  resolution = cache.remember(pending) else panic("nothing overtook it")
+  expect resolution.winner() == "app/page.html" and resolution.absences().size == 2
 }
 
 test "case 8: a lookup that's refused is listed until it's forgotten or has a result" {
@@ -143,4 +174,57 @@ test "a lookup of another query, or from another cache, is still refused after a
   _ = cache.switch(path_of(["theme", "app"]))
   expect cache.remember(pending) fails :other_candidates
   expect cache.remember(answered(edit other, page)) fails :other_candidates
+}
+
+// "page" is stale, and has kept the answers for theme and app.
+fn cache_keeping_page() -> Cache {
+  var cache = cache_with([page])
+  _ = cache.switch(path_of(["theme", "app", "lib"]))
+  cache
+}
+
+fn requests_of(edit cache: Cache, query: Query) -> List<Text> {
+  var pending = cache.start(query)
+  pending.lookup.take_requests()
+}
+
+test "a later switch drops just the kept answers that are no longer candidates" {
+  var cache = cache_keeping_page()
+  is_retried = each(false, true)
+  if is_retried { _ = answered(edit cache, page) }
+  expect cache.switch(path_of(["app"])) == stale([page].filter(_ => is_retried))
+  expect cache.status(page) == :stale
+  expect cache.switch(path_of(["theme", "app", "lib"])).is_empty()
+  expect requests_of(edit cache, page) == ["theme/page.html", "lib/page.html"]
+}
+
+test "kept answers go with any report that would overtake the lookup, and with no other" {
+  var cache = cache_keeping_page()
+  if each(false, true) { _ = cache.start(page) }
+  _ = cache.changed(each("app/menu.html", "plugin"))
+  var unreported = copy cache
+  expect requests_of(edit unreported, page) == ["lib/page.html"]
+
+  _ = cache.vanished(each("lib/page.html", "theme", "app/page.html/x", `lib\page.html`, ".."))
+  expect requests_of(edit cache, page).size == 3
+}
+
+test "kept answers go when the lookup has a result or is forgotten" {
+  var cache = cache_keeping_page()
+  match each(0..3) {
+    0 => _ = cache.resolve(page, _ => false)
+    1 => _ = cache.remember(answered(edit cache, page))
+    else => cache.forget(page)
+  }
+
+  expect requests_of(edit cache, page).size == 3
+}
+
+data Unreadable {}
+
+test "kept answers outlast a resolve that fails, and aren't lent to another lookup" {
+  var cache = cache_keeping_page()
+  expect cache.resolve(page, _ => fail Unreadable {}) fails Unreadable {}
+  expect requests_of(edit cache, Query { name: "./page" }).size == 3
+  expect requests_of(edit cache, page) == ["lib/page.html"]
 }
