@@ -196,24 +196,17 @@ pub fn Cache.changed(edit self, location: Str) -> List<Affected> {
 // so a result stays fresh only if its own answers still give a whole one, with the same winner.
 // One that goes stale keeps the answers that it can still use.
 pub fn Cache.switch(edit self, take path: SearchPath) -> List<Affected> {
-  var next = Cache {
-    path,
-    watchers: Watchers(),
-    last_round: @last_round,
-    last_round_before_switch: @last_round,
-    history: @history,
-  }
+  @switch_with(path, _ => none)
+}
 
-  var affected = List<Affected>()
-  for query, earlier in @entries {
-    started: Lookup? = next.path.start(query) catch _ { none }
-    entry = if take started is some(lookup) { earlier.switched(lookup) } else { Entry.refused() }
-    if entry.effect_since(earlier) is some(effect) { affected.push(Affected { query, effect }) }
-    next.store(query, entry)
-  }
-
-  self = next
-  affected
+// The same, but first asks for what each fresh lookup lacks, so that it goes stale only if its
+// winner has moved or it's refused. If `exists` fails, the cache is left as it was.
+pub fn Cache.switch_asking<E>(
+  edit self,
+  take path: SearchPath,
+  exists: fn(Str) -> Bool fails E,
+) -> List<Affected> fails E {
+  @switch_with(path, location => some(exists(location)))
 }
 
 // Drops all that's kept for a lookup. Nothing else does, not even its going stale.
@@ -242,6 +235,37 @@ fn Cache.store(edit self, query: Query, take entry: Entry) {
 
   for location in entry.watched() { @watchers.add(query, location) }
   @entries[query] = entry
+}
+
+// Builds the new cache beside this one, so that a failure of `check` changes nothing.
+fn Cache.switch_with<E>(
+  edit self,
+  take path: SearchPath,
+  check: fn(Str) -> Bool? fails E,
+) -> List<Affected> fails E {
+  var next = Cache {
+    path,
+    watchers: Watchers(),
+    last_round: @last_round,
+    last_round_before_switch: @last_round,
+    history: @history,
+  }
+
+  var affected = List<Affected>(), asked = Map<Text, Bool>()
+  for query, earlier in @entries {
+    started: Lookup? = next.path.start(query) catch _ { none }
+    entry = if take started is some(lookup) {
+      earlier.switched(lookup, edit asked, check)
+    } else {
+      Entry.refused()
+    }
+
+    if entry.effect_since(earlier) is some(effect) { affected.push(Affected { query, effect }) }
+    next.store(query, entry)
+  }
+
+  self = next
+  affected
 }
 
 fn Cache.report(edit self, place: Text, guesses: [Text], change: Change) -> List<Affected> {

@@ -66,14 +66,21 @@ pub fn Entry.apply(
   effect
 }
 
-// Returns what it becomes under another search path, given a new lookup of its query there.
-pub fn Entry.switched(self, take lookup: Lookup) -> Entry {
+// Returns what it becomes under another search path, given a new lookup of its query there. If
+// it's fresh, `check` is asked for the answers that it lacks.
+pub fn Entry.switched<E>(
+  self,
+  take lookup: Lookup,
+  edit asked: Map<Text, Bool>,
+  check: fn(Str) -> Bool? fails E,
+) -> Entry fails E {
   candidates = lookup.candidate_list()
   if candidates == @candidates { return self }
 
   lookup.keep(@kept)
   if @state is :fresh(before) {
     lookup.keep(before.tried)
+    lookup.fill(edit asked, check)
     if lookup.resolution() is some(after) and after.winner() == before.winner() {
       return Entry { candidates, state: :fresh(after) }
     }

@@ -219,6 +219,19 @@ internal fn Lookup.run<E>(edit self, exists: fn(Str) -> Bool fails E) -> Resolut
   @resolution() else panic("every request has been answered")
 }
 
+// Answers requests one by one, until `check` has no answer to give. `asked` has the answers that it
+// gave before, so that several lookups can share them.
+internal fn Lookup.fill<E>(edit self, edit asked: Map<Text, Bool>, check: fn(Str) -> Bool? fails E)
+    fails E {
+  while @next_request() is some(location) {
+    decreases @candidates.size - @passed
+
+    is_there = (asked.get(location) else check(location)) else return
+    asked[location] = is_there
+    @answer(location, is_there) catch _ { panic("a new request can always be answered") }
+  }
+}
+
 internal fn Lookup.candidate_list(self) -> List<Text> { @candidates.keys() }
 
 // Returns all the answers that it has, even those from below the winner.

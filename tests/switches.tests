@@ -78,6 +78,51 @@ test "case 3: a root below the winner is asked about alone, unless a report came
   }
 }
 
+data Unreadable {}
+
+// Switches to other roots, and expects to be asked about just these locations.
+fn switch_asking(
+  edit cache: Cache,
+  roots: [Text],
+  expected: [Text],
+  files: [Text],
+) -> List<Affected> {
+  var asked = List<Text>()
+  affected = cache.switch_asking(path_of(roots), location => {
+    asked.push(location)
+    files.has(location)
+  })
+
+  expect asked == expected
+  affected
+}
+
+const plugin_files: List<Text> = ["app/page.html", "app/menu.html", "plugin/menu.html"]
+const plugin_queries: List<Query> = [page, Query { name: "./page" }, menu]
+
+test "case 4: a switch that asks names only the lookup whose winner moved" {
+  var cache = cache_with(plugin_queries, plugin_files)
+  new_places: List<Text> = ["plugin/page.html", "plugin/menu.html"]
+  expect switch_asking(edit cache, ["plugin", "theme", "app"], new_places, plugin_files)
+    == stale([menu])
+  expect cache.status(page) == :fresh and cache.get(page)?.absences().size == 2
+  expect resolve_asking(edit cache, menu, []).winner() == "plugin/menu.html"
+}
+
+test "case 4: a switch whose check fails changes nothing" {
+  var cache = cache_with(plugin_queries, plugin_files)
+  before = plugin_queries.map(query => copy (cache.get(query) else panic("it's fresh")))
+  pending = answered(edit cache, page_winner)
+  expect cache.switch_asking(path_of(["plugin", "theme", "app"]), location => {
+    if location == "plugin/menu.html" { fail Unreadable {} }
+    false
+  }) fails Unreadable {}
+
+  for at, query in plugin_queries { expect cache.get(query) == before[at] }
+  expect cache.path.candidates("page") == ["theme/page.html", "app/page.html"]
+  expect cache.changed("plugin").is_empty() and cache.remember(pending) is not none
+}
+
 test "case 5: a switch overtakes a lookup, even if it's undone" {
   var cache = cache_with([])
   pending = answered(edit cache, page)
@@ -220,11 +265,46 @@ test "kept answers go when the lookup has a result or is forgotten" {
   expect requests_of(edit cache, page).size == 3
 }
 
-data Unreadable {}
-
 test "kept answers outlast a resolve that fails, and aren't lent to another lookup" {
   var cache = cache_keeping_page()
   expect cache.resolve(page, _ => fail Unreadable {}) fails Unreadable {}
   expect requests_of(edit cache, Query { name: "./page" }).size == 3
   expect requests_of(edit cache, page) == ["lib/page.html"]
+}
+
+test "a switch asks as far as each extent needs, even once the winner has moved" {
+  query = each(page, page_winner)
+  var cache = cache_with([query])
+  lacking: List<Text> = ["a/page.html", "b/page.html", "c/page.html"]
+  needed = if query == page { lacking[..] } else { lacking[..2] }
+  expect switch_asking(edit cache, ["a", "b", "c", "app"], needed, ["b/page.html"])
+    == stale([query])
+
+  // It has kept the old winner too, though that's below the new one.
+  expect cache.switch(path_of(["a", "app", "b"])).is_empty()
+  expect resolve_asking(edit cache, query, []).winner() == "app/page.html"
+}
+
+test "a switch that finds a copy below the winner only changes the shadows" {
+  var cache = cache_with([page, page_winner])
+  expect switch_asking(edit cache, ["theme", "app", "lib"], ["lib/page.html"], ["lib/page.html"])
+    == [Affected { query: page, effect: :shadows_changed }]
+  expect cache.get(page)?.shadowed() == ["lib/page.html"]
+}
+
+test "a switch asks nothing for a lookup that's pending, stale or refused" {
+  var cache = cache_keeping_page()
+  below = Query { name: "page", below: "theme/page.html" }
+  _ = cache.resolve(below, _ => false)
+  _ = cache.start(menu)
+  expect switch_asking(edit cache, ["plugin", "app"], [], []) == stale([below, menu])
+}
+
+test "a check that fails with a refusal of its own isn't taken for the lookup's" {
+  var cache = cache_with([page])
+  expect cache.switch_asking(
+    path_of(["lib"]),
+    _ => cache_with([]).path.candidates("..").is_empty(),
+  ) fails :bad_name("..", :parent_part)
+  expect cache.status(page) == :fresh
 }
