@@ -1,6 +1,8 @@
 // Compares the package, as a user sees it, with a plain model that's written from the spec.
 
-import searchpath { Affected, Alias, Cache, Extent, Pending, Query, Resolution, SearchPath }
+import searchpath {
+  Affected, Alias, Cache, Effect, Extent, Pending, Probe, Query, Resolution, SearchPath,
+}
 
 // The roots overlap and repeat, so that locations are often reached in several ways.
 table Root | declared: Str | prefix: Str {
@@ -54,7 +56,11 @@ fn Setup.plain_candidates(self, query: Query) -> List<Text> {
   }
 
   below = query.below else return all
-  all[(all.find(below) else panic("the test looks below a candidate")) + 1..]
+  all[(all.find(below) else return []) + 1..]
+}
+
+fn Setup.refuses(self, query: Query) -> Bool {
+  query.below is some(below) and not @plain_candidates(Query { name: query.name }).has(below)
 }
 
 // Files on a disk, and a cache that's told of each change to them.
@@ -64,10 +70,12 @@ data World {
   cache: Cache,
   queries: List<Query>,
   callers: List<Caller> = [],
+  kept: Map<Query, List<Probe>> = Map(),
 }
 
 // A lookup under way. Its answers were true when they were read, and are delivered later.
-data Caller { pending: Pending, asked: List<Text> = [], replies: List<(Text, Bool)> = [] }
+// What it has kept counts as asked.
+data Caller { pending: Pending, asked: List<Text>, replies: List<(Text, Bool)> = [] }
 
 fn World.new(setup: Setup, names: [Name]) -> World {
   var queries = List<Query>()
@@ -123,6 +131,7 @@ fn World.toggle_file(edit self, location: Text) {
   })
 
   affected = if is_there { @cache.appeared(location) } else { @cache.vanished(location) }
+  @drop_kept_near(location)
 
   for at, query in remembered {
     after = @copies(query)
@@ -146,6 +155,8 @@ fn World.replace_folder(edit self, folder: Text, contents: [Text], is_known: Boo
   } else {
     @cache.changed(folder)
   }
+
+  @drop_kept_near(folder)
 }
 
 // Puts a folder in a file's place, and reports only the folder.
@@ -153,6 +164,114 @@ fn World.replace_file(edit self, location: Text) {
   @files.retain(file => file != location and not file.starts_with("{location}/"))
   @files.add("{location}/other")
   _ = @cache.appeared(location)
+  @drop_kept_near(location)
+}
+
+fn World.kept_for(self, query: Query) -> List<Probe> { @kept.get(query) else [] }
+
+fn World.drop_kept_near(edit self, location: Text) {
+  @kept = @kept.filter(
+    (query, _) => not @setup.plain_candidates(query)
+      .any(place => "{place}/".starts_with("{location}/") or location.starts_with("{place}/"))
+  )
+}
+
+// Returns the answers that a lookup needs besides those that it has, in order.
+fn World.lacking(self, query: Query, known: [Probe]) -> List<Probe> {
+  var lacking = List<Probe>()
+  for location in @setup.plain_candidates(query) {
+    exists = is_present(location, @files, @setup)
+    if not known.any(probe => probe.location == location) {
+      lacking.push(Probe { location, exists })
+    }
+
+    if exists and query.extent == :winner_only { break }
+  }
+
+  lacking
+}
+
+fn World.resolve(edit self, query: Query) {
+  if @setup.refuses(query) {
+    expect @cache.resolve(query, _ => true) fails :not_a_candidate(_)
+    return
+  }
+
+  lacking = @lacking(query, if @cache.get(query) is some(r) { r.tried } else { @kept_for(query) })
+  var asked = List<Text>()
+  resolution = @cache.resolve(query, location => {
+    asked.push(location)
+    is_present(location, @files, @setup)
+  })
+
+  @expect_true(query, resolution)
+  expect asked == lacking.map(probe => probe.location)
+}
+
+fn World.start(edit self, query: Query) {
+  if @setup.refuses(query) {
+    expect @cache.start(query) fails :not_a_candidate(_)
+    return
+  }
+
+  asked = @kept_for(query).map(probe => probe.location)
+  @callers.push(Caller { pending: @cache.start(query), asked })
+}
+
+fn World.switch(edit self, setup: Setup, asks: Bool) {
+  earlier = copy self
+  @setup = Setup { ..setup, counts_folders: @setup.counts_folders }
+  var asked = List<Text>()
+  affected = if asks {
+    @cache.switch_asking(setup.search_path(), location => {
+      asked.push(location)
+      is_present(location, @files, @setup)
+    })
+  } else {
+    @cache.switch(setup.search_path())
+  }
+
+  var needed = Set<Text>()
+  for query in Set.of(@queries) {
+    effect = @judge(query, earlier, asks, edit needed)
+    expect affected.filter(one => one.query == query).map(one => one.effect)
+      == [effect].filter_map(one => one)
+    expect @cache.status(query)
+      == if effect == :stale { :stale } else { earlier.cache.status(query) }
+  }
+
+  expect Set.of(asked) == needed and asked.size == needed.size
+}
+
+// Returns what a switch should do to a lookup, and notes what it should keep and ask for.
+fn World.judge(
+  edit self,
+  query: Query,
+  earlier: World,
+  asks: Bool,
+  edit needed: Set<Text>,
+) -> Effect? {
+  status = earlier.cache.status(query)
+  candidates = @setup.plain_candidates(query)
+  is_refused = @setup.refuses(query)
+  if status == :unknown { return none }
+  if not is_refused and candidates == earlier.setup.plain_candidates(query) { return none }
+
+  var known = @kept_for(query)
+  if earlier.cache.get(query) is some(before) and not is_refused {
+    lacking = @lacking(query, before.tried)
+    known = before.tried + lacking.filter(_ => asks)
+    if asks { needed.extend(lacking.map(probe => probe.location)) }
+
+    copies = @copies(query)
+    if (asks or lacking.is_empty()) and copies.first() == before.winner() {
+      shadowed = copies.filter(location => location != copies[0] and query.extent == :all_copies)
+      return if shadowed == before.shadowed() { none } else { :shadows_changed }
+    }
+  }
+
+  @kept[query] = known.filter(probe => candidates.has(probe.location))
+  if status == :stale { none } else { :stale }
 }
 
 // Has one caller read more answers from the disk, deliver some, and finish if it can.
@@ -185,16 +304,15 @@ type Step =
   | toggle_file(u8, u8)
   | replace_file(u8)
   | replace_folder(Root, Name?, Bool)
+  | switch(Setup, Bool)
+  | switch_root(u8, Root, Bool)
 
 fn World.query(self, pick: u8) -> Query { @queries[Int(pick) % @queries.size] }
 
 fn World.step(edit self, step: Step) {
   match step {
-    :resolve(pick) => {
-      query = @query(pick)
-      @expect_true(query, @cache.resolve(query, location => is_present(location, @files, @setup)))
-    }
-    :start(pick) => @callers.push(Caller { pending: @cache.start(@query(pick)) })
+    :resolve(pick) => @resolve(@query(pick))
+    :start(pick) => @start(@query(pick))
     :advance(pick, reads, deliveries) => if not @callers.is_empty() {
       @advance(Int(pick) % @callers.size, reads, deliveries)
     }
@@ -210,10 +328,18 @@ fn World.step(edit self, step: Step) {
       contents: List<Text> = if name is some(inside) { [inside.text] } else { [] }
       @replace_folder(if root == :b { "b" } else { "a" }, contents, is_known)
     }
+    :switch(setup, asks) => @switch(setup, asks)
+    :switch_root(pick, root, asks) => {
+      var setup = copy @setup
+      setup.roots[Int(pick) % setup.roots.size] = root
+      @switch(setup, asks)
+    }
   }
+
+  @kept = @kept.filter((query, _) => @cache.status(query) is :stale | :pending)
 }
 
-test "whatever is remembered is true, while several callers and changes interleave" (
+test "whatever is remembered is true, while several callers, changes and switches interleave" (
   setup: Setup,
   names: [Name; 2],
   steps: List<Step>,
@@ -236,6 +362,22 @@ test "a change names just the lookups that it affects" (
   for (pick, place) in toggles {
     for at in 0..world.queries.size { world.step(:resolve(u8(at))) }
     world.step(:toggle_file(pick, place))
+  }
+}
+
+// Random steps leave most lookups unknown, and few files. This starts with plenty of both.
+test "a switch names, asks and keeps just what it should" (
+  setup: Setup,
+  names: [Name; 2],
+  files: [(u8, u8); 8],
+  switches: List<(Setup, Bool, [Step; 3])>,
+) {
+  var world = World(setup, names)
+  for (pick, place) in files { world.step(:toggle_file(pick, place)) }
+  for (next, asks, steps) in switches {
+    for at in 0..world.queries.size { world.step(:resolve(u8(at))) }
+    world.step(:switch(next, asks))
+    for step in steps { world.step(step) }
   }
 }
 
