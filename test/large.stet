@@ -90,6 +90,12 @@ fn use_in_every_way(name: Text) {
     check(cache.changed(location).size == 1, "a change makes it stale")
     cache.forget(query)
   }
+
+  _ = cache.resolve(query, _ => false)
+  wider = SearchPath(["/theme", "https://h/app", "lib"], suffixes: ["", ".txt"])
+  check(cache.switch(wider).size == 1, "a switch makes it stale")
+  check(cache.resolve(query, _ => false).absences().size == 5, "it's run with what it kept")
+  check(cache.switch_asking(path, _ => false).is_empty(), "a switch back leaves it fresh")
 }
 
 fn huge_names_of_every_shape() {
@@ -115,6 +121,65 @@ fn backslashes_at_every_size() {
   wide.forget(Query { name: "x" })
 }
 
+// The ticket's own sizes: 5,000 names with 4 endings each, over 40 roots and then one more.
+fn one_more_root(asks: Bool) {
+  roots = List.filled_by(40, n => "site/root{n}")
+  suffixes: List<Text> = [".html", ".txt"]
+  files = Set<Text>.of(
+    List.filled_by(5_000, n => "site/root{n % 40}/{n}.html")
+      + List.filled_by(12, n => "plugin/{n}.txt")
+  )
+
+  var cache = Cache(SearchPath(roots, suffixes: suffixes, entries: ["index"]))
+  for n in 0..5_000 {
+    _ = cache.resolve(Query { name: "{n}" }, location => files.has(location))
+  }
+
+  wider = SearchPath(["plugin"] + roots, suffixes: suffixes, entries: ["index"])
+  var asked = 0
+  affected = if asks {
+    cache.switch_asking(wider, location => {
+      asked += 1
+      files.has(location)
+    })
+  } else {
+    cache.switch(wider)
+  }
+
+  check(affected.size == (if asks { 12 } else { 5_000 }), "asking spares the winners that hold")
+  for one in affected {
+    _ = cache.resolve(one.query, location => {
+      asked += 1
+      files.has(location)
+    })
+  }
+
+  check(asked == 20_000, "only the new root's places are asked about")
+  check(cache.get(Query { name: "11" })?.winner() == "plugin/11.txt", "a winner has moved")
+}
+
+fn a_switch_of_one_long_lookup() {
+  roots = List.filled_by(100_000, n => "root{n}")
+  suffixes: List<Text> = [".a", ".b"]
+  query = Query { name: "x" }
+  var cache = Cache(SearchPath(roots, suffixes: suffixes))
+  _ = cache.resolve(query, location => location.starts_with("root9999"))
+  check(
+    cache.switch(SearchPath(roots.reversed(), suffixes: suffixes)).size == 1,
+    "its winner moves",
+  )
+  check(cache.switch(SearchPath(roots + ["new"], suffixes: suffixes)).is_empty(), "it stays stale")
+
+  var pending = cache.start(query)
+  requests = pending.lookup.take_requests()
+  check(requests == ["new/x.a", "new/x.b"], "it has kept all its answers")
+  for location in requests { pending.lookup.answer(location, false) }
+  check(cache.remember(pending)?.winner() == "root9999/x.a", "they give its winner")
+
+  affected = cache.switch_asking(SearchPath(roots, suffixes: [".a", ".c"]), _ => false)
+  check(affected.map(one => one.effect) == [:shadows_changed], "it loses half of its copies")
+}
+
 fn main() {
   one_long_lookup()
   many_remembered_lookups()
@@ -122,4 +187,6 @@ fn main() {
   huge_names_of_every_shape()
   a_change_at_a_huge_name()
   tasks.isolated(limits: tasks.Limits { cpu: :total(15s) }, () => backslashes_at_every_size())
+  for asks in [false, true] { one_more_root(asks) }
+  tasks.isolated(limits: tasks.Limits { cpu: :total(30s) }, () => a_switch_of_one_long_lookup())
 }
