@@ -1,29 +1,35 @@
 // Laws about several calls, which are only here to be proved. In each, `existing` has all the
 // locations that exist.
 
-import ./src/caches { Affected, Cache, Pending, entry_of }
+import ./src/caches { Affected, Cache, Pending, entry_of, is_accepted }
 import ./src/entries { Change, Entry, may_become }
 import ./src/locations { tidy }
 import ./src/lookups { Lookup }
 import ./src/paths { Query, SearchPath }
-import ./src/resolutions { Resolution }
+import ./src/resolutions { Probe, Resolution }
 
 pub type Step = request | request_all | deliver(Text)
 
 // Makes requests and delivers true answers in any order, even answers that are repeated or weren't
 // asked for. Returns the requests.
 pub fn any_order_of_answers(edit lookup: Lookup, existing: Set<Text>, steps: [Step]) -> List<Text> {
-  proved require lookup.is_true_of(existing)
-
   claim result.all_distinct(location => location)
   claim every location in result { (old lookup).answer_for(location) is none }
-  claim lookup.order() == (old lookup).order() and lookup.is_true_of(existing)
+  claim lookup.order() == (old lookup).order()
+  claim if (old lookup).is_true_of(existing) { lookup.is_true_of(existing) }
 
   var requests = List<Text>()
   for step in steps {
     invariant requests.all_distinct(location => location)
     invariant every location in requests { lookup.has_requested(location) }
-    invariant lookup.order() == (old lookup).order() and lookup.is_true_of(existing)
+    invariant every location: Text {
+      if (old lookup).answer_for(location) is not none {
+        lookup.answer_for(location) is not none and not requests.has(location)
+      }
+    }
+
+    invariant lookup.order() == (old lookup).order()
+    invariant if (old lookup).is_true_of(existing) { lookup.is_true_of(existing) }
 
     match step {
       :request => if lookup.next_request() is some(location) { requests.push(location) }
@@ -88,7 +94,7 @@ pub fn a_cached_resolve_is_right(
   proved require is_true_of(cache, existing)
 
   claim is_true_of(cache, existing) and identical(cache.path, old cache.path)
-  claim if cache.path.start(query) succeeds { succeeds }
+  claim succeeds == cache.path.start(query) succeeds
   claim if succeeds { is_right(result, cache.path, query, existing) }
 
   resolution = cache.resolve(query, location => existing.has(location))
@@ -101,8 +107,13 @@ pub fn a_cached_resolve_is_right(
 
 spec fn is_true_of(cache: Cache, existing: Set<Text>) -> Bool {
   every query: Query {
-    if cache.get(query) is some(remembered) { remembered.is_true_of(existing) }
+    (if cache.get(query) is some(remembered) { remembered.is_true_of(existing) })
+      and are_true(entry_of(cache, query).kept, existing)
   }
+}
+
+spec fn are_true(answers: [Probe], existing: Set<Text>) -> Bool {
+  every probe in answers { probe.exists == existing.has(probe.location) }
 }
 
 fn report(edit cache: Cache, location: Str, change: Change) -> List<Affected> {
@@ -207,6 +218,8 @@ pub fn a_finished_lookup_is_kept(
   query: Query,
   existing: Set<Text>,
 ) -> Resolution? {
+  proved require are_true(entry_of(cache, query).kept, existing)
+
   claim if (old cache).path.start(query) succeeds { succeeds }
   claim if succeeds {
     result is some(kept)
@@ -235,15 +248,119 @@ fn answer_all(edit lookup: Lookup, existing: Set<Text>) {
   }
 }
 
+fn switch(edit cache: Cache, path: SearchPath, asks: Bool, existing: Set<Text>) -> List<Affected> {
+  if asks {
+    cache.switch_asking(path, location => existing.has(location))
+  } else {
+    cache.switch(path)
+  }
+}
+
+// After a switch, a result is either right for the new search path and has the same winner, or else
+// is named as stale. If the switch asks, it's stale only if it's refused or its winner has moved.
+pub fn a_switch_keeps_no_wrong_winner(
+  edit cache: Cache,
+  query: Query,
+  path: SearchPath,
+  asks: Bool,
+  existing: Set<Text>,
+) -> List<Affected> {
+  proved require is_true_of(cache, existing) and cache.get(query) is not none
+
+  spec winner = (old cache).get(query)?.winner()
+  claim identical(cache.path, path)
+  claim result.has(Affected { query, effect: :stale }) == (cache.get(query) is none)
+  claim if cache.get(query) is some(kept) {
+    is_right(kept, path, query, existing) and kept.winner() == winner
+  }
+
+  claim if asks and cache.get(query) is none and is_accepted(query, path) {
+    path.is_order_for(query, entry_of(cache, query).candidates)
+      and entry_of(cache, query).candidates.first_where(location => existing.has(location))
+        != winner
+  }
+
+  affected = switch(edit cache, path, asks, existing)
+  prove is_true_of(cache, existing)
+  spec entry = entry_of(cache, query)
+  prove if asks and cache.get(query) is none and is_accepted(query, path) {
+    (old cache).get(query) is some(before) and entry.has_another_winner(before)
+  }
+
+  prove are_true(entry.kept, existing)
+  prove every resolution: Resolution {
+    if resolution.covers(entry.candidates) and resolution.is_true_of(existing) {
+      resolution.winner() == entry.candidates.first_where(location => existing.has(location))
+    }
+  }
+
+  affected
+}
+
+// A lookup under way isn't remembered once a switch has changed its candidates, even if another
+// switch brings them back. Nor does remembering it fail, once it has all its answers.
+pub fn a_switch_overtakes_a_lookup(
+  edit cache: Cache,
+  query: Query,
+  first: SearchPath,
+  second: SearchPath,
+  asks: Bool,
+  existing: Set<Text>,
+  steps: [Step],
+  is_retried: Bool,
+) -> ProofOnly<Bool> {
+  claim if succeeds { result }
+
+  var pending = cache.start(query)
+  _ = any_order_of_answers(edit pending.lookup, existing, steps)
+  spec before = entry_of(cache, query)
+  prove before.state is :pending(_)
+  _ = switch(edit cache, first, asks, existing)
+  spec is_changed = entry_of(cache, query).candidates != before.candidates
+  prove if is_changed { cache.status(query) == :stale }
+  _ = switch(edit cache, second, asks, existing)
+  prove if is_changed { cache.status(query) == :stale }
+  if is_retried { _ = cache.start(query) }
+  prove before.candidates == pending.lookup.order()
+  prove if entry_of(cache, query).state == before.state {
+    not is_changed and entry_of(cache, query).candidates == before.candidates
+  }
+
+  prove cache.has_switched_since(pending)
+  remembered = cache.remember(pending) catch _ {
+    prove pending.lookup.resolution() is none
+    return proof_only(pending.lookup.resolution() is none)
+  }
+
+  prove if is_changed { remembered is none }
+  proof_only(if is_changed { remembered is none })
+}
+
+// A lookup that's run in two halves never asks for an answer that it has kept.
+pub fn a_kept_answer_is_not_requested(
+  edit cache: Cache,
+  query: Query,
+  existing: Set<Text>,
+  steps: [Step],
+) -> List<Text> {
+  claim if succeeds {
+    every location in result { not entry_of(old cache, query).keeps(location) }
+  }
+
+  var pending = cache.start(query)
+  any_order_of_answers(edit pending.lookup, existing, steps)
+}
+
 pub type Event =
   | resolve(Query)
   | start(Query)
   | remember(Pending)
   | forget(Query)
   | change(Text, Change, Set<Text>)
+  | switch(SearchPath, Bool)
 
 // All that a cache remembers stays true through any event, so it does through any run of them. A
-// change holds its location and kind, and what exists afterward.
+// change holds its location and kind, and what exists afterward. A switch holds whether it asks.
 pub fn the_cache_stays_true(edit cache: Cache, existing: Set<Text>, event: Event) {
   proved require is_true_of(cache, existing)
   proved require if event is :remember(pending) { pending.lookup.is_true_of(existing) }
@@ -267,6 +384,7 @@ pub fn the_cache_stays_true(edit cache: Cache, existing: Set<Text>, event: Event
     :start(query) => _ = cache.start(query)
     :remember(pending) => _ = cache.remember(pending)
     :forget(query) => cache.forget(query)
+    :switch(path, asks) => _ = switch(edit cache, path, asks, existing)
     :change(location, change, after) => {
       spec earlier = cache
       _ = report(edit cache, location, change)
@@ -303,7 +421,7 @@ pub fn a_stale_lookup_stays_listed(
       :resolve(resolved) => resolved == query and cache.get(query) is not none
       :remember(pending) => pending.query == query and cache.get(query) is not none
       :forget(forgotten) => forgotten == query
-      :start(_) | :change(_, _, _) => false
+      :start(_) | :change(_, _, _) | :switch(_, _) => false
     }
   }
 
@@ -312,6 +430,7 @@ pub fn a_stale_lookup_stays_listed(
     :start(other) => _ = cache.start(other)
     :remember(pending) => _ = cache.remember(pending)
     :forget(other) => cache.forget(other)
+    :switch(path, asks) => _ = switch(edit cache, path, asks, existing)
     :change(location, change, _) => _ = report(edit cache, location, change)
   }
 }

@@ -42,8 +42,9 @@ pub type Cache {
 }
   claim every _, entry in @entries { entry.is_sound() }
   claim every query, entry in @entries { is_entry_for(entry, query, @path) }
-  claim every _, entry in @entries {
-    if entry.state is :pending(round) { round.number <= @last_round }
+  claim every query, entry in @entries { entry.state is :stale or is_accepted(query, @path) }
+  claim every query, entry in @entries {
+    if entry.state is :pending(round) { round.number <= @last_round and round.query == query }
   }
   claim every query, entry in @entries { is_watched(query, entry.candidates, @watchers) }
 
@@ -86,10 +87,16 @@ pub fn Cache.resolve<E>(edit self, query: Query, exists: fn(Str) -> Bool fails E
     fails BadQuery | E {
   claim if succeeds { @get(query) == result } else { identical(self, old self) }
   claim if succeeds and (old self).get(query) is some(remembered) { result == remembered }
+
+  // Each answer was kept or comes from `exists`, which may as well fail wherever one was kept.
   claim if succeeds and (old self).get(query) is none {
     every probe in result.tried {
       entry_of(old self, query).kept.has(probe)
         or if exists(probe.location) returns answer { probe.exists == answer }
+    }
+  } else if fails and is_accepted(query, @path) {
+    any location: Text {
+      exists(location) fails and not entry_of(self, query).keeps(location)
     }
   }
 
@@ -116,6 +123,22 @@ pub fn Cache.start(edit self, query: Query) -> Pending fails BadQuery {
       and if (old self).status(query) != :pending { round.number > old @last_round }
   }
 
+  // It begins with all the answers that were kept for it, and no others.
+  claim if succeeds {
+    every probe in entry_of(old self, query).kept {
+      result.lookup.answer_for(probe.location) is not none
+    }
+  }
+
+  claim if succeeds {
+    every probe: Probe {
+      if result.lookup.answer_for(probe.location) == probe.exists {
+        entry_of(old self, query).kept.has(probe)
+      }
+    }
+  }
+
+  claim entry_of(self, query).kept == entry_of(old self, query).kept
   claim @stale().has(query) == (old self).stale().has(query)
   claim if fails { identical(self, old self) }
   claim every other: Query {
@@ -145,6 +168,10 @@ pub fn Cache.start(edit self, query: Query) -> Pending fails BadQuery {
 // Returns what `get` now does, so none means that the lookup has to be started again.
 pub fn Cache.remember(edit self, pending: Pending) -> Resolution? fails BadLookup {
   claim if succeeds { identical(result, @get(pending.query)) }
+  claim if pending.lookup.resolution() is not none and (old self).has_switched_since(pending) {
+    succeeds
+  }
+
   claim identical(@entries, old @entries)
     or (pending.lookup.round is some(round)
       and entry_of(old self, pending.query).state == :pending(round))
@@ -226,7 +253,10 @@ fn Cache.kept_for(self, query: Query) -> List<Probe> {
 
 fn Cache.store(edit self, query: Query, take entry: Entry) {
   proved require entry.is_sound() and is_entry_for(entry, query, @path)
-  proved require if entry.state is :pending(round) { round.number <= @last_round }
+  proved require entry.state is :stale or is_accepted(query, @path)
+  proved require if entry.state is :pending(round) {
+    round.number <= @last_round and round.query == query
+  }
 
   claim identical(@entries.get(query), some(old entry)) and @last_round == old @last_round
   claim every other: Query {
@@ -243,6 +273,49 @@ fn Cache.switch_with<E>(
   take path: SearchPath,
   check: fn(Str) -> Bool? fails E,
 ) -> List<Affected> fails E {
+  claim if succeeds { identical(@path, old path) } else { identical(self, old self) }
+  claim @last_round == old @last_round
+  claim if succeeds { @last_round_before_switch == @last_round }
+  claim every query: Query { @entries.has(query) == (old @entries).has(query) }
+  claim if succeeds {
+    every query, entry in @entries {
+      if is_accepted(query, @path) {
+        @path.is_order_for(query, entry.candidates)
+          and entry.is_switched_from(entry_of(old self, query))
+      } else {
+        entry == Entry.refused()
+      }
+    }
+  }
+
+  // A result goes stale only if its winner has moved, it's refused, or an answer is lacking.
+  claim if succeeds {
+    every query, entry in @entries {
+      if entry.state is :stale and (old self).get(query) is some(before) {
+        entry.has_another_winner(before)
+          or not is_accepted(query, @path)
+          or any location in entry.candidates { check(location) returns none }
+      }
+    }
+  }
+
+  // No lookup borrows another's answers.
+  claim every query, entry in @entries {
+    every probe: Probe {
+      if entry.has_answer(probe) {
+        entry_of(old self, query).has_answer(probe)
+          or if check(probe.location) returns given { given == probe.exists }
+      }
+    }
+  }
+
+  claim if succeeds {
+    every query: Query {
+      result.has(Affected { query, effect: :stale })
+        == (@status(query) == :stale and (old self).status(query) != :stale)
+    }
+  }
+
   var next = Cache {
     path,
     watchers: Watchers(),
@@ -253,6 +326,47 @@ fn Cache.switch_with<E>(
 
   var affected = List<Affected>(), asked = Map<Text, Bool>()
   for query, earlier in @entries {
+    invariant identical(next.path, old path)
+    invariant next.last_round == @last_round and next.last_round_before_switch == @last_round
+    invariant every other: Query {
+      next.entries.has(other) == (@entries.has(other) and not _rest.has(other))
+    }
+
+    invariant every other, now in next.entries {
+      if is_accepted(other, old path) {
+        (old path).is_order_for(other, now.candidates)
+          and now.is_switched_from(entry_of(self, other))
+      } else {
+        now == Entry.refused()
+      }
+    }
+
+    invariant every other, now in next.entries {
+      if now.state is :stale and @get(other) is some(before) {
+        now.has_another_winner(before)
+          or not is_accepted(other, old path)
+          or any location in now.candidates { check(location) returns none }
+      }
+    }
+
+    invariant every location, is_there in asked {
+      if check(location) returns given { given == is_there }
+    }
+
+    invariant every other, now in next.entries {
+      every probe: Probe {
+        if now.has_answer(probe) {
+          entry_of(self, other).has_answer(probe)
+            or if check(probe.location) returns given { given == probe.exists }
+        }
+      }
+    }
+
+    invariant every other: Query {
+      affected.has(Affected { query: other, effect: :stale })
+        == (next.status(other) == :stale and @status(other) != :stale)
+    }
+
     started: Lookup? = next.path.start(query) catch _ { none }
     entry = if take started is some(lookup) {
       earlier.switched(lookup, edit asked, check)
@@ -338,6 +452,23 @@ fn Cache.report(edit self, place: Text, guesses: [Text], change: Change) -> List
 // This isn't a method, since the package would then have to export Entry.
 pub spec fn entry_of(cache: Cache, query: Query) -> Entry {
   cache.entries.get(query) else Entry { candidates: [], state: :stale }
+}
+
+// Whether a lookup was started for its query before a switch, and is either overtaken or still has
+// its candidates.
+pub spec fn Cache.has_switched_since(self, pending: Pending) -> Bool {
+  entry = entry_of(self, pending.query)
+  pending.lookup.round is some(round)
+    and round.query == pending.query
+    and round.number <= @last_round_before_switch
+    and pending.lookup.extent == pending.query.extent
+    and (entry.state != :pending(round) or entry.candidates == pending.lookup.order())
+}
+
+pub spec fn is_accepted(query: Query, path: SearchPath) -> Bool {
+  opaque
+
+  path.start(query) succeeds
 }
 
 // Whether an entry has its own query's candidates, and a result that goes as far as was asked. One

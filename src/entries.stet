@@ -74,6 +74,34 @@ pub fn Entry.switched<E>(
   edit asked: Map<Text, Bool>,
   check: fn(Str) -> Bool? fails E,
 ) -> Entry fails E {
+  proved require @is_sound() and lookup.has_no_requests() and lookup.has_no_answers()
+
+  claim every location, is_there in asked {
+    (old asked).get(location) == is_there or if check(location) returns given { given == is_there }
+  }
+
+  claim if succeeds {
+    result.is_sound() and result.candidates == (old lookup).order()
+  }
+
+  claim if succeeds { result.is_switched_from(self) }
+  claim if succeeds and result.state is :stale and @state is :fresh(before) {
+    result.has_another_winner(before)
+      or any location in result.candidates { check(location) returns none }
+  }
+
+  claim if succeeds and result.candidates != @candidates and result.state is :fresh(after) {
+    (old lookup).extent == :winner_only or after.tried.size == result.candidates.size
+  }
+
+  claim if succeeds {
+    every probe: Probe {
+      if result.has_answer(probe) {
+        @has_answer(probe) or asked.get(probe.location) == probe.exists
+      }
+    }
+  }
+
   candidates = lookup.candidate_list()
   if candidates == @candidates { return self }
 
@@ -94,6 +122,8 @@ pub fn Entry.refused() -> Entry { Entry { candidates: [], state: :stale } }
 
 // Returns how a switch affected it, or none if the caller needn't be told.
 pub fn Entry.effect_since(self, earlier: Entry) -> Effect? {
+  claim (result == :stale) == (@state is :stale and earlier.state is not :stale)
+
   match (earlier.state, @state) {
     (:stale, _) => none
     (_, :stale) => :stale
@@ -145,6 +175,39 @@ pub spec fn Entry.is_sound(self) -> Bool {
   @candidates.all_distinct(location => location)
     and (every probe in @kept { @candidates.has(probe.location) })
     and if @state is :fresh(resolution) { resolution.covers(@candidates) and @kept.is_empty() }
+}
+
+// Whether it has an answer, either in its result or kept.
+pub spec fn Entry.has_answer(self, probe: Probe) -> Bool {
+  @kept.has(probe) or (@state is :fresh(resolution) and resolution.tried.has(probe))
+}
+
+pub spec fn Entry.keeps(self, location: Text) -> Bool {
+  any probe in @kept { probe.location == location }
+}
+
+// Whether its kept answers give a whole result, with another winner.
+pub spec fn Entry.has_another_winner(self, before: Resolution) -> Bool {
+  opaque
+
+  any after: Resolution {
+    after.covers(@candidates)
+      and after.winner() != before.winner()
+      and every probe in after.tried { @kept.has(probe) }
+  }
+}
+
+// Whether an entry is as it may be after a switch. With the same candidates, it's untouched. With
+// others, it's fresh with the same winner, or else is stale and keeps all that's still of use.
+pub spec fn Entry.is_switched_from(self, earlier: Entry) -> Bool {
+  if @candidates == earlier.candidates { return self == earlier }
+  match @state {
+    :pending(_) => false
+    :fresh(after) => earlier.state is :fresh(before) and after.winner() == before.winner()
+    :stale => every probe: Probe {
+      if earlier.has_answer(probe) and @candidates.has(probe.location) { @keeps(probe.location) }
+    }
+  }
 }
 
 // Whether it's stale, with no answers left to use.

@@ -65,7 +65,9 @@ internal fn Lookup.keep(edit self, kept: [Probe]) {
 
   claim every at, answer in @answers {
     answer == (old @answers)[at]
-      or (answer is some(exists) and kept.has(Probe { location: @order()[at], exists }))
+      or ((old @answers)[at] is none
+        and answer is some(exists)
+        and kept.has(Probe { location: @order()[at], exists }))
   }
 
   for probe in kept {
@@ -198,7 +200,11 @@ internal fn Lookup.run<E>(edit self, exists: fn(Str) -> Bool fails E) -> Resolut
   claim @order() == (old self).order()
   claim if succeeds { result.covers(@order()) }
   claim if succeeds and @extent == :all_copies { result.tried.size == @order().size }
-  claim if succeeds and (old self).has_all_answers() {
+  claim if fails {
+    any location: Text {
+      exists(location) fails and (old self).answer_for(location) is none
+    }
+  } else if (old self).has_all_answers() {
     every probe in result.tried {
       (old self).answer_for(probe.location) == probe.exists
         or if exists(probe.location) returns answer { probe.exists == answer }
@@ -207,7 +213,9 @@ internal fn Lookup.run<E>(edit self, exists: fn(Str) -> Bool fails E) -> Resolut
 
   while @next_request() is some(location) {
     invariant every at, answer in @answers {
-      answer == (old @answers)[at] or if exists(@order()[at]) returns given { answer == given }
+      answer == (old @answers)[at]
+        or ((old @answers)[at] is none
+          and if exists(@order()[at]) returns given { answer == given })
     }
 
     decreases @candidates.size - @passed
@@ -223,7 +231,29 @@ internal fn Lookup.run<E>(edit self, exists: fn(Str) -> Bool fails E) -> Resolut
 // gave before, so that several lookups can share them.
 internal fn Lookup.fill<E>(edit self, edit asked: Map<Text, Bool>, check: fn(Str) -> Bool? fails E)
     fails E {
+  proved require @has_all_answers()
+
+  claim @order() == (old self).order() and @extent == old @extent
+  claim every location, is_there in asked {
+    (old asked).get(location) == is_there or if check(location) returns given { given == is_there }
+  }
+
+  claim every at, answer in @answers {
+    answer == (old @answers)[at]
+      or ((old @answers)[at] is none and answer == asked.get(@order()[at]))
+  }
+
+  claim if succeeds and @resolution() is none {
+    any location in @order() { check(location) returns none }
+  }
+
   while @next_request() is some(location) {
+    invariant @has_all_answers()
+    invariant every at, answer in @answers {
+      answer == (old @answers)[at]
+        or ((old @answers)[at] is none and answer == asked.get(@order()[at]))
+    }
+
     decreases @candidates.size - @passed
 
     is_there = (asked.get(location) else check(location)) else return
@@ -236,14 +266,19 @@ internal fn Lookup.candidate_list(self) -> List<Text> { @candidates.keys() }
 
 // Returns all the answers that it has, even those from below the winner.
 internal fn Lookup.known(self) -> List<Probe> {
-  claim every location: Text {
-    every exists: Bool {
-      result.has(Probe { location, exists }) == (@answer_for(location) == exists)
-    }
+  claim every probe: Probe {
+    result.has(probe) == (@answer_for(probe.location) == probe.exists)
   }
 
   var known = List<Probe>()
   for at, answer in @answers {
+    invariant every probe: Probe {
+      known.has(probe)
+        == (@candidates.position(probe.location) is some(place)
+          and place < at
+          and @answers[place] == probe.exists)
+    }
+
     if answer is some(exists) {
       known.push(Probe { location: @candidates.key_at(at), exists })
     }
