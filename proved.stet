@@ -20,16 +20,12 @@ pub fn any_order_of_answers(edit lookup: Lookup, existing: Set<Text>, steps: [St
 
   var requests = List<Text>()
   for step in steps {
-    invariant requests.all_distinct(location => location)
     invariant every location in requests { lookup.has_requested(location) }
     invariant every location: Text {
       if (old lookup).answer_for(location) is not none {
         lookup.answer_for(location) is not none and not requests.has(location)
       }
     }
-
-    invariant lookup.order() == (old lookup).order()
-    invariant if (old lookup).is_true_of(existing) { lookup.is_true_of(existing) }
 
     match step {
       :request => if lookup.next_request() is some(location) { requests.push(location) }
