@@ -125,11 +125,13 @@ pub fn Lookup.take_requests(edit self) -> List<Text> {
   }
 
   claim result.all_distinct(location => location)
+  claim every at in 1..result.size { @rank(result[at - 1]) < @rank(result[at]) }
   claim @order() == (old self).order() and @answers == old @answers
   claim every at in 0..@order().size { not @lacks(at) }
 
   var requests = List<Text>()
   while @next_request() is some(location) {
+    invariant every earlier in requests { @rank(earlier) < @passed }
     decreases @candidates.size - @passed
 
     requests.push(location)
@@ -295,6 +297,8 @@ fn Lookup.needed(self) -> Size {
 // The claims are written in terms of these definitions.
 
 pub spec fn Lookup.order(self) -> [Text] { @candidates.keys() }
+
+pub spec fn Lookup.rank(self, location: Text) -> Int { @candidates.position(location) else 0 }
 
 pub spec fn Lookup.has_requested(self, location: Text) -> Bool {
   @candidates.position(location) is some(at) and @is_requested[at]
