@@ -1,5 +1,5 @@
 # searchpath
-Finds which location a short name refers to, across ordered roots, aliases and suffixes, as a template engine or a plugin loader has to. It also lists the copies that the winner shadows and the absences that it depends on, and says which remembered lookups a change affects. It reads no files itself: it asks you which locations exist, so they can be on a disk, in an archive or behind a network.
+Finds which location a short name refers to, across ordered roots, aliases and suffixes, as a template engine or a plugin loader has to. It also lists the copies that the winner shadows and the absences that it depends on, and says which remembered lookups a change or a new search path affects. It reads no files itself: it asks you which locations exist, so they can be on a disk, in an archive or behind a network.
 
 Add it with `stet add PATH/TO/THIS/FOLDER local/searchpath`. demo/main.stet is a whole program that uses it.
 
@@ -68,9 +68,10 @@ A `Resolution` has `winner()`, `absences()` (the places above the winner), `shad
 | Call | What it does |
 |-|-|
 | `resolve(query, exists)` | Returns the remembered result, or else runs the lookup and remembers it. |
-| `start(query)`, `remember(pending)` | The same in two halves. Answer `pending.lookup` in between. If a change overtook it, `remember` returns none, and you start again. Give it to the cache that started it. |
+| `start(query)`, `remember(pending)` | The same in two halves. Answer `pending.lookup` in between. If a change or a switch overtook it, `remember` returns none, and you start again. Give it to the cache that started it. |
 | `appeared(location)`, `vanished(location)` | Reports a change to a file or a whole folder, and returns the lookups affected. |
 | `changed(location)` | The same, if you can't say what happened there. `changed(".")` covers everything. |
+| `switch(path)`, `switch_asking(path, exists)` | Uses another search path from now on, and returns the lookups affected. |
 | `get(query)`, `status(query)`, `stale()` | Reads what's remembered. A stale result is never returned. |
 | `forget(query)` | Drops a lookup. |
 
@@ -78,11 +79,28 @@ An affected lookup's effect is `:stale` if its winner may have changed. It's `:s
 
 `stale()` lists a lookup, once, from when it goes stale until a result is remembered for it or you forget it. So a retry that you give up on isn't lost. Its status is `:pending` from when you start it again, which lets you skip those under way, but the cache can't tell those from one that was abandoned.
 
-At an absent candidate below the winner, `appeared` is taken as your word that it now exists. So if you answer false for folders, report a new one with `changed`, or it may be listed as a shadowed copy.
+At an absent candidate below the winner, `appeared` is taken as your word that it now exists. So if you answer false for folders, report a new one with `changed`, or it may be listed as a shadowed copy, and win after a switch.
 
 The cache keeps every lookup until you forget it. One with a dozen candidates takes about 4 KB, plus 50 times the size of its name, and up to twice that under roots with backslashes. So if names come from outside, limit their size and forget the misses.
 
-A search path never changes: for new roots, make a new cache, and drop the old one's pending lookups. A cache doesn't keep another's `Pending` if the two had been told of different changes when they started it. If they'd been told of just the same ones, or of none, it can't tell that one from its own, and may keep an outdated winner. So to start over with the same search path, call `changed(".")`, and don't make a new cache.
+A cache doesn't keep another's `Pending` if the two had been told of different changes when they started it. If they'd been told of just the same ones, or of none, it can't tell that one from its own, and may keep an outdated winner. So don't make a new cache: for new roots, switch it, and to start over, call `changed(".")`.
+
+## Switching to another search path
+`cache.switch(path)` takes any other roots, aliases, suffixes or entry names. It asks nothing, drops no lookup, and names each affected one once. Later reports are judged against the new candidates alone.
+
+| The lookup | What a switch does |
+|-|-|
+| Is refused by the new search path | It goes stale, and is listed until you forget it or it has a result under a later one. |
+| Has the same candidates, in the same order | Nothing. If it's under way, it can still be remembered. |
+| Is fresh | It stays fresh if its own answers give a whole result with the same winner, or still with none. It's then named as `:shadows_changed` if its list of shadowed copies differs. Otherwise it goes stale. |
+| Is pending | It goes stale, and what was started is overtaken, even if you switch back. |
+| Is stale | It stays stale, and isn't named again. |
+
+A fresh lookup that goes stale **keeps its answers** for the locations that are still its candidates, so `resolve` and `start` ask only about the rest. They count toward its verdict from the start, and outlast a retry that you give up on. A later switch drops those that are no longer candidates. They all go when the lookup has a result or is forgotten, or with any report that would overtake it if it were pending. No lookup borrows another's.
+
+`cache.switch_asking(path, exists)` first asks for what each fresh lookup lacks, in order and as far as its extent needs. So a result goes stale only if its winner has really moved, or it's refused. It asks about no location twice, and nothing for a lookup that's pending, stale or refused. If `exists` fails, that's passed on, and the cache is left as it was, with its old search path.
+
+A switch visits every lookup, so it takes about as long as working out their candidates did at first. While it runs, the cache takes twice its memory. With 5,000 names of 164 candidates each, that's under two seconds, and 570 MB in place of 280.
 
 ## What's proved
 The laws about several calls are in proved.stet. Where one takes an `exists`, it's proved for a function that gives the same answer each time.
@@ -96,19 +114,26 @@ The laws about several calls are in proved.stet. Where one takes an `exists`, it
 **Lookups**
 - If your answers are true, the winner is the first of a lookup's candidates that exists, in whatever order they arrive. Once every request is made and answered, there is a result.
 - `verdict()` is undecided only while an answer that could change it is missing.
-- A `Lookup` never hands out the same request twice. With `:winner_only`, it hands out none once it knows of a copy.
+- A `Lookup` never hands out the same request twice. With `:winner_only`, it hands out none below a copy that it knows of.
 - A result has each candidate in order with its answer, up to the last or, with `:winner_only`, at least up to the winner. Its absences are exactly those above the winner, and its shadowed copies exactly the others that it found.
 - A lookup below an override covers exactly the candidates after it, and never the override itself.
 - `path.resolve` returns such a result for its query, with the answers that `exists` gave.
 
 **The cache**
-- If all that it remembers is true, `cache.resolve` returns a true result with the right winner for its query, whether or not it has to ask.
-- A new cache is empty, and all that it remembers stays true through any run of `resolve`, `start`, `remember`, `forget` and reported changes. That supposes that a lookup's answers are true when you give it to `remember`, and that you report every change. A report covers its location, what's inside it, and the folders around it, which may come with what appears or go with what vanishes. It also supposes that an absent candidate counts as existing once you say that it `appeared`.
+- If all that it remembers and keeps is true, `cache.resolve` returns a true result with the right winner for its query under the current search path, whether or not it has to ask. It's refused just if that search path refuses it.
+- A new cache is empty, and all that it remembers and keeps stays true through any run of `resolve`, `start`, `remember`, `forget`, switches and reported changes. That supposes that a lookup's answers are true when you give it to `remember`, and that you report every change. A report covers its location, what's inside it, and the folders around it, which may come with what appears or go with what vanishes. It also supposes that an absent candidate counts as existing once you say that it `appeared`.
 - No such call drops a lookup from the cache, but `forget` of that lookup.
 - After you report a change, a remembered result that was true is either named as stale and no longer returned, or else is still true and has the same winner.
 - `stale()` lists exactly the lookups that have gone stale, and have neither had a result nor been forgotten since. That it lists each just once is only tested.
 - A lookup is stale after a report that's near one of its candidates only when backslashes are read as slashes. Working out those readings is only tested.
-- A started lookup isn't remembered after a change at, inside or around one of its candidates, even if it has been started once more, or is put in the newer `Pending`. One that's answered in order, with no other call on the cache in between, is kept.
+- A started lookup isn't remembered after a change at, inside or around one of its candidates, even if it has been started once more, or is put in the newer `Pending`. One that's answered in order, with no other call on the cache in between, is remembered, if the answers that it had kept were true.
+
+**Switches**
+- If all that a cache remembers is true, then after a switch each result is either named as stale and no longer returned, or else has the same winner and is right for the new search path. After one that asks, it's stale only if it's refused or its winner has moved.
+- A switch names as stale exactly the lookups that it makes stale. It leaves one with the same candidates untouched, unless it's refused, which makes it stale. If its check fails, the cache is as it was.
+- A started lookup isn't remembered once a switch has changed its candidates, even after another switch or a retry. Remembering it doesn't fail, if it has all its answers.
+- A lookup that a switch leaves stale keeps an answer for each of its candidates that it had remembered or kept one for. Each answer is its own, or else came from the switch's check.
+- A started lookup never requests an answer that it has kept. `resolve` succeeds even with a check that fails at just those locations. That it doesn't call the check there at all is only tested.
 
 Nothing indexes out of range, and no arithmetic overflows but for a 64-bit count of started lookups.
 
@@ -120,6 +145,7 @@ Nothing indexes out of range, and no arithmetic overflows but for a 64-bit count
 - That the two `resolve` calls ask about each location once, and pass on a failure of `exists`.
 - That another cache's `Pending` isn't kept. It's told by a 64-bit checksum of the reported changes.
 - That a change to a file leaves other lookups fresh, when `:shadows_changed` is reported, and longer interleavings of pending lookups with changes and `forget`. tests/model.tests compares these with a plain model, with and without folders that count as existing.
-- Size: test/large.stet runs a lookup of 200,000 candidates, a cache of 20,000 lookups, 100 names of 8,000 parts and changes at names of about 1 MB, and similar sizes with backslashes, in about four seconds. The memory figures were measured by hand, and a test checks that a long name takes one key for each candidate.
+- That a switch names each lookup once, when it says `:shadows_changed`, that one which asks nothing leaves a result fresh whenever it can, and just what one that asks is asked. Also that kept answers outlast a report elsewhere, and that a winner-only result is no longer than a new cache's. tests/model.tests compares these with the plain model too.
+- Size: test/large.stet runs a lookup of 200,000 candidates, a cache of 20,000 lookups, 100 names of 8,000 parts and changes at names of about 1 MB, and similar sizes with backslashes. It switches the longest lookup, the huge names, and 5,000 names over 40 roots. All of that takes about 20 seconds. The memory figures were measured by hand, and a test checks that a long name takes one key for each candidate.
 
-Four checks of the package's own bookkeeping run as it's used, and would panic on a bug.
+Five checks of the package's own bookkeeping run as it's used, and would panic on a bug.
