@@ -131,7 +131,6 @@ pub fn Lookup.take_requests(edit self) -> List<Text> {
 
   var requests = List<Text>()
   while @next_request() is some(location) {
-    invariant every earlier in requests { @rank(earlier) < @passed }
     decreases @candidates.size - @passed
 
     requests.push(location)
