@@ -15,6 +15,8 @@ None.
 9. After any run of switches and reported changes, each result that I'm handed is the one that a new cache with the current search path would give.
 10. A switch that alters a remembered winner names that lookup as stale.
 11. I'm never asked for an answer that the lookup has kept.
+12. A relative name gets the result that its full name would get with no aliases.
+13. A query that gives no asking file has no relative name, so "./a" finds what "a" does, and "../a" is refused.
 
 ## Other rules
 - Roots outrank aliases and suffixes: any spelling in an earlier root beats every spelling in a later one.
@@ -32,8 +34,13 @@ None.
 - A suffix can't have a slash. An entry name and both sides of an alias follow the rules for names.
 - If any alias that matches gives a spelling that's refused, or any one root refuses a candidate, the whole lookup is refused.
 - `below` has to be one of the name's candidates, though it needn't exist.
+- A relative name is refused if it goes up past its root, even if it comes back down, or another root is around that one.
+- A root's own folder has the empty name. So `.` or `..` by itself is refused if it ends there, even with entry names.
+- A root holds the asking file only if a name could lead there from it. So "." holds nothing absolute, and no root holds itself, or a location that has a ".." part, a backslash or a NUL after that root. Under a URL, the same goes for what may be read as "..".
+- The asking file isn't checked unless the name is relative, and a report about it affects only lookups that have a candidate near it.
+- If a full name is refused, the refusal gives that, and not the relative name.
 - Giving the same answer twice is accepted.
-- Queries are remembered as they're written, so "a" and "./a" are two lookups.
+- Queries are remembered as they're written, so "a" and "./a" are two lookups. So is one name from two files, or from two spellings of one file, even if it isn't relative.
 - A stale lookup is named once, and stays stale until it's run again, even if the change is undone. A change or a switch that overtakes its retry names it again.
 - Where the cache can't know, it says stale: after any change at, inside or around a candidate of a pending lookup, after a folder appears around a place that was tried, and after a folder vanishes with any copy in it, even a shadowed one. The same goes for a file that appears inside a place that was absent, or vanishes from inside a copy, even below the winner.
 - A change also makes a lookup stale if it would be near a candidate with more or fewer slashes at the top, as "//page" is to "/page", or "C://a" to "C:/a". One at "/", "..", "../.." and so on makes every lookup with a candidate stale, since the working folder is in there.
