@@ -119,7 +119,7 @@ fn flaw_in_url(path: Str) -> Flaw? {
 // a ";" or a "%00".
 fn may_end_part(next: u8?) -> Bool { next is none | some(0..=32 | '?' | '#' | ';' | '%') }
 
-fn parts_of(text: Str) -> List<Str> {
+pub fn parts_of(text: Str) -> List<Str> {
   claim result == kept_parts(text)
 
   text.split('/').filter(part => part != "" and part != ".")

@@ -1,0 +1,53 @@
+test "a name is relative just if its first part is . or .." {
+  expect is_relative(each(".", "..", "./", "./a", "../a", ".//a", "./a/../b"))
+  expect not is_relative(each("", "a", ".a", "..a", "...", "a/./b", "a/..", "/./a", `.\a`))
+}
+
+fn inside(file: Str, roots: [Text]) -> Text? {
+  tidied = locations.tidy(file)
+  without_root(tidied, roots.map(root => locations.tidy(root))).map(steps => "{steps}")
+}
+
+test "any kind of root is taken off a file that it holds" {
+  root = each(".", "app", "..", "../app", "/", "/srv", "C:/", `C:\site`, "//h", "https://h/é")
+  expect inside(locations.join(locations.tidy(root), "a/list"), [root]) == "a/list"
+}
+
+test "the innermost root is taken off, in whatever order they come" {
+  (outer, inner) = each(("app", "app/theme"), (".", "a"), ("/", "/a"), (".", "/"), ("a", "a/../b"))
+  roots: List<Text> = if each(false, true) { [outer, inner] } else { [inner, outer] }
+  expect inside(locations.join(locations.tidy(inner), "mail/hello"), roots) == "mail/hello"
+}
+
+test "a root doesn't hold itself, or what only starts like it" {
+  expect inside(each("app", "apps/list", "/app/list", "lib/app/list", ""), ["app"]) is none
+  expect inside(each("app/theme", "app/theme/"), ["app", "app/theme"]) == "theme"
+  expect inside("list", []) is none
+}
+
+test "a root doesn't hold a file that no name could lead to" {
+  expect inside(each("app/../list", "app/a/../list", `app/a\list`, "app/a\0/b"), ["app"]) is none
+  expect inside(each("", ".", "/", "/a/b", "../a/b", "C:/a/b", "https://h/a"), ["."]) is none
+  expect inside("../../list", [".."]) is none and inside("//h/list", ["/"]) is none
+  expect inside(each("s3:/views/%2e%2e/list", "s3:/other/list"), [".", "s3:/views"]) is none
+}
+
+test "each .. at the start goes up one folder" {
+  (name, full) = each(
+    ("./row", "a/b/row"),
+    (".//c/./row/", "a/b/c/row"),
+    ("../row", "a/row"),
+    ("./.././../row", "row"),
+    ("./c/../row", "a/b/c/../row"),
+    (".", "a/b"),
+    ("..", "a"),
+    ("../..", ""),
+  )
+
+  expect full_name(name, "a/b/list") == full
+}
+
+test "a name can't go up past the root, even to come back" {
+  expect full_name(each("..", "../row", "../app/row"), "list") is none
+  expect full_name("../../row", "a/list") is none
+}
