@@ -14,6 +14,13 @@ test "a refusal says what was wrong, and with which text" {
     == `can't look below "lib/page", which isn't a place for this name`
 }
 
+test "the refusal of a relative name says why" {
+  expect refusal_of(["app"], [], Query { name: "./row", from: "lib/list" })
+    == `can't look for a relative name from "lib/list", which no root holds`
+  expect refusal_of(["app"], [], Query { name: "../row", from: "app/list" })
+    == `the name "../row" goes up past the root of the file that asks`
+}
+
 test "the refusal of a ? or a # says why" {
   path = SearchPath(["https://h/views"], suffixes: [".html"])
   refusal = path.candidates("secret.env#").join(" ") catch e { "{e}" }

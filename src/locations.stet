@@ -6,7 +6,13 @@ must only panic explicitly
 part proofs/locations
 
 // Why some text can't be a name inside a root.
-pub type Flaw = empty | absolute | parent_part | forbidden_character | query_or_fragment
+pub type Flaw =
+  | empty
+  | absolute
+  | parent_part
+  | above_root
+  | forbidden_character
+  | query_or_fragment
 
 Flaw is Shown {
   fn text(self) -> Text {
@@ -14,6 +20,7 @@ Flaw is Shown {
       :empty => "is empty"
       :absolute => "is absolute"
       :parent_part => "has a .. part"
+      :above_root => "goes up past the root of the file that asks"
       :forbidden_character => "has a backslash or a NUL"
       :query_or_fragment => "has a ? or a #, which would end a URL's path before the suffix"
     }

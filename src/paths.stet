@@ -5,6 +5,7 @@ must only panic explicitly
 import ./aliases { Alias, Rule }
 import ./locations { Flaw, is_ending, is_ordinary, is_name, is_under, leads_down, tidied }
 import ./lookups { Extent, Lookup }
+import ./relatives { followed, has_relative_start, is_relative }
 import ./resolutions { Resolution }
 
 // Each case holds what was declared.
@@ -28,11 +29,14 @@ pub data Query {
   // An override gives its own location here, to search only the candidates that come after it.
   below: Text? = none,
   extent: Extent = :all_copies,
+  // The location of the file that asks. With one, a name that starts with a "." or ".." part is
+  // relative to that file's folder.
+  from: Text? = none,
 }
 
 // If an alias or an ending may have brought a name's flaw about, `bad_name` holds what they made of
-// it.
-pub type BadQuery = bad_name(Text, Flaw) | not_a_candidate(Text)
+// it. For a relative name it holds the full name, if there is one.
+pub type BadQuery = bad_name(Text, Flaw) | not_a_candidate(Text) | outside_roots(Text)
 
 BadQuery is Shown {
   fn text(self) -> Text {
@@ -40,6 +44,7 @@ BadQuery is Shown {
       :bad_name(name, flaw) => "the name \"{name}\" {flaw}"
       :not_a_candidate(location) =>
         "can't look below \"{location}\", which isn't a place for this name"
+      :outside_roots(file) => "can't look for a relative name from \"{file}\", which no root holds"
     }
   }
 }
@@ -91,38 +96,43 @@ pub fn SearchPath.new(
 }
 
 // Returns every location that a name may refer to, with the most preferred first. One that can be
-// reached in several ways, as when roots overlap, is listed at its first place only.
-pub fn SearchPath.candidates(self, name: Str) -> List<Text> fails BadQuery {
-  claim succeeds == (@candidate_set(name) succeeds)
-  claim if succeeds { result == first_of_each(@declared_order(name)) }
+// reached in several ways, as when roots overlap, is listed at its first place only. `from` is
+// as in a Query.
+pub fn SearchPath.candidates(self, name: Str, from: Str? = none) -> List<Text> fails BadQuery {
+  claim succeeds == (@candidate_set(name, from) succeeds)
+  claim if succeeds { result == first_of_each(@declared_order(name, from)) }
 
   // No name leads outside the roots.
   claim if succeeds {
     every location in result { @encloses(location) }
   }
 
-  claim if succeeds { not @escapes_suffixes(name) }
+  claim if succeeds { not @escapes_suffixes(name, from) }
 
-  @candidate_set(name).into_list()
+  @candidate_set(name, from).into_list()
 }
 
 // Starts a lookup, whose requests the caller then answers.
 pub fn SearchPath.start(self, query: Query) -> Lookup fails BadQuery {
   claim succeeds
-    == (@candidates(query.name) succeeds
-      and if query.below is some(below) { @candidates(query.name).has(locations.tidy(below)) })
+    == (@candidates(query.name, query.from) succeeds
+      and if query.below is some(below) {
+        @candidates(query.name, query.from).has(locations.tidy(below))
+      })
 
   claim if succeeds {
     result.has_no_requests() and result.has_no_answers() and result.extent == query.extent
   }
 
   claim if succeeds { @is_order_for(query, result.order()) }
-  claim if succeeds and query.below is none { result.order() == @candidates(query.name) }
+  claim if succeeds and query.below is none {
+    result.order() == @candidates(query.name, query.from)
+  }
 
   // An override searches all that's below it, and so never finds itself.
   claim if succeeds and query.below is some(below) {
-    @candidates(query.name).find(locations.tidy(below)) is some(at)
-      and result.order() == @candidates(query.name)[at + 1..]
+    @candidates(query.name, query.from).find(locations.tidy(below)) is some(at)
+      and result.order() == @candidates(query.name, query.from)[at + 1..]
   }
 
   claim if succeeds and query.below is some(below) { not result.order().has(locations.tidy(below)) }
@@ -130,7 +140,7 @@ pub fn SearchPath.start(self, query: Query) -> Lookup fails BadQuery {
     every location in result.order() { @encloses(location) }
   }
 
-  var candidates = @candidate_set(query.name)
+  var candidates = @candidate_set(query.name, query.from)
   if query.below is some(below) {
     candidates =
       candidates_after(candidates, locations.tidy(below)) else fail :not_a_candidate(below)
@@ -170,58 +180,59 @@ internal fn SearchPath.guesses(self, location: Str) -> List<Text> {
   guesses
 }
 
-fn SearchPath.candidate_set(self, name: Str) -> Set<Text> {
+fn SearchPath.candidate_set(self, name: Str, from: Str?) -> Set<Text> {
   claim if succeeds {
     every location in result { @encloses(location) }
   }
 
-  claim if succeeds { result.keys() == first_of_each(@declared_order(name)) }
-  claim if succeeds { @accepts(name) and not @escapes_suffixes(name) }
-  claim if @tails(name) returns tails and not @escapes_suffixes(name) {
+  claim if succeeds { result.keys() == first_of_each(@declared_order(name, from)) }
+  claim if succeeds { @accepts(name, from) and not @escapes_suffixes(name, from) }
+  claim if @tails(name, from) returns tails and not @escapes_suffixes(name, from) {
     succeeds == every root in @roots {
       every tail in tails { locations.flaw_under(root, @roots, tail) is none }
     }
   }
 
-  tails = @tails(name)
+  tails = @tails(name, from)
   var found = Set<Text>()
   for done, root in @roots {
-    invariant found.keys() == first_of_each(places(@roots[..done], @tails_of(name)))
+    invariant found.keys() == first_of_each(places(@roots[..done], @tails_of(name, from)))
 
     for at, tail in tails {
       invariant found.keys() == first_of_each(
-        places(@roots[..done], @tails_of(name)) + under(root, @tails_of(name)[..at])
+        places(@roots[..done], @tails_of(name, from)) + under(root, @tails_of(name, from)[..at])
       )
 
       found.put(place_under(root, @roots, tail))
     }
   }
 
-  @check_suffixes_apply(name)
+  @check_suffixes_apply(name, from)
   found
 }
 
 // A "?" or a "#" ends a URL's path, so "secret.env#" would fetch that file whatever came after it.
-fn SearchPath.check_suffixes_apply(self, name: Str) {
-  claim if @accepts(name) { fails == @escapes_suffixes(name) }
+fn SearchPath.check_suffixes_apply(self, name: Str, from: Str?) {
+  claim if @accepts(name, from) { fails == @escapes_suffixes(name, from) }
 
   // With an empty suffix, any file can be named already.
   if @endings.has("") or not @roots.any(root => locations.is_url(root)) { return }
-  if @spellings(name).first_where(spelling => spelling.has('?') or spelling.has('#')) is some(bad) {
+  if @spellings(name, from).first_where(spelling => spelling.has('?') or spelling.has('#'))
+      is some(bad) {
     fail BadQuery.bad_name(bad, :query_or_fragment)
   }
 }
 
 // Returns what follows a root: each spelling with each ending.
-fn SearchPath.tails(self, name: Str) -> List<Text> {
-  claim succeeds == @accepts(name)
-  claim if succeeds { result == @tails_of(name) }
+fn SearchPath.tails(self, name: Str, from: Str?) -> List<Text> {
+  claim succeeds == @accepts(name, from)
+  claim if succeeds { result == @tails_of(name, from) }
   claim if succeeds {
     every tail in result { leads_down(tail) }
   }
 
   var tails = List<Text>()
-  for spelling in @spellings(name) {
+  for spelling in @spellings(name, from) {
     for ending in @endings {
       proof locations.an_ending_keeps_leading_down(spelling, ending)
       tails.push(spelling + ending)
@@ -238,12 +249,15 @@ fn place_under(root: Text, roots: [Text], tail: Text) -> Text {
   locations.join(root, tail)
 }
 
-fn SearchPath.spellings(self, name: Str) -> List<Text> {
-  claim succeeds == @accepts(name)
-  claim if succeeds { result == @spellings_of(name) }
+fn SearchPath.spellings(self, name: Str, from: Str?) -> List<Text> {
+  claim succeeds == @accepts(name, from)
+  claim if succeeds { result == @spellings_of(name, from) }
   claim if succeeds {
     every spelling in result { leads_down(spelling) }
   }
+
+  // The asking file's folder is a real one already, so no alias applies.
+  if from is some(file) and is_relative(name) { return [checked(@full_name(name, file))] }
 
   own = checked(name)
   rewritten = @rules.filter_map(rule => rule.rewrite(own))
@@ -251,6 +265,12 @@ fn SearchPath.spellings(self, name: Str) -> List<Text> {
 
   // A star can match part of a part, so "x*" makes ".." of "x..". Hence the second check.
   if rewritten.is_empty() { [own] } else { rewritten.map(spelling => checked(spelling)) }
+}
+
+fn SearchPath.full_name(self, name: Str, file: Str) -> Text {
+  place = locations.tidy(file)
+  steps = relatives.without_root(place, @roots) else fail BadQuery.outside_roots(file)
+  relatives.full_name(name, steps) else fail BadQuery.bad_name(name, :above_root)
 }
 
 // Returns none if the location isn't a candidate. Starting from the top then could lead an override
@@ -311,14 +331,14 @@ pub spec fn SearchPath.encloses(self, location: Text) -> Bool {
 
 // Whether these are a query's candidates: all of its name's, or those after its override.
 pub spec fn SearchPath.is_order_for(self, query: Query, candidates: [Text]) -> Bool {
-  all = first_of_each(@declared_order(query.name))
+  all = first_of_each(@declared_order(query.name, query.from))
   below = query.below else return candidates == all
   all.find(locations.tidy(below).bytes) is some(at) and candidates == all[at + 1..]
 }
 
 // Every place that a name may refer to: by root, then by spelling, then by ending.
-pub spec fn SearchPath.declared_order(self, name: [u8]) -> [[u8]] {
-  places(@roots, @tails_of(name))
+pub spec fn SearchPath.declared_order(self, name: [u8], from: Str?) -> [[u8]] {
+  places(@roots, @tails_of(name, from))
 }
 
 pub spec fn first_of_each(all: [[u8]]) -> [[u8]] {
@@ -335,30 +355,41 @@ spec fn under(root: [u8], tails: [[u8]]) -> [[u8]] {
   tails.map(tail => if root == "." { tail } else { root + ['/'] + tail })
 }
 
-spec fn SearchPath.tails_of(self, name: [u8]) -> [[u8]] {
-  @spellings_of(name).flat_map(spelling => @endings.map(ending => spelling + ending.bytes))
+spec fn SearchPath.tails_of(self, name: [u8], from: Str?) -> [[u8]] {
+  @spellings_of(name, from).flat_map(spelling => @endings.map(ending => spelling + ending.bytes))
 }
 
-spec fn SearchPath.spellings_of(self, name: [u8]) -> [[u8]] {
-  if @rewrites_of(name).is_empty() {
+spec fn SearchPath.spellings_of(self, name: [u8], from: Str?) -> [[u8]] {
+  if from is some(file) and has_relative_start(name) {
+    [tidied(@full_name_of(name, file) else [])]
+  } else if @rewrites_of(name).is_empty() {
     [tidied(name)]
   } else {
     @rewrites_of(name).map(spelling => tidied(spelling))
   }
 }
 
+pub spec fn SearchPath.full_name_of(self, name: [u8], file: Str) -> [u8]? {
+  steps = (try relatives.without_root(locations.tidy(file), @roots)).bytes.parts('/')
+  followed(steps[..steps.size - 1], locations.kept_parts(name))
+}
+
 spec fn SearchPath.rewrites_of(self, name: [u8]) -> [[u8]] {
   @rules.filter_map(rule => rule.rewritten(tidied(name)))
 }
 
-spec fn SearchPath.accepts(self, name: [u8]) -> Bool {
-  is_name(name) and every spelling in @rewrites_of(name) { is_name(spelling) }
+spec fn SearchPath.accepts(self, name: [u8], from: Str?) -> Bool {
+  if from is some(file) and has_relative_start(name) {
+    @full_name_of(name, file) is some(full) and is_name(full)
+  } else {
+    is_name(name) and every spelling in @rewrites_of(name) { is_name(spelling) }
+  }
 }
 
-spec fn SearchPath.escapes_suffixes(self, name: [u8]) -> Bool {
+spec fn SearchPath.escapes_suffixes(self, name: [u8], from: Str?) -> Bool {
   not @endings.has("")
     and (any root in @roots { locations.is_url(root) })
-    and any spelling in @spellings_of(name) { spelling.has('?') or spelling.has('#') }
+    and any spelling in @spellings_of(name, from) { spelling.has('?') or spelling.has('#') }
 }
 
 spec fn declared_endings(declared_suffixes: [Text], entries: [Text]) -> [[u8]] {

@@ -32,3 +32,15 @@ pub fn full_name(name: Str, file: Str) -> Text? {
 fn prefix_size(root: Text) -> Int {
   if root == "." { 0 } else { root.size + 1 }
 }
+
+// The claims are written in terms of these definitions.
+
+pub spec fn has_relative_start(name: [u8]) -> Bool {
+  name == "." or name == ".." or name.starts_with("./") or name.starts_with("../")
+}
+
+// The name that some parts lead to from a folder, or none if they go up from the top.
+pub spec fn followed(folder: [[u8]], parts: [[u8]]) -> [u8]? {
+  if parts.is_empty() or parts[0] != ".." { return (folder + parts).join("/") }
+  if folder.is_empty() { none } else { followed(folder[..folder.size - 1], parts[1..]) }
+}

@@ -1,0 +1,149 @@
+// Looks up names relative to the file that asks. The numbered tests are the cases of that ticket.
+
+import searchpath { Affected, Alias, Cache, Query, Resolution, SearchPath }
+
+fn path_of(roots: [Text] = ["theme", "app"]) -> SearchPath {
+  SearchPath(roots, suffixes: [".html"])
+}
+
+// Runs a lookup in each way: at once or in two halves, and with a cache or without.
+fn look_up(query: Query, files: [Text], path: SearchPath = path_of()) -> Resolution {
+  var cache = Cache(path)
+  (is_cached, is_at_once) = (each(false, true), each(false, true))
+  if is_at_once and is_cached { return cache.resolve(query, location => files.has(location)) }
+  if is_at_once { return path.resolve(query, location => files.has(location)) }
+
+  var lookup = path.start(query), pending = cache.start(query)
+  edit started = if is_cached { pending.lookup } else { lookup }
+  for location in started.take_requests().reversed() {
+    started.answer(location, files.has(location))
+  }
+
+  (if is_cached { cache.remember(pending) } else { lookup.resolution() }) else panic("it's done")
+}
+
+test "case 1: a name beside the file is found, and a theme may override it" {
+  query = Query { name: "./row", from: "app/admin/users/list.html" }
+  (theme, app) = ("theme/admin/users/row.html", "app/admin/users/row.html")
+  plain = look_up(query, [app])
+  expect plain.winner() == app and plain.absences() == [theme]
+
+  themed = look_up(query, [app, theme])
+  expect themed.winner() == theme and themed.shadowed() == [app]
+  expect look_up(Query { ..query, extent: :winner_only }, [app, theme]).tried.size == 1
+}
+
+const layouts: List<Text> = ["app/admin/layout.html", "app/layout.html"]
+
+test "case 2: only a first part of . or .. makes a name relative, and only with an asking file" {
+  from = "theme/admin/users/list.html"
+  (query, winner) = each(
+    (Query { name: "../layout", from }, layouts[0]),
+    (Query { name: "./../layout", from }, layouts[0]),
+    (Query { name: "layout", from }, layouts[1]),
+    (Query { name: "./layout" }, layouts[1]),
+  )
+
+  expect look_up(query, layouts).winner() == winner
+}
+
+test "case 2: a .. is refused after an ordinary part, or with no asking file" {
+  query = Query { name: "./x/../layout", from: "theme/admin/users/list.html" }
+  expect look_up(query, layouts) fails :bad_name("admin/users/x/../layout", :parent_part)
+  expect look_up(Query { name: "../layout" }, layouts) fails :bad_name("../layout", :parent_part)
+}
+
+test "case 3: . stands for the folder's name, to which no alias applies" {
+  aliases = [Alias { pattern: "widgets/*", target: "v2/*" }]
+  path = SearchPath(["theme", "app"], aliases, [".html"], ["index"])
+  from = "app/widgets/menu/item.html"
+  expect look_up(Query { name: ".", from }, [], path).absences() == [
+    "theme/widgets/menu.html", "theme/widgets/menu/index.html",
+    "app/widgets/menu.html", "app/widgets/menu/index.html",
+  ]
+
+  expect path.candidates("widgets/menu", from)[0] == "theme/v2/menu.html"
+}
+
+test "case 4: an override finds the copy below itself" {
+  (theme, app) = ("theme/admin/layout.html", "app/admin/layout.html")
+  resolution = look_up(Query { name: "./layout", from: theme, below: theme }, [theme, app])
+  expect resolution.winner() == app and resolution.absences().is_empty()
+}
+
+test "case 5: the folder is taken from the innermost root" {
+  query = Query { name: "./footer", from: "app/theme/mail/hello.html" }
+  expect look_up(query, [], path_of(["app", "app/theme"])).absences()
+    == ["app/mail/footer.html", "app/theme/mail/footer.html"]
+}
+
+test "case 6: a file outside the roots can only ask for a name that isn't relative" {
+  (row, from) = ("app/row.html", "apps/list.html")
+  expect look_up(Query { name: "./row", from: "app/list.html" }, [row]).winner() == row
+  expect look_up(Query { name: "./row", from }, [row]) fails :outside_roots("apps/list.html")
+  expect look_up(Query { name: "row", from }, [row]).winner() == row
+}
+
+test "case 7: one name from two files is two lookups" {
+  files: List<Text> = ["app/a/row.html", "app/b/row.html"]
+  first = Query { name: "./row", from: "app/a/list.html" }
+  second = Query { name: "./row", from: "app/b/list.html" }
+  var cache = Cache(path_of())
+  expect cache.resolve(first, location => files.has(location)).winner() == files[0]
+  expect cache.resolve(second, location => files.has(location)).winner() == files[1]
+  expect cache.appeared("theme/a/row.html") == [Affected { query: first, effect: :stale }]
+  expect cache.stale() == [first] and cache.get(second)?.winner() == files[1]
+}
+
+test "case 8: a switch refuses a lookup whose file is no longer in a root" {
+  first = Query { name: "./row", from: "theme/a/list.html" }
+  second = Query { name: "./row", from: "app/a/list.html" }
+  var cache = Cache(path_of())
+  for query in [first, second] { _ = cache.resolve(query, place => place == "app/a/row.html") }
+  affected = if each(false, true) {
+    cache.switch(path_of(["app"]))
+  } else {
+    cache.switch_asking(path_of(["app"]), _ => panic("nothing is lacking"))
+  }
+
+  expect affected == [Affected { query: first, effect: :stale }]
+  expect cache.resolve(first, _ => true) fails :outside_roots("theme/a/list.html")
+  expect cache.status(second) == :fresh and cache.get(second)?.absences().size == 0
+}
+
+test "after a switch, the full name comes from the new innermost root" {
+  query = Query { name: "./footer", from: "app/theme/mail/hello.html" }
+  var cache = Cache(path_of(["app"]))
+  _ = cache.resolve(query, _ => true)
+  expect cache.switch(path_of(["app", "app/theme"])) == [Affected { query, effect: :stale }]
+
+  var pending = cache.start(query)
+  expect pending.lookup.take_requests() == ["app/mail/footer.html"]
+}
+
+test "the asking file is tidied as an override's location is" {
+  from = each("./app//a/list.html", "app/./a/list.html/")
+  expect path_of(["app/"]).candidates("./row", from) == ["app/a/row.html"]
+  expect path_of([`C:\site`]).candidates("./row", `C:\site/a/list.html`) == [`C:\site/a/row.html`]
+  expect path_of([`C:\site`]).candidates("./row", `C:\site\a\list.html`) fails :outside_roots(_)
+}
+
+test "a name can't stand for its root's own folder, or go up past it" {
+  path = SearchPath(["app", "app/theme"], suffixes: [".html"], entries: ["index"])
+  from = each("app/list.html", "app/theme/list.html")
+  expect path.candidates(".", from) fails :bad_name("", :empty)
+  name = each("..", "../row", "../theme/row")
+  expect path.candidates(name, from) fails :bad_name(name, :above_root)
+}
+
+test "a full name is checked like any other, wherever its flaw comes from" {
+  url = path_of(["app", "https://h/views"])
+  expect url.candidates("./secret.env#", "app/list") fails :bad_name(_, :query_or_fragment)
+  expect url.candidates("./row", "app/secret.env#/list") fails :bad_name(_, :query_or_fragment)
+  expect url.candidates("./%2e%2e/key", "app/list") fails :bad_name(_, :parent_part)
+  expect url.candidates("./key", "app/%2e%2e/list") fails :bad_name(_, :parent_part)
+  expect url.candidates(`./..\key`, "app/list") fails :bad_name(_, :forbidden_character)
+  expect url.candidates("../c:key", "app/a/list") fails :bad_name("c:key", :absolute)
+  expect url.candidates("./c:key", "app/a/list")[0] == "app/a/c:key.html"
+  expect url.candidates("../row", "app/c#/list")[0] == "app/row.html"
+}
