@@ -1,7 +1,7 @@
 // Compares the package, as a user sees it, with a plain model that's written from the spec.
 
 import searchpath {
-  Affected, Alias, Cache, Effect, Extent, Pending, Probe, Query, Resolution, SearchPath,
+  Affected, Alias, BadQuery, Cache, Effect, Extent, Pending, Probe, Query, Resolution, SearchPath,
 }
 
 // The roots overlap and repeat, so that locations are often reached in several ways.
@@ -18,6 +18,25 @@ table Name | text: Str {
   nested   | "a/x"
   aliased  | "@x"
 }
+
+// A name and the file that asks for it. Which root is that file's innermost depends on the setup.
+table Written | text: Str {
+  beside      | "./x"
+  above       | "./../x"
+  folder      | "."
+  aliased     | "./@x"
+  detour      | "./a/../x"
+  ordinary    | "@x"
+}
+
+table File | location: Str {
+  at_top   | "f"
+  in_a     | "a/f"
+  deep_a   | "a/a/f"
+  deep_b   | "b/a/f"
+}
+
+type Asked = (Written, File)
 
 data Setup {
   roots: [Root; 3],
@@ -38,13 +57,35 @@ fn Setup.search_path(self) -> SearchPath {
   )
 }
 
-fn Setup.plain_candidates(self, query: Query) -> List<Text> {
-  spellings: List<Text> = if @has_aliases and query.name == "@x" {
-    ["a/x", "x"]
-  } else {
-    [query.name]
+fn Setup.plain_spellings(self, query: Query) -> List<Text> fails BadQuery {
+  if query.from is some(file) and query.name.starts_with(".") {
+    return [@plain_full_name(query.name, file)]
   }
 
+  if @has_aliases and query.name == "@x" { ["a/x", "x"] } else { [query.name] }
+}
+
+fn Setup.plain_full_name(self, name: Str, file: Str) -> Text fails BadQuery {
+  holders = @roots.map(root => root.prefix).filter(prefix => file.starts_with(prefix))
+  innermost = holders.max_by(prefix => prefix.size) else fail :outside_roots(file)
+  var full = file.trim_prefix(innermost).split('/').list(), is_at_start = true
+  _ = full.pop()
+  for part in name.split('/') {
+    if part == ".." and is_at_start {
+      _ = full.pop() else fail :bad_name(name, :above_root)
+    } else if part != "." {
+      full.push(part)
+      is_at_start = false
+    }
+  }
+
+  if full.has("..") { fail :bad_name(full.join("/"), :parent_part) }
+  if full.is_empty() { fail :bad_name("", :empty) }
+  full.join("/")
+}
+
+fn Setup.plain_candidates(self, query: Query) -> List<Text> {
+  spellings = @plain_spellings(query) catch _ { return [] }
   suffixes: List<Text> = if @has_suffix { [".t", ""] } else { [""] }
   var all = List<Text>()
   for root in @roots {
@@ -59,8 +100,11 @@ fn Setup.plain_candidates(self, query: Query) -> List<Text> {
   all[(all.find(below) else return []) + 1..]
 }
 
-fn Setup.refuses(self, query: Query) -> Bool {
-  query.below is some(below) and not @plain_candidates(Query { name: query.name }).has(below)
+fn Setup.refusal(self, query: Query) -> BadQuery? {
+  _ = @plain_spellings(query) catch refusal { return refusal }
+  below = try query.below
+  is_candidate = @plain_candidates(Query { ..query, below: none }).has(below)
+  if is_candidate { none } else { :not_a_candidate(below) }
 }
 
 // Files on a disk, and a cache that's told of each change to them.
@@ -77,11 +121,12 @@ data World {
 // What it has kept counts as asked.
 data Caller { pending: Pending, asked: List<Text>, replies: List<(Text, Bool)> = [] }
 
-fn World.new(setup: Setup, names: [Name]) -> World {
+fn World.new(setup: Setup, names: [Name], asked: Asked) -> World {
+  from_a_file = Query { name: asked.0.text, from: asked.1.location }
   var queries = List<Query>()
-  for name in names {
-    query = Query { name: name.text }
-    below = setup.plain_candidates(query)[0]
+  for query in names.map(name => Query { name: name.text }) + [from_a_file] {
+    // One that's refused at first may be accepted after a switch.
+    below = setup.plain_candidates(query).first() else "a/x"
     queries.extend([query, Query { ..query, extent: :winner_only }, Query { ..query, below }])
   }
 
@@ -192,8 +237,8 @@ fn World.lacking(self, query: Query, known: [Probe]) -> List<Probe> {
 }
 
 fn World.resolve(edit self, query: Query) {
-  if @setup.refuses(query) {
-    expect @cache.resolve(query, _ => true) fails :not_a_candidate(_)
+  if @setup.refusal(query) is some(refusal) {
+    expect @cache.resolve(query, _ => true) fails refusal
     return
   }
 
@@ -209,8 +254,8 @@ fn World.resolve(edit self, query: Query) {
 }
 
 fn World.start(edit self, query: Query) {
-  if @setup.refuses(query) {
-    expect @cache.start(query) fails :not_a_candidate(_)
+  if @setup.refusal(query) is some(refusal) {
+    expect @cache.start(query) fails refusal
     return
   }
 
@@ -253,7 +298,7 @@ fn World.judge(
 ) -> Effect? {
   status = earlier.cache.status(query)
   candidates = @setup.plain_candidates(query)
-  is_refused = @setup.refuses(query)
+  is_refused = @setup.refusal(query) is not none
   if status == :unknown { return none }
   if not is_refused and candidates == earlier.setup.plain_candidates(query) { return none }
 
@@ -318,8 +363,8 @@ fn World.step(edit self, step: Step) {
     }
     :forget(pick) => @cache.forget(@query(pick))
     :toggle_file(pick, place) => {
-      places = @setup.plain_candidates(Query { name: @query(pick).name })
-      @toggle_file(places[Int(place) % places.size])
+      places = @setup.plain_candidates(Query { ..@query(pick), below: none })
+      if not places.is_empty() { @toggle_file(places[Int(place) % places.size]) }
     }
     :replace_file(pick) => if not @files.is_empty() {
       @replace_file(@files.key_at(Int(pick) % @files.size))
@@ -342,9 +387,10 @@ fn World.step(edit self, step: Step) {
 test "whatever is remembered is true, while several callers, changes and switches interleave" (
   setup: Setup,
   names: [Name; 2],
+  asked: Asked,
   steps: List<Step>,
 ) {
-  var world = World(setup, names)
+  var world = World(setup, names, asked)
   for step in steps {
     world.step(step)
     for query in world.queries {
@@ -356,9 +402,10 @@ test "whatever is remembered is true, while several callers, changes and switche
 test "a change names just the lookups that it affects" (
   setup: Setup,
   names: [Name; 2],
+  asked: Asked,
   toggles: List<(u8, u8)>,
 ) {
-  var world = World(setup, names)
+  var world = World(setup, names, asked)
   for (pick, place) in toggles {
     for at in 0..world.queries.size { world.step(:resolve(u8(at))) }
     world.step(:toggle_file(pick, place))
@@ -369,10 +416,11 @@ test "a change names just the lookups that it affects" (
 test "a switch names, asks and keeps just what it should" (
   setup: Setup,
   names: [Name; 2],
+  asked: Asked,
   files: [(u8, u8); 8],
   switches: List<(Setup, Bool, [Step; 3])>,
 ) {
-  var world = World(setup, names)
+  var world = World(setup, names, asked)
   for (pick, place) in files { world.step(:toggle_file(pick, place)) }
   for (next, asks, steps) in switches {
     for at in 0..world.queries.size { world.step(:resolve(u8(at))) }
@@ -384,9 +432,10 @@ test "a switch names, asks and keeps just what it should" (
 test "a lookup is listed once, from when it goes stale until it has a result or is forgotten" (
   setup: Setup,
   name: Name,
+  asked: Asked,
   steps: List<Step>,
 ) {
-  var world = World(setup, [name]), owed = Set<Query>()
+  var world = World(setup, [name], asked), owed = Set<Query>()
   for step in steps {
     world.step(step)
     if step is :forget(pick) { owed.swap_remove(world.query(pick)) }

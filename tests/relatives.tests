@@ -147,3 +147,37 @@ test "a full name is checked like any other, wherever its flaw comes from" {
   expect url.candidates("./c:key", "app/a/list")[0] == "app/a/c:key.html"
   expect url.candidates("../row", "app/c#/list")[0] == "app/row.html"
 }
+
+// Returns a name's candidates, or else the refusal.
+fn outcome(path: SearchPath, name: Str, from: Str? = none) -> Text {
+  path.candidates(name, from).join(" ") catch refusal { "{refusal}" }
+}
+
+fn short_name(pieces: [Text]) -> Text { List.filled_by(each(1..=3), _ => each(pieces)).join("/") }
+
+const rewrite_all = [Alias { pattern: "*", target: "v2/*" }]
+
+test "from any candidate, the name beside it gets what its full name would with no aliases" {
+  root = each(".", "app", "..", "/", "C:/", `C:\site`, "//h", "file:///", "https://h/views")
+  folder = short_name(["a", "c:", "ab:", "#", "%2e.", "é"])
+  file = SearchPath([root]).candidates("{folder}/list")[0] catch _ { return }
+  (name, full) = each(("./row", "{folder}/row"), (".", folder))
+  expect outcome(SearchPath(["theme", root], rewrite_all, [".html"], ["index"]), name, file)
+    == outcome(SearchPath(["theme", root], [], [".html"], ["index"]), full)
+}
+
+test "the asking file makes no difference to a name that isn't relative" {
+  name = each("", "a", "..a", ".a") + each("", "/" + short_name(["", ".", "..", "a"]))
+  path = SearchPath(["theme", "app"], rewrite_all.filter(_ => each(false, true)))
+  expect outcome(path, name, each("app/a/list", "lib/list", "", "app/..\0")) == outcome(path, name)
+}
+
+test "no name leads outside the roots, whatever file asks for it" {
+  pieces: List<Text> = ["", ".", "..", "app", `..\a`]
+  path = SearchPath(["app", "app/app"], suffixes: ["", "."])
+  candidates = path.candidates(short_name(pieces), "app/{short_name(pieces)}") catch _ { return }
+  for candidate in candidates {
+    expect candidate.starts_with("app/") and not candidate.has('\\')
+    expect candidate.split('/').all(part => part != ".." and part != "." and part != "")
+  }
+}
