@@ -180,6 +180,33 @@ fn a_switch_of_one_long_lookup() {
   check(affected.map(one => one.effect) == [:shadows_changed], "it loses half of its copies")
 }
 
+fn relative_names_at_every_size() {
+  path = SearchPath(["theme", "app"], suffixes: [".html"])
+  var many = Cache(path)
+  for n in 0..20_000 {
+    _ = many.resolve(Query { name: "./row", from: "app/{n}/list.html" }, _ => false)
+  }
+
+  for n in 0..20_000 by 2 {
+    check(many.appeared("theme/{n}/row.html").size == 1, "a file affects only the lookup beside it")
+  }
+
+  check(many.switch(SearchPath(["theme"])).size == 10_000, "a switch refuses all the others")
+
+  var deep = Cache(path)
+  query = Query { name: "../".repeat(250_000) + "x", from: "app/{"a/".repeat(500_000)}list.html" }
+  place = "app/{"a/".repeat(250_000)}x.html"
+  check(deep.resolve(query, found => found == place).winner() == place, "a huge name goes far up")
+  check(deep.vanished(place).size == 1, "its file affects it")
+
+  wide = SearchPath(List.filled_by(100_000, n => "root{n}"))
+  far_up = wide.candidates("../".repeat(500_000) + "x", "root99999/{"a/".repeat(500_000)}list.html")
+  check(
+    far_up.size == 100_000 and far_up[0] == "root0/x",
+    "a huge file is in the last of many roots",
+  )
+}
+
 fn main() {
   one_long_lookup()
   many_remembered_lookups()
@@ -189,4 +216,5 @@ fn main() {
   tasks.isolated(limits: tasks.Limits { cpu: :total(15s) }, () => backslashes_at_every_size())
   for asks in [false, true] { one_more_root(asks) }
   tasks.isolated(limits: tasks.Limits { cpu: :total(30s) }, () => a_switch_of_one_long_lookup())
+  tasks.isolated(limits: tasks.Limits { cpu: :total(15s) }, () => relative_names_at_every_size())
 }
