@@ -6,6 +6,7 @@ import ./src/entries { Change, Entry, may_become }
 import ./src/locations { tidy }
 import ./src/lookups { Lookup }
 import ./src/paths { Query, SearchPath }
+import ./src/relatives { has_relative_start }
 import ./src/resolutions { Probe, Resolution }
 
 pub type Step = request | request_all | deliver(Text)
@@ -79,6 +80,30 @@ pub fn resolve_is_right(path: SearchPath, query: Query, existing: Set<Text>) -> 
   claim if succeeds { is_right(result, path, query, existing) }
 
   path.resolve(query, location => existing.has(location))
+}
+
+// A relative name is refused just if its full name would be with no aliases, and otherwise has the
+// same candidates in the same order. So the same result is right for both.
+pub proof fn a_relative_name_is_its_full_name(path: SearchPath, query: Query, full: Text) {
+  require query.from is some(file) and path.full_name_of(query.name, file) == full.bytes
+  require has_relative_start(query.name)
+
+  spec plain = path.without_aliases()
+  spec spelled_out = Query { ..query, name: full, from: none }
+  claim (path.start(query) succeeds) == (plain.start(spelled_out) succeeds)
+  claim every order: List<Text> {
+    path.is_order_for(query, order) == plain.is_order_for(spelled_out, order)
+  }
+}
+
+pub proof fn any_other_name_ignores_its_file(path: SearchPath, query: Query) {
+  require not has_relative_start(query.name)
+
+  spec without_file = Query { ..query, from: none }
+  claim (path.start(query) succeeds) == (path.start(without_file) succeeds)
+  claim every order: List<Text> {
+    path.is_order_for(query, order) == path.is_order_for(without_file, order)
+  }
 }
 
 // If all that a cache remembers is true, it gives the right result, whether or not it has to ask.

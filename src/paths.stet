@@ -5,7 +5,7 @@ must only panic explicitly
 import ./aliases { Alias, Rule }
 import ./locations { Flaw, is_ending, is_ordinary, is_name, is_under, leads_down, tidied }
 import ./lookups { Extent, Lookup }
-import ./relatives { followed, has_relative_start, is_relative }
+import ./relatives { folder_of, followed, has_relative_start, is_relative }
 import ./resolutions { Resolution }
 
 // Each case holds what was declared.
@@ -187,6 +187,7 @@ fn SearchPath.candidate_set(self, name: Str, from: Str?) -> Set<Text> {
 
   claim if succeeds { result.keys() == first_of_each(@declared_order(name, from)) }
   claim if succeeds { @accepts(name, from) and not @escapes_suffixes(name, from) }
+  claim if @accepts(name, from) { @tails(name, from) returns _ }
   claim if @tails(name, from) returns tails and not @escapes_suffixes(name, from) {
     succeeds == every root in @roots {
       every tail in tails { locations.flaw_under(root, @roots, tail) is none }
@@ -243,6 +244,7 @@ fn SearchPath.tails(self, name: Str, from: Str?) -> List<Text> {
 }
 
 fn place_under(root: Text, roots: [Text], tail: Text) -> Text {
+  claim succeeds == (locations.flaw_under(root, roots, tail) is none)
   claim if succeeds and leads_down(tail) { is_under(result, root) }
 
   if locations.flaw_under(root, roots, tail) is some(flaw) { fail BadQuery.bad_name(tail, flaw) }
@@ -268,6 +270,9 @@ fn SearchPath.spellings(self, name: Str, from: Str?) -> List<Text> {
 }
 
 fn SearchPath.full_name(self, name: Str, file: Str) -> Text {
+  claim succeeds == (@full_name_of(name, file) is not none)
+  claim if succeeds { @full_name_of(name, file) == result.bytes }
+
   place = locations.tidy(file)
   steps = relatives.without_root(place, @roots) else fail BadQuery.outside_roots(file)
   relatives.full_name(name, steps) else fail BadQuery.bad_name(name, :above_root)
@@ -329,6 +334,8 @@ pub spec fn SearchPath.encloses(self, location: Text) -> Bool {
   any root in @roots { is_under(location, root) }
 }
 
+pub spec fn SearchPath.without_aliases(self) -> SearchPath { SearchPath { ..self, rules: [] } }
+
 // Whether these are a query's candidates: all of its name's, or those after its override.
 pub spec fn SearchPath.is_order_for(self, query: Query, candidates: [Text]) -> Bool {
   all = first_of_each(@declared_order(query.name, query.from))
@@ -360,6 +367,8 @@ spec fn SearchPath.tails_of(self, name: [u8], from: Str?) -> [[u8]] {
 }
 
 spec fn SearchPath.spellings_of(self, name: [u8], from: Str?) -> [[u8]] {
+  opaque
+
   if from is some(file) and has_relative_start(name) {
     [tidied(@full_name_of(name, file) else [])]
   } else if @rewrites_of(name).is_empty() {
@@ -370,8 +379,10 @@ spec fn SearchPath.spellings_of(self, name: [u8], from: Str?) -> [[u8]] {
 }
 
 pub spec fn SearchPath.full_name_of(self, name: [u8], file: Str) -> [u8]? {
-  steps = (try relatives.without_root(locations.tidy(file), @roots)).bytes.parts('/')
-  followed(steps[..steps.size - 1], locations.kept_parts(name))
+  opaque
+
+  steps = try relatives.without_root(locations.tidy(file), @roots)
+  followed(folder_of(steps), locations.kept_parts(name))
 }
 
 spec fn SearchPath.rewrites_of(self, name: [u8]) -> [[u8]] {
