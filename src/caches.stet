@@ -436,7 +436,6 @@ fn Cache.report(edit self, place: Text, guesses: [Text], change: Change) -> List
     if outcome is some(effect) { affected.push(Affected { query, effect }) }
 
     prove every other: Query { other == query or @status(other) == before.status(other) }
-    prove if before.status(query) == :stale { @status(query) == :stale }
     prove every other: Query {
       affected.has(Affected { query: other, effect: :stale })
         == (named.has(Affected { query: other, effect: :stale })

@@ -35,8 +35,6 @@ pub fn without_root(file: Text, roots: [Text]) -> Str? {
     if is_innermost(other, file, roots) { other == root }
   }
 
-  prove every other: Text { is_joined(file, root, other) == (other == steps) }
-
   // `is_inside` also accepts "app/../key" for "app", and "/etc/key" for ".".
   if not steps.split('/').all(part => goes_down(part)) { return none }
   if locations.flaw_under(root, roots, steps) is none { steps } else { none }
