@@ -43,7 +43,7 @@ Each root is searched in full before the next. Within a root, each spelling of t
 
 - **Suffixes.** With none, a name is tried as it's written. To try that among others, list `""`.
 - **Aliases.** A pattern matches the whole name, and may have one `*`, whose text replaces each `*` in the target. Every alias that matches gives a spelling, in order. The name stands for itself only if none matches, and a target isn't rewritten again.
-- **Names** are separated by `/`. One is refused if it's empty or absolute, or has a `..` part, a backslash or a NUL, before or after an alias. So a name from outside can't spell its way out of the roots, though a link inside them can still lead anywhere, and so can a device name such as Windows' `NUL`.
+- **Names** are separated by `/`. One is refused if it's empty or absolute, or has a `..` part, a backslash or a NUL, before or after an alias. For a relative name, that's asked of the full name that it stands for. So a name from outside can't spell its way out of the roots, though a link inside them can still lead anywhere, and so can a device name such as Windows' `NUL`.
 - **URLs.** If a root starts like one, as `https://host`, `file:/srv` and `//host` do, a name is also refused if a client or a server could read a `..` part in it, as in `%2e%2e` or `..%2f`. That doesn't cover a server that decodes twice. If `.` is a root too, a name that starts like a URL is refused, since you couldn't tell that candidate from one. Any other root is taken to be a file path, so don't use its candidates as URLs.
 - **`?` and `#`** end a URL's path. So if any root is a URL, a name is refused when one of its spellings has either, after aliases. They're allowed if you have no suffixes, or `""` among them, since any file can be named then. They're always allowed in a root, a suffix or an entry name.
 - **Encoding.** Under a URL, a name is taken as already encoded, so percent-encode each part of one that comes from outside. Otherwise it can still get past your suffixes on a server that ends a path at `;` or `%00`, or that decodes `%3F` or `%23` before it looks for the end, and by `&` if your root has a query. A suffix that starts with `?` or `#` doesn't limit the files at all. Nor are escapes decoded to compare locations, so a change to `page` doesn't reach a lookup of `%70age`.
@@ -51,7 +51,7 @@ Each root is searched in full before the next. Within a root, each spelling of t
 - **Backslashes** stay as they're written in a root, so `C:\site` has the candidate `C:\site/page`, and that's how `below` has to spell it. A report is also read as if each backslash, in it and in the roots, were a slash. If it's at, inside or around some candidate only on that reading, the lookup goes stale, and no result is updated.
 
 ## Lookups
-A `Query` has a `name`, and may have `below` and `extent`. With `extent: :winner_only`, the lookup stops at its winner, which saves requests but finds no shadowed copies. You decide what counts as existing, so if only files will do, answer false for a folder.
+A `Query` has a `name`, and may have `below`, `extent` and `from`. With `extent: :winner_only`, the lookup stops at its winner, which saves requests but finds no shadowed copies. You decide what counts as existing, so if only files will do, answer false for a folder.
 
 `path.resolve(query, exists)` runs a whole lookup, and passes on any failure of `exists`. If your answers come later, use `path.start(query)`, which returns a `Lookup`:
 
@@ -63,6 +63,20 @@ A `Query` has a `name`, and may have `below` and `extent`. With `extent: :winner
 | `resolution()` | Returns the result, or none while it needs more answers. |
 
 A `Resolution` has `winner()`, `absences()` (the places above the winner), `shadowed()` and `tried` (each place with its answer).
+
+## Relative names
+Give a query the location of the file that asks, as `from`, and a name whose first part is `.` or `..` is relative to that file's folder. Spell it as you would `below`. It needn't exist. Any other name ignores `from`, and without `from` no name is relative.
+
+```stet
+row = Query { name: "./row", from: "app/admin/users/list.html" }
+```
+
+That stands for the full name `admin/users/row`, which is looked for under every root, so `theme/admin/users/row.html` overrides the row beside the file. Suffixes and entry names apply as usual, and aliases don't. `path.candidates(name, from)` lists the places.
+
+- **The folder** is the file's, without the innermost root that holds it. If none does, the lookup fails with `:outside_roots`. A root holds only what a name could lead to, so `.` doesn't hold `/srv/list`, and `app` doesn't hold `app/../list` or `app/a\list`.
+- **Each `..` at the start** goes up one folder. One that goes past the root is refused, and so is one after an ordinary part.
+- **`.` or `..` by itself** stands for that folder's name. A root's own folder has none, so it's refused there.
+- **In a cache,** the same name from two files is two lookups, even if it isn't relative. So leave `from` out of such a query if you want them to share one. After a switch, the full name is worked out from the new roots.
 
 ## The cache
 | Call | What it does |
@@ -81,7 +95,7 @@ An affected lookup's effect is `:stale` if its winner may have changed. It's `:s
 
 At an absent candidate below the winner, `appeared` is taken as your word that it now exists. So if you answer false for folders, report a new one with `changed`, or it may be listed as a shadowed copy, and win after a switch.
 
-The cache keeps every lookup until you forget it. One with a dozen candidates takes about 4 KB, plus 50 times the size of its name, and up to twice that under roots with backslashes. So if names come from outside, limit their size and forget the misses.
+The cache keeps every lookup until you forget it. One with a dozen candidates takes about 4.5 KB, plus 50 times the size of its name, and up to twice that under roots with backslashes. A `from` adds 13 times its size, or up to 50 times if the name is relative. So if names come from outside, limit their size and forget the misses.
 
 A cache doesn't keep another's `Pending` if the two had been told of different changes when they started it. If they'd been told of just the same ones, or of none, it can't tell that one from its own, and may keep an outdated winner. So don't make a new cache: for new roots, switch it, and to start over, call `changed(".")`.
 
@@ -100,7 +114,7 @@ A fresh lookup that goes stale **keeps its answers** for the locations that are 
 
 `cache.switch_asking(path, exists)` first asks for what each fresh lookup lacks, in order and as far as its extent needs. So a result goes stale only if its winner has really moved, or it's refused. It asks about no location twice, and nothing for a lookup that's pending, stale or refused. If `exists` fails, that's passed on, and the cache is left as it was, with its old search path.
 
-A switch visits every lookup, so it takes about as long as working out their candidates did at first. While it runs, the cache takes twice its memory. With 5,000 names of 164 candidates each, that's under two seconds, and 570 MB in place of 280.
+A switch visits every lookup, so it takes about as long as working out their candidates did at first. While it runs, the cache takes twice its memory. With 5,000 names of 164 candidates each, that's under two seconds, and 610 MB in place of 300.
 
 ## What's proved
 The laws about several calls are in proved.stet. Where one takes an `exists`, it's proved for a function that gives the same answer each time.
@@ -110,6 +124,12 @@ The laws about several calls are in proved.stet. Where one takes an `exists`, it
 - Every candidate is one of your tidied roots followed by parts that aren't empty, `.` or `..`, and have no backslash or NUL. Under the root `.`, it doesn't start like a drive. This is about file paths: what a URL makes of it is only tested.
 - If a root counts as a URL and you require a suffix, no spelling of an accepted name has a `?` or a `#`. Which file a URL then fetches is only tested.
 - A declaration, a name or a `below` is refused only by the rules here and in NOTES.md. The proof takes the check of URLs and drives under a root as given.
+
+**Relative names**
+- A relative name stands for the full name that's described above, taken from the innermost root around the tidied file. The proof takes the check of URLs and drives under that root as given.
+- It's refused just if it has no full name, or that would be refused with no aliases. Otherwise it has the same candidates as that would, in the same order.
+- Any other name is refused or has its candidates just as if the query had no `from`.
+- The rest of this section covers queries with a `from` too, so no relative name leads outside the roots.
 
 **Lookups**
 - If your answers are true, the winner is the first of a lookup's candidates that exists, in whatever order they arrive. Once every request is made and answered, there is a result.
@@ -138,14 +158,15 @@ The laws about several calls are in proved.stet. Where one takes an `exists`, it
 Nothing indexes out of range, and no arithmetic overflows but for a 64-bit count of started lookups.
 
 ## What's only tested
-- Tidying a root, a `below` or a reported location, and that a candidate is already tidy. The proofs take the tidied text as given.
+- Tidying a root, a `below`, a `from` or a reported location, and that a candidate is already tidy. The proofs take the tidied text as given.
 - That a change is noticed with other slashes at the top of its location, or at `..` or `/` under a relative root.
 - What a report and a candidate read as when backslashes are slashes. tests/spellings.tests tries every short root with every short location.
 - Which roots count as URLs, and that no name leads outside one, or to another scheme or host. The check runs on every candidate, and the tests compare it with decoding and resolving the URL.
+- Which refusal a relative name gets.
 - That the two `resolve` calls ask about each location once, and pass on a failure of `exists`.
 - That another cache's `Pending` isn't kept. It's told by a 64-bit checksum of the reported changes.
 - That a change to a file leaves other lookups fresh, when `:shadows_changed` is reported, and longer interleavings of pending lookups with changes and `forget`. tests/model.tests compares these with a plain model, with and without folders that count as existing.
 - That a switch names each lookup once, when it says `:shadows_changed`, that one which asks nothing leaves a result fresh whenever it can, and just what one that asks is asked. Also that kept answers outlast a report elsewhere, and that a winner-only result is no longer than a new cache's. tests/model.tests compares these with the plain model too.
-- Size: test/large.stet runs a lookup of 200,000 candidates, a cache of 20,000 lookups, 100 names of 8,000 parts and changes at names of about 1 MB, and similar sizes with backslashes. It switches the longest lookup, the huge names, and 5,000 names over 40 roots. All of that takes about 20 seconds. The memory figures were measured by hand, and a test checks that a long name takes one key for each candidate.
+- Size: test/large.stet runs a lookup of 200,000 candidates, a cache of 20,000 lookups, 100 names of 8,000 parts and changes at names of about 1 MB, and similar sizes with backslashes. It switches the longest lookup, the huge names, and 5,000 names over 40 roots. It runs one relative name from 20,000 files, and names that go up 500,000 folders. All of that takes about 20 seconds. The memory figures were measured by hand, and a test checks that a long name takes one key for each candidate.
 
 Five checks of the package's own bookkeeping run as it's used, and would panic on a bug.
