@@ -129,7 +129,7 @@ The laws about several calls are in proved.stet. Where one takes an `exists`, it
 - A relative name stands for the full name that's described above, taken from the innermost root around the tidied file. The proof takes the check of URLs and drives under that root as given.
 - It's refused just if it has no full name, or that would be refused with no aliases. Otherwise it has the same candidates as that would, in the same order.
 - Any other name is refused or has its candidates just as if the query had no `from`.
-- The rest of this section covers queries with a `from` too, so no relative name leads outside the roots.
+- All else that's proved covers queries with a `from` too, so no relative name leads outside the roots.
 
 **Lookups**
 - If your answers are true, the winner is the first of a lookup's candidates that exists, in whatever order they arrive. Once every request is made and answered, there is a result.
