@@ -117,43 +117,51 @@ A fresh lookup that goes stale **keeps its answers** for the locations that are 
 A switch visits every lookup, so it takes about as long as working out their candidates did at first. While it runs, the cache takes twice its memory. With 5,000 names of 164 candidates each, that's under two seconds, and 610 MB in place of 300.
 
 ## What's proved
-The laws about several calls are in proved.stet. Where one takes an `exists`, it's proved for a function that gives the same answer each time.
+The laws about several calls are in proved.stet. The proofs share three limits:
+- They compare locations as text, once `.` parts and spare slashes are dropped. Spellings of one file that differ in any other way count as two places, so a report has to be in the terms of your roots.
+- They suppose that your `exists` gives the same answer each time. For the two `resolve` calls, they also suppose that it never fails.
+- Under a URL or the root `.`, an extra check refuses some names and asking files. That it refuses the right ones is only tested.
 
 **Candidates**
 - A name's candidates are in the order given above, with each at its first place only. That covers tidying names, aliases, suffixes and entry names.
-- Every candidate is one of your tidied roots followed by parts that aren't empty, `.` or `..`, and have no backslash or NUL. Under the root `.`, it doesn't start like a drive. This is about file paths: what a URL makes of it is only tested.
+- Every candidate is one of your tidied roots followed by parts that aren't empty, `.` or `..`, and have no backslash or NUL. Under the root `.`, it doesn't start like a drive. So no name spells its way out of a root that's a file path. For a URL, that's only tested.
 - If a root counts as a URL and you require a suffix, no spelling of an accepted name has a `?` or a `#`. Which file a URL then fetches is only tested.
-- A declaration, a name or a `below` is refused only by the rules here and in NOTES.md. The proof takes the check of URLs and drives under a root as given.
+- A declaration, a name or a `below` is refused only by the rules here and in NOTES.md.
 
 **Relative names**
-- A relative name stands for the full name that's described above, taken from the innermost root around the tidied file. The proof takes the check of URLs and drives under that root as given.
-- It's refused just if it has no full name, or that would be refused with no aliases. Otherwise it has the same candidates as that would, in the same order.
+- A relative name stands for the full name that's described above, taken from the innermost root around the file. The file's folder ends at its last slash, even if that's in a URL's query (see REVIEWS.md).
+- It has the candidates that its full name would have with no aliases, in the same order. It's refused just if that name would be, or if it has no full name.
 - Any other name is refused or has its candidates just as if the query had no `from`.
-- All else that's proved covers queries with a `from` too, so no relative name leads outside the roots.
+- The other proofs cover relative names too, including the one about staying inside the roots.
 
 **Lookups**
 - If your answers are true, the winner is the first of a lookup's candidates that exists, in whatever order they arrive. Once every request is made and answered, there is a result.
 - `verdict()` is undecided only while an answer that could change it is missing.
-- A `Lookup` never hands out the same request twice. With `:winner_only`, it hands out none below a copy that it knows of.
+- A `Lookup` never hands out the same request twice.
+- With `:winner_only`, it hands out no request below a copy that it knows of. That's proved for `next_request`, and only tested for `take_requests`.
 - A result has each candidate in order with its answer, up to the last or, with `:winner_only`, at least up to the winner. Its absences are exactly those above the winner, and its shadowed copies exactly the others that it found.
-- A lookup below an override covers exactly the candidates after it, and never the override itself.
+- A lookup below an override covers exactly the candidates after it, and never the override's own location. It can still find the same file under a root that's spelled another way.
 - `path.resolve` returns such a result for its query, with the answers that `exists` gave.
 
 **The cache**
 - If all that it remembers and keeps is true, `cache.resolve` returns a true result with the right winner for its query under the current search path, whether or not it has to ask. It's refused just if that search path refuses it.
-- A new cache is empty, and all that it remembers and keeps stays true through any run of `resolve`, `start`, `remember`, `forget`, switches and reported changes. That supposes that a lookup's answers are true when you give it to `remember`, and that you report every change. A report covers its location, what's inside it, and the folders around it, which may come with what appears or go with what vanishes. It also supposes that an absent candidate counts as existing once you say that it `appeared`.
-- No such call drops a lookup from the cache, but `forget` of that lookup.
+- A new cache is empty, and all that it remembers and keeps stays true through any run of calls, as long as:
+  - You report every change. A report covers its location and what's inside it. It also covers a folder around it that came with what appeared, or went with what vanished.
+  - You say that an absent candidate `appeared` only if you'd now answer that it exists.
+  - A lookup's answers are true when you give it to `remember`.
+- A lookup stays in the cache until you `forget` it.
 - After you report a change, a remembered result that was true is either named as stale and no longer returned, or else is still true and has the same winner.
 - `stale()` lists exactly the lookups that have gone stale, and have neither had a result nor been forgotten since. That it lists each just once is only tested.
-- A lookup is stale after a report that's near one of its candidates only when backslashes are read as slashes. Working out those readings is only tested.
-- A started lookup isn't remembered after a change at, inside or around one of its candidates, even if it has been started once more, or is put in the newer `Pending`. One that's answered in order, with no other call on the cache in between, is remembered, if the answers that it had kept were true.
+- If a report reaches a candidate only by reading backslashes as slashes, that lookup goes stale. Working out those readings is only tested.
+- A started lookup isn't remembered after you report a change at, inside or around one of its candidates, even if it has been started once more, or is put in the newer `Pending`.
+- A started lookup is remembered if you answer it in order, with no other call on the cache in between, and its kept answers are true.
 
 **Switches**
-- If all that a cache remembers is true, then after a switch each result is either named as stale and no longer returned, or else has the same winner and is right for the new search path. After one that asks, it's stale only if it's refused or its winner has moved.
+- If all that a cache remembers and keeps is true, then after a switch each result is either named as stale and no longer returned, or else has the same winner and is right for the new search path. After one that asks, it's stale only if it's refused or its winner has moved.
 - A switch names as stale exactly the lookups that it makes stale. It leaves one with the same candidates untouched, unless it's refused, which makes it stale. If its check fails, the cache is as it was.
 - A started lookup isn't remembered once a switch has changed its candidates, even after another switch or a retry. Remembering it doesn't fail, if it has all its answers.
 - A lookup that a switch leaves stale keeps an answer for each of its candidates that it had remembered or kept one for. Each answer is its own, or else came from the switch's check.
-- A started lookup never requests an answer that it has kept. `resolve` succeeds even with a check that fails at just those locations. That it doesn't call the check there at all is only tested.
+- A lookup never asks for an answer that it has kept. That's proved for `start`, and only tested for `resolve`.
 
 Nothing indexes out of range, and no arithmetic overflows but for a 64-bit count of started lookups.
 
@@ -163,7 +171,7 @@ Nothing indexes out of range, and no arithmetic overflows but for a 64-bit count
 - What a report and a candidate read as when backslashes are slashes. tests/spellings.tests tries every short root with every short location.
 - Which roots count as URLs, and that no name leads outside one, or to another scheme or host. The check runs on every candidate, and the tests compare it with decoding and resolving the URL.
 - Which refusal a relative name gets.
-- That the two `resolve` calls ask about each location once, and pass on a failure of `exists`.
+- That the two `resolve` calls ask about each location once, and what they do when `exists` fails: they pass the failure on, and leave the cache as it was.
 - That another cache's `Pending` isn't kept. It's told by a 64-bit checksum of the reported changes.
 - That a change to a file leaves other lookups fresh, when `:shadows_changed` is reported, and longer interleavings of pending lookups with changes and `forget`. tests/model.tests compares these with a plain model, with and without folders that count as existing.
 - That a switch names each lookup once, when it says `:shadows_changed`, that one which asks nothing leaves a result fresh whenever it can, and just what one that asks is asked. Also that kept answers outlast a report elsewhere, and that a winner-only result is no longer than a new cache's. tests/model.tests compares these with the plain model too.
