@@ -363,3 +363,88 @@ test "a lookup from another cache isn't kept if their changes differ only once t
   _ = cache.start(page)
   expect cache.remember(early) is none
 }
+
+// The roots are one folder in three spellings, and one beside it.
+table Root    | text: Str {
+  plain       | "/s/a"
+  backslashed | `/s\a`
+  doubled     | "//s/a"
+  beside      | "/s/b"
+}
+
+table Place   | text: Str {
+  root        | ""
+  folder      | "/page"
+  file        | "/page.t"
+  entry       | "/page/index"
+  inside      | "/page/x"
+  backslashed | `/page\x`
+}
+
+type Step =
+  | resolve(Asker, u8)
+  | start(Asker)
+  | finish(u8)
+  | forget(Asker)
+  | switch([Root; 2])
+  | report(Root, Place, Change)
+
+type Asker = first | second | winner_only
+
+fn Asker.query(self) -> Query {
+  Query {
+    ..page,
+    from: @name,
+    extent: if self == :winner_only { :winner_only } else { :all_copies },
+  }
+}
+
+fn path_under(roots: [Root]) -> SearchPath {
+  SearchPath(roots.map(root => "{root.text}"), suffixes: [".t", ""], entries: ["index"])
+}
+
+// Each bit of `copies` is an answer.
+fn next_answer(edit copies: u8) -> Bool {
+  exists = copies % 2 == 1
+  copies /= 2
+  exists
+}
+
+fn expect_as_if_all_were_visited(edit cache: Cache, location: Str, change: Change) {
+  (place, guesses) = (locations.tidy(location), cache.path.guesses(location))
+  var entries = copy cache.entries, named = Set<Affected>()
+  for query, edit entry in entries {
+    if entry.apply(place, change, locations.other_readings(place), guesses) is some(effect) {
+      named.add(Affected { query, effect })
+    }
+  }
+
+  affected = cache.report(place, guesses, change)
+  expect cache.entries == entries and Set.of(affected) == named and affected.size == named.size
+}
+
+test "a report does just what it would if it visited every lookup" (
+  roots: [Root; 2],
+  steps: [Step; 40],
+) {
+  var cache = Cache(path_under(roots)), started = List<Pending>()
+  for step in steps {
+    match step {
+      :resolve(asker, bits) => {
+        var copies = bits
+        _ = cache.resolve(asker.query(), _ => next_answer(edit copies))
+      }
+      :start(asker) => started.push(cache.start(asker.query()))
+      :finish(bits) => {
+        var pending = started.pop() else continue
+        var copies = bits
+        _ = pending.lookup.run(_ => next_answer(edit copies))
+        _ = cache.remember(pending)
+      }
+      :forget(asker) => cache.forget(asker.query())
+      :switch(others) => _ = cache.switch(path_under(others))
+      :report(root, place, change) =>
+        expect_as_if_all_were_visited(edit cache, root.text + place.text, change)
+    }
+  }
+}
