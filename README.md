@@ -89,13 +89,15 @@ That stands for the full name `admin/users/row`, which is looked for under every
 | `get(query)`, `status(query)`, `stale()` | Reads what's remembered. A stale result is never returned. |
 | `forget(query)` | Drops a lookup. |
 
-An affected lookup's effect is `:stale` if its winner may have changed. It's `:shadows_changed` if one copy came or went below the winner, and then the remembered result is updated for you. A change visits only the lookups with a candidate at, inside or around that location. A candidate may be a folder, so a file that appears inside an absent one, or vanishes from one that exists, makes the lookup stale. So does anything that appears in a copy's place.
+An affected lookup's effect is `:stale` if its winner may have changed. It's `:shadows_changed` if one copy came or went below the winner, and then the remembered result is updated for you. A candidate may be a folder, so a file that appears inside an absent one, or vanishes from one that exists, makes the lookup stale. So does anything that appears in a copy's place.
+
+A report visits only lookups with a candidate at, inside or around its location. Once it has found that one is left as it is, later reports that would also leave it so pass over it. So a burst inside a folder stays quick, however many lookups have that folder as a candidate.
 
 `stale()` lists a lookup, once, from when it goes stale until a result is remembered for it or you forget it. So a retry that you give up on isn't lost. Its status is `:pending` from when you start it again, which lets you skip those under way, but the cache can't tell those from one that was abandoned.
 
 At an absent candidate below the winner, `appeared` is taken as your word that it now exists. So if you answer false for folders, report a new one with `changed`, or it may be listed as a shadowed copy, and win after a switch.
 
-The cache keeps every lookup until you forget it. One with a dozen candidates takes about 4.5 KB, plus 50 times the size of its name, and up to twice that under roots with backslashes. A `from` adds 13 times its size, or up to 50 times if the name is relative. So if names come from outside, limit their size and forget the misses.
+The cache keeps every lookup until you forget it. One with a dozen candidates takes about 5 KB, plus 50 times the size of its name, and up to twice that under roots with backslashes. A `from` adds 13 times its size, or up to 50 times if the name is relative. So if names come from outside, limit their size and forget the misses.
 
 A cache doesn't keep another's `Pending` if the two had been told of different changes when they started it. If they'd been told of just the same ones, or of none, it can't tell that one from its own, and may keep an outdated winner. So don't make a new cache: for new roots, switch it, and to start over, call `changed(".")`.
 
@@ -114,7 +116,7 @@ A fresh lookup that goes stale **keeps its answers** for the locations that are 
 
 `cache.switch_asking(path, exists)` first asks for what each fresh lookup lacks, in order and as far as its extent needs. So a result goes stale only if its winner has really moved, or it's refused. It asks about no location twice, and nothing for a lookup that's pending, stale or refused. If `exists` fails, that's passed on, and the cache is left as it was, with its old search path.
 
-A switch visits every lookup, so it takes about as long as working out their candidates did at first. While it runs, the cache takes twice its memory. With 5,000 names of 164 candidates each, that's under two seconds, and 610 MB in place of 300.
+A switch visits every lookup, so it takes about as long as working out their candidates did at first. While it runs, the cache takes twice its memory. With 5,000 names of 164 candidates each, that's under two seconds, and 650 MB in place of 320.
 
 ## What's proved
 The laws about several calls are in proved.stet. The proofs share three limits:
@@ -175,6 +177,7 @@ Nothing indexes out of range, and no arithmetic overflows but for a 64-bit count
 - That another cache's `Pending` isn't kept. It's told by a 64-bit checksum of the reported changes.
 - That a change to a file leaves other lookups fresh, when `:shadows_changed` is reported, and longer interleavings of pending lookups with changes and `forget`. tests/model.tests compares these with a plain model, with and without folders that count as existing.
 - That a switch names each lookup once, when it says `:shadows_changed`, that one which asks nothing leaves a result fresh whenever it can, and just what one that asks is asked. Also that kept answers outlast a report elsewhere, and that a winner-only result is no longer than a new cache's. tests/model.tests compares these with the plain model too.
+- That reports aren't slowed by the lookups that they leave as they are. test/bursts.stet times bursts inside a folder, with its lookups in every state, and src/caches.tests checks that a report does just what it would if it visited them all.
 - Size: test/large.stet runs a lookup of 200,000 candidates, a cache of 20,000 lookups, 100 names of 8,000 parts and changes at names of about 1 MB, and similar sizes with backslashes. It switches the longest lookup, the huge names, and 5,000 names over 40 roots. It runs one relative name from 20,000 files, and names that go up 500,000 folders. All of that takes about 20 seconds. The memory figures were measured by hand, and a test checks that a long name takes one key for each candidate.
 
 Five checks of the package's own bookkeeping run as it's used, and would panic on a bug.

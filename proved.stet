@@ -1,7 +1,7 @@
 // Laws about several calls, which are only here to be proved. In each, `existing` has all the
 // locations that exist.
 
-import ./src/caches { Affected, Cache, Pending, entry_of, is_accepted }
+import ./src/caches { Affected, Cache, Pending, entry_of, is_accepted, is_awaited }
 import ./src/entries { Change, Entry, may_become }
 import ./src/locations { tidy }
 import ./src/lookups { Lookup }
@@ -345,6 +345,11 @@ pub fn a_switch_overtakes_a_lookup(
   prove before.candidates == pending.lookup.order()
   prove if entry_of(cache, query).state == before.state {
     not is_changed and entry_of(cache, query).candidates == before.candidates
+  }
+
+  prove pending.query == query
+  prove if is_changed {
+    cache.status(query) != :fresh and not is_awaited(pending, cache)
   }
 
   prove cache.has_switched_since(pending)

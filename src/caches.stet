@@ -46,7 +46,7 @@ pub type Cache {
   claim every query, entry in @entries {
     if entry.state is :pending(round) { round.number <= @last_round and round.query == query }
   }
-  claim every query, entry in @entries { is_watched(query, entry.candidates, @watchers) }
+  claim every query, entry in @entries { @watchers.covers(query, entry) }
 
 pub fn Cache.new(take path: SearchPath) -> Cache {
   claim every query: Query { result.status(query) == :unknown }
@@ -123,6 +123,13 @@ pub fn Cache.start(edit self, query: Query) -> Pending fails BadQuery {
       and if (old self).status(query) != :pending { round.number > old @last_round }
   }
 
+  claim if succeeds {
+    result.lookup.extent == query.extent
+      and result.lookup.order() == entry_of(self, query).candidates
+  }
+
+  claim @last_round_before_switch == old @last_round_before_switch
+
   // It begins with all the answers that were kept for it, and no others.
   claim if succeeds {
     every probe in entry_of(old self, query).kept {
@@ -140,7 +147,7 @@ pub fn Cache.start(edit self, query: Query) -> Pending fails BadQuery {
 
   claim entry_of(self, query).kept == entry_of(old self, query).kept
   claim @stale().has(query) == (old self).stale().has(query)
-  claim if fails { identical(self, old self) }
+  claim if fails or (old self).status(query) == :pending { identical(self, old self) }
   claim every other: Query {
     other == query or identical(@entries.get(other), (old @entries).get(other))
   }
@@ -172,10 +179,7 @@ pub fn Cache.remember(edit self, pending: Pending) -> Resolution? fails BadLooku
     succeeds
   }
 
-  claim identical(@entries, old @entries)
-    or (pending.lookup.round is some(round)
-      and entry_of(old self, pending.query).state == :pending(round))
-
+  claim identical(@entries, old @entries) or is_awaited(pending, old self)
   claim @entries.has(pending.query) == (old @entries).has(pending.query)
   claim every other: Query {
     other == pending.query or identical(@entries.get(other), (old @entries).get(other))
@@ -244,7 +248,7 @@ pub fn Cache.forget(edit self, query: Query) {
   }
 
   entry = @entries.swap_remove(query) else return
-  for location in Set.of(entry.watched()) { @watchers.remove(query, location) }
+  for candidate in entry.candidates { @watchers.remove(query, candidate) }
 }
 
 fn Cache.kept_for(self, query: Query) -> List<Probe> {
@@ -263,7 +267,7 @@ fn Cache.store(edit self, query: Query, take entry: Entry) {
     other == query or identical(@entries.get(other), (old @entries).get(other))
   }
 
-  for location in entry.watched() { @watchers.add(query, location) }
+  @watchers.watch(query, entry)
   @entries[query] = entry
 }
 
@@ -401,14 +405,19 @@ fn Cache.report(edit self, place: Text, guesses: [Text], change: Change) -> List
   @history = xxh.xxh64(guesses.join("/"), xxh.xxh64(place, xxh.xxh64(change.name, @history)))
 
   others = locations.other_readings(place)
-  watching = @watchers.near_any(Set.of([place] + others + guesses))
+  watching = @watchers.reached_by(place, change, others, guesses)
   prove every query, entry in @entries {
-    if entry.is_near(place) or entry.is_near_only_by_guess(place, guesses) { watching.has(query) }
+    if not watching.has(query) {
+      entry.follows(entry, place, change)
+        and if entry.is_near_only_by_guess(place, guesses) { entry.is_discarded() }
+    }
+  } by {
+    entries.an_unaltered_entry_follows(entry, place, change)
   }
 
   var affected = List<Affected>()
   for query in watching {
-    invariant identical(@watchers, old @watchers) and @last_round == old @last_round
+    invariant @last_round == old @last_round
     invariant every other: Query { @entries.has(other) == (old @entries).has(other) }
     invariant every other, now in @entries {
       (old @entries).get(other) is some(earlier)
@@ -430,8 +439,7 @@ fn Cache.report(edit self, place: Text, guesses: [Text], change: Change) -> List
     spec named = affected
     prove identical(@entries.get(query), (old @entries).get(query))
     prove before.status(query) == (old self).status(query)
-    edit entry = @entries.get(query) else panic("each watcher has an entry")
-    outcome = entry.apply(place, change, others, guesses)
+    outcome = @visit(query, place, change, others, guesses)
     prove (outcome == :stale) == (@status(query) == :stale and before.status(query) != :stale)
     if outcome is some(effect) { affected.push(Affected { query, effect }) }
 
@@ -444,6 +452,39 @@ fn Cache.report(edit self, place: Text, guesses: [Text], change: Change) -> List
   }
 
   affected
+}
+
+fn Cache.visit(
+  edit self,
+  query: Query,
+  place: Text,
+  change: Change,
+  others: [Text],
+  guesses: [Text],
+) -> Effect? {
+  claim @last_round == old @last_round
+  claim @entries.get(query) is some(now)
+    and (old @entries).get(query) is some(earlier)
+    and now.follows(earlier, place, change)
+    and (if now.is_near_only_by_guess(place, guesses) { now.is_discarded() })
+    and (result == :stale) == (now.state is :stale and earlier.state is not :stale)
+
+  claim every other: Query {
+    other == query or identical(@entries.get(other), (old @entries).get(other))
+  }
+
+  edit entry = @entries.get(query) else panic("each watcher has an entry")
+  outcome = entry.apply(place, change, others, guesses)
+
+  // A lookup stays listed as it was when it goes stale or is remembered, since moving it would slow
+  // those calls. The first report that visits it in vain moves it, so that no other has to.
+  match outcome {
+    none => @watchers.watch(query, entry)
+    some(:shadows_changed) => @watchers.put(query, place, :anything)
+    some(:stale) => {}
+  }
+
+  outcome
 }
 
 // The claims are written in terms of these definitions.
@@ -464,6 +505,10 @@ pub spec fn Cache.has_switched_since(self, pending: Pending) -> Bool {
     and (entry.state != :pending(round) or entry.candidates == pending.lookup.order())
 }
 
+pub spec fn is_awaited(pending: Pending, cache: Cache) -> Bool {
+  pending.lookup.round is some(round) and entry_of(cache, pending.query).state == :pending(round)
+}
+
 pub spec fn is_accepted(query: Query, path: SearchPath) -> Bool {
   opaque
 
@@ -478,14 +523,4 @@ spec fn is_entry_for(entry: Entry, query: Query, path: SearchPath) -> Bool {
     and if entry.state is :fresh(resolution) and query.extent == :all_copies {
       resolution.tried.size == entry.candidates.size
     }
-}
-
-// Whether a lookup is watched at each candidate, both as it's spelled and with slashes.
-spec fn is_watched(query: Query, candidates: [Text], watchers: Watchers) -> Bool {
-  opaque
-
-  every candidate in candidates {
-    watchers.has(query, candidate)
-      and if locations.slashed(candidate) is some(location) { watchers.has(query, location) }
-  }
 }

@@ -92,7 +92,7 @@ test "a lookup that's forgotten leaves nothing behind" {
   cache.forget(page)
   cache.forget(page)
   expect cache.vanished("app/page").is_empty() and cache.status(page) == :unknown
-  expect cache.entries.is_empty() and cache.watchers.near(".").is_empty()
+  expect cache.entries.is_empty() and cache.watchers.reached_by(".", :unknown, [], []).is_empty()
 }
 
 fn answered(edit cache: Cache, existing: [Text]) -> Pending {

@@ -16,6 +16,10 @@ pub type Effect = stale | shadows_changed
 // A pending entry holds its round. Only a lookup of that round has seen no change since it began.
 pub type State = pending(Round) | fresh(Resolution) | stale
 
+// What a lookup depends on at one of its candidates, which decides the changes that can alter it.
+// One that's pending, or has kept answers, depends on anything that happens there.
+pub type Stake = anything | present | absent | untried
+
 pub data Entry {
   candidates: List<Text>,
   state: State,
@@ -30,9 +34,35 @@ pub fn Entry.is_owed_a_result(self) -> Bool {
   @state is :stale or (@state is :pending(_) and @is_retry)
 }
 
-// Returns the locations near which a change may affect this lookup. Some may come twice.
-pub fn Entry.watched(self) -> List<Text> {
-  @candidates + @candidates.filter_map(candidate => slashed(candidate))
+// Returns none if no change can alter it, since it's stale and has no answers to lose.
+pub fn Entry.stake_at(self, at: Size) -> Stake? {
+  match @state {
+    :stale if @kept.is_empty() => none
+    :stale | :pending(_) => :anything
+    :fresh(resolution) => {
+      probe = resolution.tried.get(at) else return :untried
+      if probe.exists { :present } else { :absent }
+    }
+  }
+}
+
+// Whether a change at a tidy location alters the lookups that have this stake in a candidate.
+pub fn Stake.is_altered(self, candidate: Text, place: Text, change: Change) -> Bool {
+  match (self, change) {
+    (:untried, _) | (:absent, :vanished) => false
+    (:present, :appeared) => candidate == place or is_inside(candidate, place)
+    else => overlap(candidate, place)
+  }
+}
+
+// Whether a change reaches a candidate in a spelling that may not be its own. That alters any
+// lookup with a stake in it.
+pub fn may_be_reached(candidate: Text, place: Text, others: [Text], guesses: [Text]) -> Bool {
+  claim never panics
+  claim if is_near_only_by_guess(candidate, place, guesses) { result }
+
+  others.any(other => overlap(candidate, other))
+    or is_reached_only_by_guess(candidate, place, guesses)
 }
 
 // Applies a change at a tidy location, which may also have reached some others, or else the guesses
@@ -49,20 +79,29 @@ pub fn Entry.apply(
   claim if (old self).is_sound() { @follows(old self, place, change) }
   claim if @is_near_only_by_guess(place, guesses) { @is_discarded() }
   claim (result is none) == (@state == old @state)
+  claim if result == :stale and (old self).is_sound() {
+    every at in 0..@candidates.size { @stake_at(at) is none }
+  }
+
+  claim if result == :shadows_changed and (old self).is_sound() {
+    every at, candidate in @candidates {
+      candidate == place or @stake_at(at) == (old self).stake_at(at)
+    }
+  }
+
   claim (result == :stale) == (@state is :stale and old @state is not :stale)
 
-  may_be_reached = others.any(other => @overlaps(other))
-    or @candidates.any(candidate => is_reached_only_by_guess(candidate, place, guesses))
+  is_unsure = @candidates.any(candidate => may_be_reached(candidate, place, others, guesses))
   effect: Effect? = match edit @state {
     :stale => none
-    _ if may_be_reached => :stale
+    _ if is_unsure => :stale
     // There's no telling whether an answer that's on its way is older or newer than the change.
     :pending(_) => if @overlaps(place) { :stale } else { none }
     :fresh(resolution) => update(edit resolution, place, change)
   }
 
   if effect == :stale { @state = :stale }
-  if not @kept.is_empty() and (may_be_reached or @overlaps(place)) { @kept = [] }
+  if not @kept.is_empty() and (is_unsure or @overlaps(place)) { @kept = [] }
   effect
 }
 
@@ -169,6 +208,16 @@ fn is_in_doubt(probe: Probe, place: Text, change: Change) -> Bool {
   }
 }
 
+// A change may pass over a lookup if it alters none of its stakes.
+pub proof fn an_unaltered_entry_follows(entry: Entry, place: Text, change: Change) {
+  require entry.is_sound()
+  require every at, candidate in entry.candidates {
+    if entry.stake_at(at) is some(stake) { not stake.is_altered(candidate, place, change) }
+  }
+
+  claim entry.follows(entry, place, change)
+}
+
 // The claims are written in terms of these definitions.
 
 pub spec fn Entry.is_sound(self) -> Bool {
@@ -224,10 +273,12 @@ pub spec fn Entry.is_near(self, place: Text) -> Bool {
 pub spec fn Entry.is_near_only_by_guess(self, place: Text, guesses: [Text]) -> Bool {
   opaque
 
-  any candidate in @candidates {
-    not overlap(candidate, place)
-      and any guess in guesses { overlap(slashed(candidate) else candidate, guess) }
-  }
+  any candidate in @candidates { is_near_only_by_guess(candidate, place, guesses) }
+}
+
+pub spec fn is_near_only_by_guess(candidate: Text, place: Text, guesses: [Text]) -> Bool {
+  not overlap(candidate, place)
+    and any guess in guesses { overlap(slashed(candidate) else candidate, guess) }
 }
 
 // Whether an entry is still as it may be after a change: stale, or with the same winner and with no

@@ -1,173 +1,272 @@
-// Finds the lookups that a change may affect, so that it needn't visit the rest.
+// Finds the lookups that a change may alter, so that it needn't visit the rest.
 
 must only panic explicitly
 
 import sorted
 
-import ./locations { overlap }
+import ./entries { Change, Entry, Stake, is_near_only_by_guess, may_be_reached }
+import ./locations { overlap, slashed }
 import ./paths { Query }
+import ./places { lists }
 
-// The candidates are kept in order, so those in a folder are side by side. A key for each folder
-// would do too, but a name of many parts would then take memory by the square of its size.
-pub type Watchers { by_candidate: sorted.SortedMap<Text, Set<Query>> }
-  claim @by_candidate.is_valid()
+// The lookups that have one candidate, in a set for each Stake. Most candidates need only one set,
+// and without the boxes a cache would take 60% more memory.
+type Watching { sets: [Box<Set<Query>>?; 4] = [none, none, none, none] }
 
-pub fn Watchers.new() -> Watchers { Watchers { by_candidate: sorted.SortedMap.new() } }
-
-pub fn Watchers.add(edit self, query: Query, candidate: Text) {
-  claim @has(query, candidate)
-  claim every other: Query {
-    every location: Text {
-      if (old self).has(other, location) { @has(other, location) }
+pub type Watchers {
+  by_candidate: sorted.SortedMap<Text, Watching>,
+  // The candidates that have backslashes, by what they read as with slashes.
+  by_slashed: sorted.SortedMap<Text, Set<Text>>,
+}
+  claim @by_candidate.is_valid() and @by_slashed.is_valid()
+  claim every candidate: Text {
+    if @by_candidate.has(candidate) and slashed(candidate) is some(location) {
+      @by_slashed.get(location) is some(candidates) and candidates.has(candidate)
     }
   }
 
-  @by_candidate.get_or_insert(candidate, Set()).add(query)
+pub fn Watchers.new() -> Watchers {
+  Watchers { by_candidate: sorted.SortedMap.new(), by_slashed: sorted.SortedMap.new() }
+}
+
+// Lists a lookup under just the stakes that it has now.
+pub fn Watchers.watch(edit self, query: Query, entry: Entry) {
+  proved require entry.is_sound()
+
+  claim @covers(query, entry) and @keeps_all_but(query, old self)
+
+  for at, candidate in entry.candidates {
+    invariant @keeps_all_but(query, old self)
+    invariant every done in 0..at {
+      if entry.stake_at(done) is some(stake) { @has(query, entry.candidates[done], stake) }
+    }
+
+    match entry.stake_at(at) {
+      some(stake) => @put(query, candidate, stake)
+      none => @remove(query, candidate)
+    }
+  }
+}
+
+// Lists a lookup under one stake in a candidate, in place of any other.
+pub fn Watchers.put(edit self, query: Query, candidate: Text, stake: Stake) {
+  claim @has(query, candidate, stake) and @keeps_all_but_at(query, candidate, old self)
+
+  if slashed(candidate) is some(location) { add_at(edit @by_slashed, location, candidate) }
+  @by_candidate.get_or_insert(candidate, Watching {}).put(query, stake)
 }
 
 pub fn Watchers.remove(edit self, query: Query, candidate: Text) {
-  claim every other: Query {
-    every location: Text {
-      if other != query and (old self).has(other, location) { @has(other, location) }
-    }
-  }
+  claim @keeps_all_but_at(query, candidate, old self)
 
-  edit watching = @by_candidate.get(candidate) else panic("each candidate of an entry is watched")
-  watching.swap_remove(query)
-  if watching.is_empty() { _ = @by_candidate.remove(candidate) }
+  edit watching = @by_candidate.get(candidate) else return
+  watching.remove(query)
+  if watching.sets.any(set => set is not none) { return }
+
+  _ = @by_candidate.remove(candidate)
+  location = slashed(candidate) else return
+  edit candidates = @by_slashed.get(location) else panic("each candidate is listed with slashes")
+  candidates.swap_remove(candidate)
+  if candidates.is_empty() { _ = @by_slashed.remove(location) }
 }
 
-// Returns the lookups with a candidate at, inside or around a tidy location.
-pub fn Watchers.near(self, place: Text) -> Set<Query> {
+// Returns the lookups under a stake that a change alters. The arguments are as for `Entry.apply`.
+pub fn Watchers.reached_by(
+  self,
+  place: Text,
+  change: Change,
+  others: [Text],
+  guesses: [Text],
+) -> Set<Query> {
   claim every query: Query {
-    every location: Text {
-      if @has(query, location) and overlap(location, place) { result.has(query) }
-    }
-  }
-
-  var found = @starting_with(if place == "." { "" } else { "{place}/" })
-  found.add_all(@around(place))
-
-  // Every place counts as being in ".".
-  for whole in [place, "."] {
-    if @by_candidate.get(whole) is some(watching) { found.add_all(watching) }
-  }
-
-  found
-}
-
-pub fn Watchers.near_any(self, places: Set<Text>) -> Set<Query> {
-  claim every query: Query {
-    every location: Text {
-      every place in places {
-        if @has(query, location) and overlap(location, place) { result.has(query) }
+    every candidate: Text {
+      every stake: Stake {
+        if @has(query, candidate, stake)
+            and (stake.is_altered(candidate, place, change)
+              or is_near_only_by_guess(candidate, place, guesses)) {
+          result.has(query)
+        }
       }
+    }
+  }
+
+  readings = Set.of([place] + others + guesses).into_list()
+  near = places.near_any(@by_candidate, readings) + @near_with_slashes(guesses)
+  prove every candidate: Text {
+    if @by_candidate.has(candidate)
+        and (overlap(candidate, place) or is_near_only_by_guess(candidate, place, guesses)) {
+      lists(near, @by_candidate, candidate)
     }
   }
 
   var found = Set<Query>()
-  for place in places {
-    invariant every query: Query {
-      every location: Text {
-        every done in places {
-          if not _rest.has(done) and @has(query, location) and overlap(location, done) {
-            found.has(query)
-          }
-        }
-      }
-    }
-
-    found.add_all(@near(place))
-  }
-
-  found
-}
-
-fn Watchers.around(self, place: Text) -> Set<Query> {
-  claim every query: Query {
-    every location: Text {
-      if @has(query, location) and place.bytes.starts_with(location.bytes + ['/']) {
-        result.has(query)
-      }
-    }
-  }
-
-  // Looking up every folder would take time by the square of the size. So this goes upward, and
-  // skips the folders that sort between one and the candidate before it.
-  var found = Set<Query>(), limit = place.size
-  while place.bytes[..limit].find_last('/') is some(end) {
-    invariant every query: Query {
-      every location: Text {
-        if @has(query, location)
-            and location.size >= limit
-            and place.bytes.starts_with(location.bytes + ['/']) {
-          found.has(query)
-        }
-      }
-    }
-
-    decreases limit
-
-    folder: Text = place[..end]
-    if @by_candidate.get(folder) is some(watching) { found.add_all(watching) }
-    limit = min(end, @longest_start_of(folder) + 1)
-  }
-
-  found
-}
-
-// Returns a size that's at least that of any shorter candidate with which a folder starts.
-fn Watchers.longest_start_of(self, folder: Text) -> Size {
-  claim every location: Text {
-    if @by_candidate.has(location) and location != folder and folder.bytes.starts_with(location) {
-      location.size <= result
-    }
-  }
-
-  var earlier = @by_candidate.iter().less_than(folder).descending()
-  nearest = earlier.next() else return 0
-  nearest.key.bytes.common_prefix(folder.bytes).size
-}
-
-fn Watchers.starting_with(self, prefix: Text) -> Set<Query> {
-  claim every query: Query {
-    every location: Text {
-      if @has(query, location) and location.bytes.starts_with(prefix) { result.has(query) }
-    }
-  }
-
-  spec all = sorted.entries_with_prefix(@by_candidate.entries(), prefix)
-  proof prefix_keeps_each_match(@by_candidate.entries(), prefix)
-
-  var found = Set<Query>()
-  spec var done = 0
-  for entry in sorted.with_prefix(@by_candidate.iter(), prefix) {
-    invariant 0 <= done <= all.size and identical(_rest.entries(), all[done..])
-    invariant every at in 0..done {
+  for at, entry in near {
+    invariant every done in near[..at] {
       every query: Query {
-        if all[at].value.has(query) { found.has(query) }
+        if done.value.is_reached(query, done.key, place, change, guesses) { found.has(query) }
       }
     }
 
-    found.add_all(entry.value)
-    spec done += 1
+    entry.value.add_reached(edit found, entry.key, place, change, others, guesses)
   }
 
   found
 }
 
-proof fn prefix_keeps_each_match(entries: [sorted.Entry<Text, Set<Query>>], prefix: Text) {
-  claim every entry in entries {
-    if entry.key.bytes.starts_with(prefix) {
-      any kept in sorted.entries_with_prefix(entries, prefix) { identical(kept, entry) }
+// Returns the candidates with backslashes that are near a guess once those are slashes.
+fn Watchers.near_with_slashes(self, guesses: [Text]) -> List<read sorted.Entry<Text, Watching>> {
+  from self
+
+  claim every candidate: Text {
+    every guess in guesses {
+      if @by_candidate.has(candidate)
+          and slashed(candidate) is some(location)
+          and overlap(location, guess) {
+        lists(result, @by_candidate, candidate)
+      }
     }
   }
 
-  if entries.size > 0 { prefix_keeps_each_match(entries[1..], prefix) }
+  near = places.near_any(@by_slashed, guesses)
+  var found = List<read sorted.Entry<Text, Watching>>()
+  for at, entry in near {
+    invariant every done in near[..at] {
+      every candidate in done.value {
+        if @by_candidate.has(candidate) { lists(found, @by_candidate, candidate) }
+      }
+    }
+
+    found.append(places.entries_at(@by_candidate, entry.value.keys()))
+  }
+
+  found
 }
 
-// The claims are written in terms of this definition.
+fn add_at(edit map: sorted.SortedMap<Text, Set<Text>>, location: Text, candidate: Text) {
+  proved require map.is_valid()
 
-pub spec fn Watchers.has(self, query: Query, candidate: Text) -> Bool {
-  @by_candidate.get(candidate) is some(watching) and watching.has(query)
+  claim map.is_valid() and map.get(location) is some(now) and now.has(candidate)
+  claim every other: Text {
+    if (old map).get(other) is some(before) { map.get(other) is some(now) and now.has_all(before) }
+  }
+
+  map.get_or_insert(location, Set()).add(candidate)
+}
+
+fn Watching.add_reached(
+  self,
+  edit found: Set<Query>,
+  candidate: Text,
+  place: Text,
+  change: Change,
+  others: [Text],
+  guesses: [Text],
+) {
+  claim found.has_all(old found)
+  claim every query: Query {
+    if @is_reached(query, candidate, place, change, guesses) { found.has(query) }
+  }
+
+  for stake in Stake.all {
+    set = @sets[Int(stake)] else continue
+    if stake.is_altered(candidate, place, change)
+        or may_be_reached(candidate, place, others, guesses) {
+      found.add_all(set.value)
+    }
+  }
+}
+
+fn Watching.has(self, query: Query, stake: Stake) -> Bool {
+  @sets[Int(stake)] is some(set) and set.value.has(query)
+}
+
+fn Watching.put(edit self, query: Query, stake: Stake) {
+  claim @has(query, stake) and @keeps_all_but(query, old self)
+
+  if @has(query, stake) { return }
+  @remove(query)
+  if edit @sets[Int(stake)] is some(set) {
+    set.value.add(query)
+  } else {
+    @sets[Int(stake)] = Box.of(Set.of([query]))
+  }
+}
+
+fn Watching.remove(edit self, query: Query) {
+  claim @keeps_all_but(query, old self)
+
+  for edit slot in @sets {
+    edit set = slot else continue
+    set.value.swap_remove(query)
+    if set.value.is_empty() { slot = none }
+  }
+}
+
+// The claims are written in terms of these definitions.
+
+pub spec fn Watchers.has(self, query: Query, candidate: Text, stake: Stake) -> Bool {
+  @by_candidate.get(candidate) is some(watching) and watching.has(query, stake)
+}
+
+// Whether a lookup is listed at each candidate under its stake there, or else under `:anything`.
+pub spec fn Watchers.covers(self, query: Query, entry: Entry) -> Bool {
+  opaque
+
+  every at, candidate in entry.candidates {
+    if entry.stake_at(at) is some(stake) {
+      @has(query, candidate, stake) or @has(query, candidate, :anything)
+    }
+  }
+}
+
+pub spec fn Watchers.keeps_all_but(self, query: Query, earlier: Watchers) -> Bool {
+  every other: Query {
+    every location: Text {
+      every stake: Stake {
+        if other != query and earlier.has(other, location, stake) { @has(other, location, stake) }
+      }
+    }
+  }
+}
+
+pub spec fn Watchers.keeps_all_but_at(
+  self,
+  query: Query,
+  candidate: Text,
+  earlier: Watchers,
+) -> Bool {
+  every other: Query {
+    every location: Text {
+      every stake: Stake {
+        if (other != query or location != candidate) and earlier.has(other, location, stake) {
+          @has(other, location, stake)
+        }
+      }
+    }
+  }
+}
+
+spec fn Watching.keeps_all_but(self, query: Query, earlier: Watching) -> Bool {
+  every other: Query {
+    every stake: Stake {
+      if other != query and earlier.has(other, stake) { @has(other, stake) }
+    }
+  }
+}
+
+spec fn Watching.is_reached(
+  self,
+  query: Query,
+  candidate: Text,
+  place: Text,
+  change: Change,
+  guesses: [Text],
+) -> Bool {
+  opaque
+
+  any stake: Stake {
+    @has(query, stake)
+      and (stake.is_altered(candidate, place, change)
+        or is_near_only_by_guess(candidate, place, guesses))
+  }
 }
