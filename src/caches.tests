@@ -58,6 +58,14 @@ test "a change below the winner only updates the shadowed copies" {
   expect cache.get(page)?.winner() == "app/page" and cache.get(page)?.shadowed() == ["vendor/page"]
 }
 
+test "a shadowed copy is still watched after it comes or goes" {
+  var cache = cache_with_page()
+  for _ in 0..2 {
+    expect cache.appeared("vendor/page") == [Affected { query: page, effect: :shadows_changed }]
+    expect cache.vanished("vendor/page") == [Affected { query: page, effect: :shadows_changed }]
+  }
+}
+
 test "a change elsewhere, or an absence that's already known, affects nothing" {
   var cache = cache_with_page()
   expect cache.appeared(each("theme/other", "theme/pages")).is_empty()
