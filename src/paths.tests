@@ -284,3 +284,21 @@ test "a name is accepted just if each URL that it leads to fetches a file with t
     expect path.start(Query { name }) fails :bad_name(_, :query_or_fragment)
   }
 }
+
+const with_query = "https://h/get?path=/views"
+
+test "under a URL with a query, a name can't add a parameter" {
+  suffixes: List<Text> = if each(false, true) { [".html&raw=1"] } else { [] }
+  path = SearchPath([with_query], suffixes: suffixes)
+  expect path.candidates("x&path=/private/key") fails :bad_name("x&path=/private/key", _)
+}
+
+test "an & is allowed if it's encoded, an alias takes it out, or no root is a URL with a query" {
+  path = SearchPath([with_query], [Alias { pattern: "q&a", target: "faq" }], [".html&raw=1"])
+  expect path.candidates("a%26b") == ["https://h/get?path=/views/a%26b.html&raw=1"]
+  expect path.candidates("q&a") == ["https://h/get?path=/views/faq.html&raw=1"]
+  expect SearchPath(["https://h/v", "what?"], suffixes: [".html"]).candidates("q&a")
+    == ["https://h/v/q&a.html", "what?/q&a.html"]
+  expect SearchPath(["https://h/get?raw=1&path=/v"], entries: ["a&b"]).candidates("x")
+    == ["https://h/get?raw=1&path=/v/x", "https://h/get?raw=1&path=/v/x/a&b"]
+}
