@@ -107,7 +107,7 @@ pub fn SearchPath.candidates(self, name: Str, from: Str? = none) -> List<Text> f
     every location in result { @encloses(location) }
   }
 
-  claim if succeeds { not @escapes_suffixes(name, from) }
+  claim if succeeds { not @escapes_suffixes(name, from) and not @adds_a_parameter(name, from) }
 
   @candidate_set(name, from).into_list()
 }
@@ -187,8 +187,9 @@ fn SearchPath.candidate_set(self, name: Str, from: Str?) -> Set<Text> {
 
   claim if succeeds { result.keys() == first_of_each(@declared_order(name, from)) }
   claim if succeeds { @accepts(name, from) and not @escapes_suffixes(name, from) }
+  claim if succeeds { not @adds_a_parameter(name, from) }
   claim if @accepts(name, from) { @tails(name, from) returns _ }
-  claim if @tails(name, from) returns tails and not @escapes_suffixes(name, from) {
+  claim if @tails(name, from) returns tails and not @escapes_suffixes(name, from) and not @adds_a_parameter(name, from) {
     succeeds == every root in @roots {
       every tail in tails { locations.flaw_under(root, @roots, tail) is none }
     }
@@ -401,6 +402,11 @@ spec fn SearchPath.escapes_suffixes(self, name: [u8], from: Str?) -> Bool {
   not @endings.has("")
     and (any root in @roots { locations.is_url(root) })
     and any spelling in @spellings_of(name, from) { spelling.has('?') or spelling.has('#') }
+}
+
+spec fn SearchPath.adds_a_parameter(self, name: [u8], from: Str?) -> Bool {
+  (any root in @roots { locations.is_url(root) and root.bytes.has('?') })
+    and any spelling in @spellings_of(name, from) { spelling.has('&') }
 }
 
 spec fn declared_endings(declared_suffixes: [Text], entries: [Text]) -> [[u8]] {

@@ -302,3 +302,27 @@ test "an & is allowed if it's encoded, an alias takes it out, or no root is a UR
   expect SearchPath(["https://h/get?raw=1&path=/v"], entries: ["a&b"]).candidates("x")
     == ["https://h/get?raw=1&path=/v/x", "https://h/get?raw=1&path=/v/x/a&b"]
 }
+
+test "a server reads only the declared parameters, and a path that's inside the root" {
+  var name = ""
+  for _ in 0..3 {
+    name.add(each("", "x", "/", "&", "path=", "%26", "%2e%2e", "#"))
+  }
+
+  (suffix, declared) = each(("", "path"), (".html", "path"), ("&raw=1", "path raw"))
+  target = each("*", "*&*")
+  path = SearchPath(["app", with_query], [Alias { pattern: "x*", target }], [suffix])
+  candidates = if each(false, true) {
+    path.candidates(name) catch _ { return }
+  } else {
+    path.candidates(".", "app/{name}/list") catch _ { return }
+  }
+
+  parts = url.parse(candidates[1]) else panic("the pieces make a URL")
+  params = url.parse_query(parts.query else panic("the root has a query"))
+  read_names = params.map(param => param.name).join(" ")
+
+  // A client doesn't send what follows a "#".
+  expect read_names == if candidates[1].has('#') { "path" } else { declared }
+  expect url.remove_dot_segments(params[0].value).starts_with("/views/")
+}
