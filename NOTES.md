@@ -29,7 +29,8 @@ None.
 - A name that starts with one letter and a colon counts as absolute, since Windows reads it as a drive.
 - Under the root ".", a name is also refused if a suffix makes it start like a drive. If another root is a URL, the same goes for a colon in its first part, as in "admin::users", unless an alias takes it out.
 - Under a URL, a name counts as absolute if only tabs and line breaks come before its first slash.
-- A `?` or a `#` that an alias's target puts in a spelling is refused like one from the name. If the name has another flaw too, the refusal gives that one.
+- A `?`, a `#` or an `&` that an alias's target puts in a spelling is refused like one from the name. If the name has another flaw too, the refusal gives that one, and `&` comes last.
+- Under a URL with a `?`, an `&` ends a part. So with the suffix "&raw=1", the name "%2e%2e" is refused as a ".." part.
 - `C:\site` and `\\host\share` are file paths, but "//host/share" and "C:site" count as URLs.
 - A suffix can't have a slash. An entry name and both sides of an alias follow the rules for names.
 - If any alias that matches gives a spelling that's refused, or any one root refuses a candidate, the whole lookup is refused.

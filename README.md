@@ -46,7 +46,8 @@ Each root is searched in full before the next. Within a root, each spelling of t
 - **Names** are separated by `/`. One is refused if it's empty or absolute, or has a `..` part, a backslash or a NUL, before or after an alias. For a relative name, that's asked of the full name that it stands for. So a name from outside can't spell its way out of the roots, though a link inside them can still lead anywhere, and so can a device name such as Windows' `NUL`.
 - **URLs.** If a root starts like one, as `https://host`, `file:/srv` and `//host` do, a name is also refused if a client or a server could read a `..` part in it, as in `%2e%2e` or `..%2f`. That doesn't cover a server that decodes twice. If `.` is a root too, a name that starts like a URL is refused, since you couldn't tell that candidate from one. Any other root is taken to be a file path, so don't use its candidates as URLs.
 - **`?` and `#`** end a URL's path. So if any root is a URL, a name is refused when one of its spellings has either, after aliases. They're allowed if you have no suffixes, or `""` among them, since any file can be named then. They're always allowed in a root, a suffix or an entry name.
-- **Encoding.** Under a URL, a name is taken as already encoded, so percent-encode each part of one that comes from outside. Otherwise it can still get past your suffixes on a server that ends a path at `;` or `%00`, or that decodes `%3F` or `%23` before it looks for the end, and by `&` if your root has a query. A suffix that starts with `?` or `#` doesn't limit the files at all. Nor are escapes decoded to compare locations, so a change to `page` doesn't reach a lookup of `%70age`.
+- **`&`** starts another parameter in a URL's query, so under `https://h/get?path=/views`, the name `x&path=/key` would lead outside the root. If any root is a URL with a `?` in it, a name is refused when one of its spellings has `&`, after aliases, whatever your suffixes are. Write `%26` for it. It's always allowed in a root, a suffix or an entry name.
+- **Encoding.** Under a URL, a name is taken as already encoded, so percent-encode each part of one that comes from outside. Otherwise it can still get past your suffixes on a server that ends a path at `;` or `%00`, or that decodes `%3F` or `%23` before it looks for the end. A suffix that starts with `?` or `#` doesn't limit the files at all. Nor are escapes decoded to compare locations, so a change to `page` doesn't reach a lookup of `%70age`.
 - **Locations** are compared as text, once `.` parts and spare slashes are dropped. So report a change in the terms of your roots: absolute if they are, in the same case, and with the same `..` parts and escapes.
 - **Backslashes** stay as they're written in a root, so `C:\site` has the candidate `C:\site/page`, and that's how `below` has to spell it. A report is also read as if each backslash, in it and in the roots, were a slash. If it's at, inside or around some candidate only on that reading, the lookup goes stale, and no result is updated.
 
@@ -128,6 +129,7 @@ The laws about several calls are in proved.stet. The proofs share three limits:
 - A name's candidates are in the order given above, with each at its first place only. That covers tidying names, aliases, suffixes and entry names.
 - Every candidate is one of your tidied roots followed by parts that aren't empty, `.` or `..`, and have no backslash or NUL. Under the root `.`, it doesn't start like a drive. So no name spells its way out of a root that's a file path. For a URL, that's only tested.
 - If a root counts as a URL and you require a suffix, no spelling of an accepted name has a `?` or a `#`. Which file a URL then fetches is only tested.
+- If a root counts as a URL and has a `?`, no spelling of an accepted name has an `&`. Which parameters a server then reads is only tested.
 - A declaration, a name or a `below` is refused only by the rules here and in NOTES.md.
 
 **Relative names**

@@ -27,3 +27,14 @@ test "the refusal of a ? or a # says why" {
   expect refusal
     == `the name "secret.env#" has a ? or a #, which would end a URL's path before the suffix`
 }
+
+test "the refusal of an & says why, and gives the full name of a relative one" {
+  query = if each(false, true) {
+    Query { name: "q&a/x" }
+  } else {
+    Query { name: "./x", from: "app/q&a/list" }
+  }
+
+  expect refusal_of(["app", "https://h/get?path=/views"], [], query)
+    == `the name "q&a/x" has an &, which would start another parameter in a root's query`
+}

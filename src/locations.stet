@@ -13,6 +13,7 @@ pub type Flaw =
   | above_root
   | forbidden_character
   | query_or_fragment
+  | ampersand
 
 Flaw is Shown {
   fn text(self) -> Text {
@@ -23,6 +24,7 @@ Flaw is Shown {
       :above_root => "goes up past the root of the file that asks"
       :forbidden_character => "has a backslash or a NUL"
       :query_or_fragment => "has a ? or a #, which would end a URL's path before the suffix"
+      :ampersand => "has an &, which would start another parameter in a root's query"
     }
   }
 }
@@ -81,6 +83,8 @@ pub fn join(folder: Str, name: Str) -> Text {
 // Returns why a tidy name with its ending can't go under one of some tidy roots. The ending has to
 // be on, since it may finish what the name began, as ":x" does "c", or "e%2e" does "%2".
 pub fn flaw_under(root: Str, roots: [Text], tail: Str) -> Flaw? {
+  // In a query, an "&" ends the path as a "#" does.
+  if has_query(root) { return flaw_in_url(tail.replace("&", "#")) }
   if is_url(root) { return flaw_in_url(tail) }
   if root != "." { return none }
 
@@ -111,6 +115,8 @@ pub fn is_url(location: Str) -> Bool {
   (first, _) = location.cut('/').0.cut('\\')
   (first.size > 2 and first.has(':')) or location.contains("//") or location.ends_with("/")
 }
+
+pub fn has_query(root: Str) -> Bool { root.has('?') and is_url(root) }
 
 // Returns the flaw that a client or a server may read here. A client drops tabs and line breaks,
 // and reads "%2e" as a dot. A server may decode slashes too.

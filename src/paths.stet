@@ -107,7 +107,9 @@ pub fn SearchPath.candidates(self, name: Str, from: Str? = none) -> List<Text> f
     every location in result { @encloses(location) }
   }
 
-  claim if succeeds { not @escapes_suffixes(name, from) and not @adds_a_parameter(name, from) }
+  claim if succeeds {
+    not @escapes_suffixes(name, from) and not @adds_a_parameter(name, from)
+  }
 
   @candidate_set(name, from).into_list()
 }
@@ -189,7 +191,9 @@ fn SearchPath.candidate_set(self, name: Str, from: Str?) -> Set<Text> {
   claim if succeeds { @accepts(name, from) and not @escapes_suffixes(name, from) }
   claim if succeeds { not @adds_a_parameter(name, from) }
   claim if @accepts(name, from) { @tails(name, from) returns _ }
-  claim if @tails(name, from) returns tails and not @escapes_suffixes(name, from) and not @adds_a_parameter(name, from) {
+  claim if @tails(name, from) returns tails
+      and not @escapes_suffixes(name, from)
+      and not @adds_a_parameter(name, from) {
     succeeds == every root in @roots {
       every tail in tails { locations.flaw_under(root, @roots, tail) is none }
     }
@@ -210,6 +214,7 @@ fn SearchPath.candidate_set(self, name: Str, from: Str?) -> Set<Text> {
   }
 
   @check_suffixes_apply(name, from)
+  @check_adds_no_parameter(name, from)
   found
 }
 
@@ -222,6 +227,16 @@ fn SearchPath.check_suffixes_apply(self, name: Str, from: Str?) {
   if @spellings(name, from).first_where(spelling => spelling.has('?') or spelling.has('#'))
       is some(bad) {
     fail BadQuery.bad_name(bad, :query_or_fragment)
+  }
+}
+
+// A server may take the last "path" of "get?path=/views/x&path=/key", whatever the suffixes are.
+fn SearchPath.check_adds_no_parameter(self, name: Str, from: Str?) {
+  claim if @accepts(name, from) { fails == @adds_a_parameter(name, from) }
+
+  if not @roots.any(root => locations.has_query(root)) { return }
+  if @spellings(name, from).first_where(spelling => spelling.has('&')) is some(bad) {
+    fail BadQuery.bad_name(bad, :ampersand)
   }
 }
 

@@ -290,7 +290,7 @@ const with_query = "https://h/get?path=/views"
 test "under a URL with a query, a name can't add a parameter" {
   suffixes: List<Text> = if each(false, true) { [".html&raw=1"] } else { [] }
   path = SearchPath([with_query], suffixes: suffixes)
-  expect path.candidates("x&path=/private/key") fails :bad_name("x&path=/private/key", _)
+  expect path.candidates("x&path=/private/key") fails :bad_name("x&path=/private/key", :ampersand)
 }
 
 test "an & is allowed if it's encoded, an alias takes it out, or no root is a URL with a query" {
@@ -325,4 +325,12 @@ test "a server reads only the declared parameters, and a path that's inside the 
   // A client doesn't send what follows a "#".
   expect read_names == if candidates[1].has('#') { "path" } else { declared }
   expect url.remove_dot_segments(params[0].value).starts_with("/views/")
+}
+
+test "under a URL with a query, a suffix that starts with & can't finish a .. part" {
+  expect SearchPath([with_query], suffixes: ["&raw=1"]).candidates("%2e%2e") fails :bad_name(
+    "%2e%2e&raw=1",
+    :parent_part,
+  )
+  expect SearchPath(["https://h/v"]).candidates("%2e%2e&raw=1") == ["https://h/v/%2e%2e&raw=1"]
 }
