@@ -334,3 +334,13 @@ test "under a URL with a query, a suffix that starts with & can't finish a .. pa
   )
   expect SearchPath(["https://h/v"]).candidates("%2e%2e&raw=1") == ["https://h/v/%2e%2e&raw=1"]
 }
+
+test "a root of nothing but backslashes and slashes is refused" {
+  root = each(`\`, `\\`, `./\`, `\/`, `/\`)
+  expect SearchPath(["app", root]) fails :root(root)
+}
+
+test "the top folder, and a root with more than backslashes, are accepted" {
+  expect SearchPath(["/", `C:\`, `\site`], suffixes: [".html"]).candidates("page")
+    == ["/page.html", `C:\/page.html`, `\site/page.html`]
+}
