@@ -81,7 +81,7 @@ pub fn SearchPath.new(
   }
 
   claim succeeds
-    == ((every root in roots { root != "" and not root.bytes.has(0) })
+    == ((every root in roots { is_root(root) })
       and (every alias in aliases { alias.is_valid() })
       and (every suffix in suffixes { is_ordinary(suffix) })
       and every entry in entries { is_name(entry) })
@@ -348,6 +348,13 @@ fn endings_of(declared_suffixes: [Text], entries: [Text]) -> List<Text> {
 
 pub spec fn SearchPath.encloses(self, location: Text) -> Bool {
   any root in @roots { is_under(location, root) }
+}
+
+spec fn is_root(root: Text) -> Bool {
+  tidy = locations.tidy(root).bytes
+  root != ""
+    and not root.bytes.has(0)
+    and if tidy.has('\\') { any byte in tidy { byte != '\\' and byte != '/' } }
 }
 
 pub spec fn SearchPath.without_aliases(self) -> SearchPath { SearchPath { ..self, rules: [] } }

@@ -97,3 +97,15 @@ test "a folder that takes the winner's place is noticed however its location end
   _ = cache.resolve(page, _ => true)
   expect cache.appeared("app/page{slashes()}") == [Affected { query: page, effect: :stale }]
 }
+
+// Returns the machine that Windows would go to for a location, or none if it's this one.
+fn windows_host(location: Str) -> Text? {
+  rest = try location.replace(`\`, "/").strip_prefix("//").map(rest => "{rest}")
+  rest.trim_chars("/").cut('/').0
+}
+
+test "no name picks the host that Windows goes to, under a root with a backslash" {
+  root = each(short_locations().filter(location => location.has('\\')))
+  path = SearchPath([root]) catch _ { return }
+  expect windows_host(path.candidates("evil/share/x")[0]) != "evil"
+}
