@@ -50,6 +50,7 @@ Each root is searched in full before the next. Within a root, each spelling of t
 - **Encoding.** Under a URL, a name is taken as already encoded, so percent-encode each part of one that comes from outside. Otherwise it can still get past your suffixes on a server that ends a path at `;` or `%00`, or that decodes `%3F` or `%23` before it looks for the end. A suffix that starts with `?` or `#` doesn't limit the files at all. Nor are escapes decoded to compare locations, so a change to `page` doesn't reach a lookup of `%70age`.
 - **Locations** are compared as text, once `.` parts and spare slashes are dropped. So report a change in the terms of your roots: absolute if they are, in the same case, and with the same `..` parts and escapes.
 - **Backslashes** stay as they're written in a root, so `C:\site` has the candidate `C:\site/page`, and that's how `below` has to spell it. A report is also read as if each backslash, in it and in the roots, were a slash. If it's at, inside or around some candidate only on that reading, the lookup goes stale, and no result is updated.
+- **The top folder** is written `/`. A root is refused if, once tidied, it has a backslash and nothing but backslashes and slashes, as `\` does, since Windows would read a name's first part as a network host.
 
 ## Lookups
 A `Query` has a `name`, and may have `below`, `extent` and `from`. With `extent: :winner_only`, the lookup stops at its winner, which saves requests but finds no shadowed copies. You decide what counts as existing, so if only files will do, answer false for a folder.
@@ -172,8 +173,9 @@ Nothing indexes out of range, and no arithmetic overflows but for a 64-bit count
 ## What's only tested
 - Tidying a root, a `below`, a `from` or a reported location, and that a candidate is already tidy. The proofs take the tidied text as given.
 - That a change is noticed with other slashes at the top of its location, or at `..` or `/` under a relative root.
-- What a report and a candidate read as when backslashes are slashes. tests/spellings.tests tries every short root with every short location.
+- What a report and a candidate read as when backslashes are slashes. tests/spellings.tests tries every short root that's accepted with every short location.
 - Which roots count as URLs, and that no name leads outside one, or to another scheme or host. The check runs on every candidate, and the tests compare it with decoding and resolving the URL.
+- That no name picks the host that Windows goes to, under a root with a backslash. The test has its own model of how Windows reads a path.
 - Which refusal a relative name gets.
 - That the two `resolve` calls ask about each location once, and what they do when `exists` fails: they pass the failure on, and leave the cache as it was.
 - That another cache's `Pending` isn't kept. It's told by a 64-bit checksum of the reported changes.

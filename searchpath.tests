@@ -38,3 +38,8 @@ test "the refusal of an & says why, and gives the full name of a relative one" {
   expect refusal_of(["app", "https://h/get?path=/views"], [], query)
     == `the name "q&a/x" has an &, which would start another parameter in a root's query`
 }
+
+test "the refusal of a root of backslashes says what to write" {
+  expect refusal_of([`./\`], [], Query { name: "page" })
+    == `the root "./\" would let a name pick a network host on Windows, so write "/" for the top folder`
+}

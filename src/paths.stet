@@ -13,9 +13,13 @@ pub type BadDeclaration = root(Text) | alias(Alias) | suffix(Text) | entry(Text,
 
 const alias_advice = "needs two relative names, and one * in the pattern if there's any in either"
 
+const top_folder_advice =
+  `would let a name pick a network host on Windows, so write "/" for the top folder`
+
 BadDeclaration is Shown {
   fn text(self) -> Text {
     match self {
+      :root(root) if is_only_backslashes(root) => "the root \"{root}\" {top_folder_advice}"
       :root(root) => "the root \"{root}\" is empty or has a NUL"
       :alias(alias) => "the alias from \"{alias.pattern}\" to \"{alias.target}\" {alias_advice}"
       :suffix(suffix) => "the suffix \"{suffix}\" has a slash, a backslash or a NUL"
@@ -310,8 +314,15 @@ fn checked(name: Str) -> Text {
 
 fn tidy_root(root: Text) -> Text {
   // An empty root is usually a variable that wasn't set, and would search the working folder.
-  if root.is_empty() or root.has(0) { fail BadDeclaration.root(root) }
+  if root.is_empty() or root.has(0) or is_only_backslashes(root) { fail BadDeclaration.root(root) }
   locations.tidy(root)
+}
+
+// Windows reads "\/evil/share" as a network share. Elsewhere "\" is an ordinary folder's name, so
+// it can't be taken to mean "/".
+fn is_only_backslashes(root: Text) -> Bool {
+  tidy = locations.tidy(root)
+  tidy.has('\\') and tidy.bytes.all(byte => byte is '\\' | '/')
 }
 
 fn unanchored(root: Text) -> Text? {
@@ -354,7 +365,9 @@ spec fn is_root(root: Text) -> Bool {
   tidy = locations.tidy(root).bytes
   root != ""
     and not root.bytes.has(0)
-    and if tidy.has('\\') { any byte in tidy { byte != '\\' and byte != '/' } }
+    and if tidy.has('\\') {
+      any byte in tidy { byte != '\\' and byte != '/' }
+    }
 }
 
 pub spec fn SearchPath.without_aliases(self) -> SearchPath { SearchPath { ..self, rules: [] } }

@@ -57,10 +57,11 @@ fn is_overtaken(root: Text, location: Str) -> Bool {
 }
 
 test "a change reaches just the lookups that it would if backslashes were plain text, or slashes" {
-  root = each(short_locations().filter(location => location != ""))
+  root = each(short_locations())
+  path = SearchPath([root]) catch :root(_) { return }
 
   // A caller opens the candidate, so the root counts as it's spelled there too.
-  folder = "{SearchPath([root]).candidates("page")[0].trim_suffix("page")}."
+  folder = "{path.candidates("page")[0].trim_suffix("page")}."
   for location in short_locations() {
     as_text = is_overtaken(root.replace(`\`, "_"), location.replace(`\`, "_"))
     as_slashes = [root, folder].any(
