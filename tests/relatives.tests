@@ -181,3 +181,24 @@ test "no name leads outside the roots, whatever file asks for it" {
     expect candidate.split('/').all(part => part != ".." and part != "." and part != "")
   }
 }
+
+test "a slash in the asking URL's query or fragment isn't a folder's" {
+  path = SearchPath(["https://h/lib"])
+  from = "https://h/lib/a/list.js{each("?alias=preact/compat", "#/tab", "?v=2", "?p=/../x")}"
+  expect path.candidates("./row.js", from) == ["https://h/lib/a/row.js"]
+  expect path.candidates("../row.js", from) == ["https://h/lib/row.js"]
+  expect path.candidates("../../row.js", from) fails :bad_name(_, :above_root)
+  expect path.candidates("./row.js", "https://h/lib/a/?x=/y") == ["https://h/lib/a/row.js"]
+}
+
+test "what ends the asking file's path depends on its root" {
+  (root, file, folder) = each(
+    ("https://h/v", "a/list.html?next=/x/y", "a"),
+    ("https://h/v", "q&a/list.html", "q&a"),
+    ("https://h/get?path=/views", "a/list.html&next=/x/y", "a"),
+    ("app", "c#/list.html", "c#"),
+    ("what?", "q&a?/list.html", "q&a?"),
+  )
+
+  expect path_of([root]).candidates("./row", "{root}/{file}") == ["{root}/{folder}/row.html"]
+}
