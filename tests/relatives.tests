@@ -1,5 +1,7 @@
 // Looks up names relative to the file that asks. The numbered tests are the cases of that ticket.
 
+import url
+
 import searchpath { Affected, Alias, Cache, Query, Resolution, SearchPath }
 
 fn path_of(roots: [Text] = ["theme", "app"]) -> SearchPath {
@@ -201,4 +203,36 @@ test "what ends the asking file's path depends on its root" {
   )
 
   expect path_of([root]).candidates("./row", "{root}/{file}") == ["{root}/{folder}/row.html"]
+}
+
+test "what follows the path of the asking file's URL never alters a relative name's result" {
+  (root, mark) = each(
+    ("https://h/lib", each("?", "#")),
+    ("file:///", each("?", "#")),
+    ("https://h/get?path=/lib", each("?", "#", "&")),
+  )
+
+  path = SearchPath([".", root, "{root}/a/b"], suffixes: [each("", ".js")])
+  file =
+    root + each("", "/", "/list", "/a/", "/a/.", "/a/..", "/a/list", "/a/b", "/a/b/", "/a/b/c/list")
+  after = mark + each("", "x", "/", "/x/y", "/../x", "/%2e%2e/", `x\y`, "\0", "//./", "#/&/?/")
+  for name in ["./row", "../row", "../../row", ".", ".."] {
+    // A refusal may quote the file.
+    expect outcome(path, name, file + after).replace(file + after, file)
+      == outcome(path, name, file)
+  }
+}
+
+test "a relative name leads where a client would take it, from any URL in the root" {
+  var from = "https://h/lib/"
+  for _ in 0..4 { from.add(each("", "a", "/", "a/", "?", "#", "&")) }
+  if from.trim_prefix("https://").contains("//") { return }
+  name = each("./row", "../row")
+  expected = url.resolve(from, name) else return
+  path = SearchPath(["https://h/lib"])
+  if expected.starts_with("https://h/lib/") {
+    expect path.candidates(name, from) == [expected]
+  } else {
+    expect path.candidates(name, from) fails :bad_name(name, :above_root)
+  }
 }
