@@ -1,7 +1,7 @@
 # Notes
 
 ## Open questions about the spec
-None.
+- Under a URL, is the folder of the asking file `https://h/lib/a/` its `a`? I took it to be, since that of `https://h/lib/a/?x=/y` is, and rule 14 says that they can't differ. So a final "/" or "/." counts there, though it's tidied away under a file path and in `below`.
 
 ## Rules that must always hold
 1. I get the first candidate that exists, in the order that I declared, however my answers arrive.
@@ -17,6 +17,7 @@ None.
 11. I'm never asked for an answer that the lookup has kept.
 12. A relative name gets the result that its full name would get with no aliases.
 13. A query that gives no asking file has no relative name, so "./a" finds what "a" does, and "../a" is refused.
+14. What follows the path of the asking file's URL never alters a relative name's result.
 
 ## Other rules
 - Roots outrank aliases and suffixes: any spelling in an earlier root beats every spelling in a later one.
@@ -37,7 +38,8 @@ None.
 - `below` has to be one of the name's candidates, though it needn't exist.
 - A relative name is refused if it goes up past its root, even if it comes back down, or another root is around that one.
 - A root's own folder has the empty name. So `.` or `..` by itself is refused if it ends there, even with entry names.
-- A root holds the asking file only if a name could lead there from it. So "." holds nothing absolute, and no root holds itself, or a location that has a ".." part, a backslash or a NUL after that root. Under a URL, the same goes for what may be read as "..".
+- A root holds the asking file only if a name could lead there from it. So "." holds nothing absolute, and no root holds itself, or a location that has a ".." part, a backslash or a NUL after that root. Under a URL, the same goes for what may be read as "..", but only the path is judged, and a root does hold itself with a final slash.
+- Where the asking file's path ends is judged for each root. So "https://h" holds "https://h/get?path=/views/../x", even beside the root "https://h/get?path=/views", which doesn't.
 - The asking file isn't checked unless the name is relative, and a report about it affects only lookups that have a candidate near it.
 - If a full name is refused, the refusal gives that, and not the relative name.
 - Giving the same answer twice is accepted.

@@ -76,6 +76,7 @@ row = Query { name: "./row", from: "app/admin/users/list.html" }
 That stands for the full name `admin/users/row`, which is looked for under every root, so `theme/admin/users/row.html` overrides the row beside the file. Suffixes and entry names apply as usual, and aliases don't. `path.candidates(name, from)` lists the places.
 
 - **The folder** is the file's, without the innermost root that holds it. If none does, the lookup fails with `:outside_roots`. A root holds only what a name could lead to, so `.` doesn't hold `/srv/list`, and `app` doesn't hold `app/../list` or `app/a\list`.
+- **Under a URL,** the file's path ends at the first `?` or `#` after the root, or at an `&` before those if the root has a `?`. Its folder ends at the last slash before that, so it's `a` for each of `a/list.js?alias=x/y`, `a/?x` and `a/`. What follows plays no part, even in whether that root holds the file. Under a file path, all three are ordinary characters.
 - **Each `..` at the start** goes up one folder. One that goes past the root is refused, and so is one after an ordinary part.
 - **`.` or `..` by itself** stands for that folder's name. A root's own folder has none, so it's refused there.
 - **In a cache,** the same name from two files is two lookups, even if it isn't relative. So leave `from` out of such a query if you want them to share one. After a switch, the full name is worked out from the new roots.
@@ -134,7 +135,7 @@ The laws about several calls are in proved.stet. The proofs share three limits:
 - A declaration, a name or a `below` is refused only by the rules here and in NOTES.md.
 
 **Relative names**
-- A relative name stands for the full name that's described above, taken from the innermost root around the file. The file's folder ends at its last slash, even if that's in a URL's query (see REVIEWS.md).
+- A relative name stands for the full name that's described above, taken from the innermost root that holds the file. Under a URL, the folder is taken from the tidied path alone. That what follows the path can't alter how it's tidied is only tested.
 - It has the candidates that its full name would have with no aliases, in the same order. It's refused just if that name would be, or if it has no full name.
 - Any other name is refused or has its candidates just as if the query had no `from`.
 - The other proofs cover relative names too, including the one about staying inside the roots.

@@ -293,8 +293,7 @@ fn SearchPath.full_name(self, name: Str, file: Str) -> Text {
   claim succeeds == (@full_name_of(name, file) is not none)
   claim if succeeds { @full_name_of(name, file) == result.bytes }
 
-  place = locations.tidy(file)
-  steps = relatives.without_root(place, @roots) else fail BadQuery.outside_roots(file)
+  steps = relatives.without_root(file, @roots) else fail BadQuery.outside_roots(file)
   relatives.full_name(name, steps) else fail BadQuery.bad_name(name, :above_root)
 }
 
@@ -417,7 +416,7 @@ spec fn SearchPath.spellings_of(self, name: [u8], from: Str?) -> [[u8]] {
 pub spec fn SearchPath.full_name_of(self, name: [u8], file: Str) -> [u8]? {
   opaque
 
-  steps = try relatives.without_root(locations.tidy(file), @roots)
+  steps = try relatives.without_root(file, @roots)
   followed(folder_of(steps), locations.kept_parts(name))
 }
 

@@ -2,7 +2,7 @@
 
 must only panic explicitly
 
-import ./locations { is_inside, kept_parts, leads_down, parts_of }
+import ./locations { is_inside, is_url, kept_parts, leads_down, parts_of }
 
 pub fn is_relative(name: Str) -> Bool {
   claim result == has_relative_start(name)
@@ -10,34 +10,88 @@ pub fn is_relative(name: Str) -> Bool {
   name.cut('/').0 is "." | ".."
 }
 
-// Returns a tidy location without the innermost of some tidy roots, or none if no root holds it.
-pub fn without_root(file: Text, roots: [Text]) -> Str? {
+// Returns a location without the innermost of some tidy roots that holds it, or none if none does.
+// Under a URL, it ends with an empty query.
+pub fn without_root(file: Str, roots: [Text]) -> Text? {
   claim never panics
+  claim if result is some(steps) { leads_down(steps) }
+  claim (result is none) == every root in roots { held_by(root, roots, file) is none }
   claim if result is some(steps) {
     any root in roots {
-      is_innermost(root, file, roots) and is_joined(file, root, steps)
+      held_by(root, roots, file) == steps and is_innermost(root, roots, file)
     }
   }
 
+  (as_path, as_url) = (locations.tidy(file), tidy_url(file))
+  around = roots
+    .filter(root => is_inside(if is_url(root) { as_url } else { as_path }, root))
+    .sorted_by(root => -prefix_size(root))
+
+  // An outer root may hold what an inner one doesn't, if the path ends sooner under it.
+  for at, root in around {
+    invariant every inner in around[..at] { held_by(inner, roots, file) is none }
+
+    if steps_from(root, roots, if is_url(root) { as_url } else { as_path }) is some(steps) {
+      prove roots.has(root) and held_by(root, roots, file) == steps
+      prove every other in roots {
+        if held_by(other, roots, file) is not none { prefix_size(other) <= prefix_size(root) }
+      }
+
+      prove every other in roots {
+        if held_by(other, roots, file) is not none {
+          other == "." or (as_path.bytes + ['/']).starts_with(other.bytes + ['/'])
+        }
+      }
+
+      prove is_innermost(root, roots, file)
+      return steps
+    }
+  }
+
+  none
+}
+
+// Keeps a final slash, since "a/" has to have the same folder as "a/?x".
+fn tidy_url(file: Str) -> Text {
+  place = locations.tidy(file)
+  if file.ends_with("/") or file.ends_with("/.") { "{place}/" } else { place }
+}
+
+// Returns what leads from a root to a place, or none if no name could lead there.
+fn steps_from(root: Text, roots: [Text], place: Text) -> Text? {
+  claim never panics
   claim if result is some(steps) { leads_down(steps) }
-  claim every root in roots {
-    every steps: Text {
-      if is_innermost(root, file, roots) and is_joined(file, root, steps) and leads_down(steps) {
-        (result == steps) == (locations.flaw_under(root, roots, steps) is none)
+  claim if not is_inside(place, root) { result is none }
+  claim every rest: Text {
+    if is_joined(place, root, rest) {
+      steps = if is_url(root) { with_empty_query(rest, root) } else { rest }
+      if leads_down(steps) and locations.flaw_under(root, roots, steps) is none {
+        result == steps
+      } else {
+        result is none
       }
     }
   }
 
-  around = roots.filter(root => is_inside(file, root))
-  root = try around.max_by(root => prefix_size(root))
-  steps = file[prefix_size(root)..]
-  prove every other in roots {
-    if is_innermost(other, file, roots) { other == root }
-  }
+  if not is_inside(place, root) { return none }
+  rest = place[prefix_size(root)..]
+  steps: Text = if is_url(root) { with_empty_query(rest, root) } else { rest }
 
   // `is_inside` also accepts "app/../key" for "app", and "/etc/key" for ".".
   if not steps.split('/').all(part => goes_down(part)) { return none }
   if locations.flaw_under(root, roots, steps) is none { steps } else { none }
+}
+
+// Takes what follows a URL's root, and puts a "?" in place of whatever follows its path. That
+// gives even "a/" a last part, which stands for the file.
+fn with_empty_query(rest: Str, root: Text) -> Text {
+  claim never panics
+  claim every end in 0..=rest.size {
+    if path_ends_at(end, rest, root) { result == rest.bytes[..end] + ['?'] }
+  }
+
+  path = rest.cut('?').0.cut('#').0
+  "{if root.has('?') { path.cut('&').0 } else { path }}?"
 }
 
 // Takes the asking file without its root, and returns none if the name goes up past that root. The
@@ -84,11 +138,25 @@ spec fn is_joined(file: [u8], root: [u8], steps: [u8]) -> Bool {
   file == if root == "." { steps } else { root + ['/'] + steps }
 }
 
-// Whether a root is around a file, and is inside every other one that is.
-spec fn is_innermost(root: Text, file: Text, roots: [Text]) -> Bool {
-  is_inside(file, root) and every other in roots {
-    if is_inside(file, other) { other == root or is_inside(root, other) }
+spec fn held_by(root: Text, roots: [Text], file: Str) -> Text? {
+  steps_from(root, roots, if is_url(root) { tidy_url(file) } else { locations.tidy(file) })
+}
+
+// Whether a root is inside every other one that holds a file.
+spec fn is_innermost(root: Text, roots: [Text], file: Str) -> Bool {
+  every other in roots {
+    if held_by(other, roots, file) is not none { other == root or is_inside(root, other) }
   }
+}
+
+spec fn path_ends_at(end: Int, rest: [u8], root: [u8]) -> Bool {
+  0 <= end <= rest.size
+    and (end == rest.size or ends_path(rest[end], root))
+    and every at in 0..end { not ends_path(rest[at], root) }
+}
+
+spec fn ends_path(byte: u8, root: [u8]) -> Bool {
+  byte == '?' or byte == '#' or (byte == '&' and root.has('?'))
 }
 
 pub spec fn folder_of(file: [u8]) -> [[u8]] { file.parts('/')[..file.parts('/').size - 1] }

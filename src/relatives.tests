@@ -4,13 +4,19 @@ test "a name is relative just if its first part is . or .." {
 }
 
 fn inside(file: Str, roots: [Text]) -> Text? {
-  tidied = locations.tidy(file)
-  without_root(tidied, roots.map(root => locations.tidy(root))).map(steps => "{steps}")
+  without_root(file, roots.map(root => locations.tidy(root)))
 }
 
 test "any kind of root is taken off a file that it holds" {
   root = each(".", "app", "..", "../app", "/", "/srv", "C:/", `C:\site`, "//h", "https://h/é")
-  expect inside(locations.join(locations.tidy(root), "a/list"), [root]) == "a/list"
+  expect inside(locations.join(locations.tidy(root), "a/list"), [root])
+    == if root.contains("//") { "a/list?" } else { "a/list" }
+}
+
+test "an outer root holds a URL whose query an inner one can't follow" {
+  roots: List<Text> = ["https://h", "https://h/get?path=/views"]
+  expect inside("https://h/get?path=/views/a/list&next=/../x", roots) == "a/list?"
+  expect inside("https://h/get?path=/views/../list", roots) == "get?"
 }
 
 test "the innermost root is taken off, in whatever order they come" {

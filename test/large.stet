@@ -205,6 +205,10 @@ fn relative_names_at_every_size() {
     far_up.size == 100_000 and far_up[0] == "root0/x",
     "a huge file is in the last of many roots",
   )
+
+  urls = SearchPath(List.filled_by(100_000, n => "https://h/{n}?path=/v"))
+  beside = urls.candidates("./x", "https://h/99999?path=/v/a/list&next={"/../a".repeat(500_000)}")
+  check(beside[0] == "https://h/0?path=/v/a/x", "a huge query is no part of the folder")
 }
 
 fn main() {

@@ -163,7 +163,11 @@ test "from any candidate, the name beside it gets what its full name would with 
   root = each(".", "app", "..", "/", "C:/", `C:\site`, "//h", "file:///", "https://h/views")
   folder = short_name(["a", "c:", "ab:", "#", "%2e.", "é"])
   file = SearchPath([root]).candidates("{folder}/list")[0] catch _ { return }
-  (name, full) = each(("./row", "{folder}/row"), (".", folder))
+
+  // A "#" ends a URL's path, and so its folder.
+  written = "{folder}/"
+  steps: Text = if root.contains("//") { written.cut('#').0 } else { written }
+  (name, full) = each(("./row", "{steps}row"), (".", "{steps.trim_suffix("/")}"))
   expect outcome(SearchPath(["theme", root], rewrite_all, [".html"], ["index"]), name, file)
     == outcome(SearchPath(["theme", root], [], [".html"], ["index"]), full)
 }
