@@ -344,3 +344,23 @@ test "the top folder, and a root with more than backslashes, are accepted" {
   expect SearchPath(["/", `C:\`, `\site`], suffixes: [".html"]).candidates("page")
     == ["/page.html", `C:\/page.html`, `\site/page.html`]
 }
+
+fn with_tilde(target: Str) -> SearchPath {
+  SearchPath(["app"], [Alias { pattern: "~*", target }], [".html"])
+}
+
+test "a target that starts with ./ never gives a spelling that starts with a slash" {
+  expect with_tilde("./*").candidates(each("~/page", "~page")) == ["app/page.html"]
+  expect with_tilde("./*/x").candidates("~") == ["app/x.html"]
+}
+
+test "every other reason to refuse an alias's spelling still applies" {
+  (name, flaw) = each(
+    ("~/../key", Flaw.parent_part),
+    ("~..", :parent_part),
+    ("~/c:/key", :absolute),
+    ("~", :empty),
+  )
+  expect with_tilde("./*").candidates(name) fails :bad_name(_, flaw)
+  expect with_tilde("*").candidates("~/page") fails :bad_name("/page", :absolute)
+}
