@@ -364,3 +364,20 @@ test "every other reason to refuse an alias's spelling still applies" {
   expect with_tilde("./*").candidates(name) fails :bad_name(_, flaw)
   expect with_tilde("*").candidates("~/page") fails :bad_name("/page", :absolute)
 }
+
+fn candidates_if_accepted(path: SearchPath, name: Str) -> List<Text>? {
+  path.candidates(name) catch _ { none }
+}
+
+test "an alias gives the candidates of its target as it's written, with the star's text put in" {
+  var target = "", star = ""
+  for _ in 0..4 { target.add(each("", ".", "/", "*", "x")) }
+  for _ in 0..2 { star.add(each("", ".", "/", "c:", "x")) }
+  path = with_tilde(target) catch :alias(_) { return }
+
+  // A name is tidied before it's matched, which would change the star's text.
+  name = "~{star}"
+  if locations.tidy(name) != name { return }
+  expect candidates_if_accepted(path, name)
+    == candidates_if_accepted(SearchPath(["app"], suffixes: [".html"]), target.replace("*", star))
+}
