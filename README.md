@@ -42,7 +42,7 @@ app/widgets/menu/index.html wins after 3 absences
 Each root is searched in full before the next. Within a root, each spelling of the name is tried with each suffix, and then as a folder, with each entry name and each suffix. `path.candidates(name)` lists the result, in which no location comes twice.
 
 - **Suffixes.** With none, a name is tried as it's written. To try that among others, list `""`.
-- **Aliases.** A pattern matches the whole name, and may have one `*`, whose text replaces each `*` in the target. Every alias that matches gives a spelling, in order. The name stands for itself only if none matches, and a target isn't rewritten again.
+- **Aliases.** A pattern matches the whole name, and may have one `*`, whose text replaces each `*` in the target. Every alias that matches gives a spelling, in order. The name stands for itself only if none matches, and a target isn't rewritten again. A target that starts with `./` never gives a spelling that starts with a slash, so with `~*` to `./*`, `~/page` is spelled `.//page`, which is `page`.
 - **Names** are separated by `/`. One is refused if it's empty or absolute, or has a `..` part, a backslash or a NUL, before or after an alias. For a relative name, that's asked of the full name that it stands for. So a name from outside can't spell its way out of the roots, though a link inside them can still lead anywhere, and so can a device name such as Windows' `NUL`.
 - **URLs.** If a root starts like one, as `https://host`, `file:/srv` and `//host` do, a name is also refused if a client or a server could read a `..` part in it, as in `%2e%2e` or `..%2f`. That doesn't cover a server that decodes twice. If `.` is a root too, a name that starts like a URL is refused, since you couldn't tell that candidate from one. Any other root is taken to be a file path, so don't use its candidates as URLs.
 - **`?` and `#`** end a URL's path. So if any root is a URL, a name is refused when one of its spellings has either, after aliases. They're allowed if you have no suffixes, or `""` among them, since any file can be named then. They're always allowed in a root, a suffix or an entry name.
@@ -177,6 +177,7 @@ Nothing indexes out of range, and no arithmetic overflows but for a 64-bit count
 - What a report and a candidate read as when backslashes are slashes. tests/spellings.tests tries every short root that's accepted with every short location.
 - Which roots count as URLs, and that no name leads outside one, or to another scheme or host. The check runs on every candidate, and the tests compare it with decoding and resolving the URL.
 - That no name picks the host that Windows goes to, under a root with a backslash. The test has its own model of how Windows reads a path.
+- That an alias gives what its target would as it's written, with the star's text put in. The proofs start from the tidied target.
 - Which refusal a relative name gets.
 - That the two `resolve` calls ask about each location once, and what they do when `exists` fails: they pass the failure on, and leave the cache as it was.
 - That another cache's `Pending` isn't kept. It's told by a 64-bit checksum of the reported changes.

@@ -9,7 +9,13 @@ import ./locations { is_name, tidied }
 pub data Alias { pattern: Text, target: Text }
 
 // An alias that has been checked. If `after_star` is none, the pattern is just `before_star`.
-pub type Rule { before_star: Text, after_star: Text?, target: Text }
+pub type Rule {
+  before_star: Text,
+  after_star: Text?,
+  target: Text,
+  // Whether the target started with "./" before it was tidied.
+  had_dot: Bool,
+}
 
 // Returns none if either side isn't a name, or if the stars have no clear meaning.
 pub fn Rule.of(alias: Alias) -> Rule? {
@@ -21,7 +27,7 @@ pub fn Rule.of(alias: Alias) -> Rule? {
   (before_star, rest) = pattern.cut('*')
   has_stray_star = if rest is some(after) { after.has('*') } else { target.has('*') }
   if has_stray_star { return none }
-  Rule { before_star, after_star: rest, target }
+  Rule { before_star, after_star: rest, target, had_dot: alias.target.starts_with("./") }
 }
 
 // Returns the name's new spelling, or none if the pattern doesn't match it.
@@ -29,8 +35,11 @@ pub fn Rule.rewrite(self, name: Str) -> Text? {
   claim result == @rewritten(name)
 
   rest = try name.strip_prefix(@before_star)
-  if @after_star is some(after) { return @target.replace("*", try rest.strip_suffix(after)) }
-  if rest.is_empty() { @target } else { none }
+  after = @after_star else return if rest.is_empty() { @target } else { none }
+  spelling = @target.replace("*", try rest.strip_suffix(after))
+
+  // The "./" of "./*" is all that keeps the star's text from starting the spelling.
+  if @had_dot and spelling.starts_with("/") { "./{spelling}" } else { spelling }
 }
 
 // The claims are written in terms of these definitions.
@@ -44,6 +53,7 @@ pub spec fn Alias.is_valid(self) -> Bool {
 
 pub spec fn Rule.stands_for(self, alias: Alias) -> Bool {
   @target == tidied(alias.target)
+    and @had_dot == alias.target.bytes.starts_with("./")
     and not @before_star.bytes.has('*')
     and tidied(alias.pattern)
       == @before_star.bytes + if @after_star is some(after) { ['*'] + after.bytes } else { [] }
@@ -53,5 +63,6 @@ pub spec fn Rule.rewritten(self, name: [u8]) -> [u8]? {
   after = @after_star else return if name == @before_star { @target.bytes } else { none }
   (from, to) = (@before_star.size, name.size - after.size)
   if from > to or name[..from] != @before_star or name[to..] != after { return none }
-  @target.bytes.replace("*", name[from..to])
+  spelling = @target.bytes.replace("*", name[from..to])
+  if @had_dot and spelling.starts_with("/") { ['.', '/'] + spelling } else { spelling }
 }
