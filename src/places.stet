@@ -43,11 +43,7 @@ pub fn entries_at<V>(map: SortedMap<Text, V>, locations: [Text]) -> List<read En
   }
 
   var found = List<read Entry<Text, V>>()
-  for at, location in locations {
-    invariant every done in locations[..at] {
-      if map.has(done) { lists(found, map, done) }
-    }
-
+  for location in locations {
     if entry_at(map, location) is some(entry) { found.push(entry) }
   }
 
@@ -142,16 +138,10 @@ fn starting_with<V>(map: SortedMap<Text, V>, prefix: Text) -> List<read Entry<Te
     if map.has(location) and location.bytes.starts_with(prefix) { lists(result, map, location) }
   }
 
-  spec all = sorted.entries_with_prefix(map.entries(), prefix)
   proof prefix_keeps_each_match(map.entries(), prefix)
 
   var found = List<read Entry<Text, V>>()
-  for entry in sorted.with_prefix(map.iter(), prefix) {
-    invariant found.size <= all.size and identical(_rest.entries(), all[found.size..])
-    invariant every at, kept in found { identical(kept, all[at]) }
-
-    found.push(entry)
-  }
+  for entry in sorted.with_prefix(map.iter(), prefix) { found.push(entry) }
 
   found
 }
