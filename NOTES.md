@@ -8,7 +8,7 @@
 2. I'm never asked about the same location twice in one lookup.
 3. The result tells me the truth: each absence was absent, each shadowed copy exists, and none is left out.
 4. An override that asks for the copy below itself never gets itself, or anything above it.
-5. I'm never handed a remembered winner that a change I reported has altered, even if the change came while the lookup was under way, and whether the report and my roots use slashes or backslashes.
+5. I'm never handed a remembered winner or a kept answer that a change I reported has altered, even if the change came while the lookup was under way, and whether the report and my roots use slashes or backslashes.
 6. No name, however it's written, leads outside my roots.
 7. A lookup that went stale is listed until it has a new result or I forget it.
 8. No `?` or `#` in a name gets it past the suffixes that I require.

@@ -414,6 +414,9 @@ pub fn the_cache_stays_true(edit cache: Cache, existing: Set<Text>, event: Event
     :change(location, change, after) => {
       spec earlier = cache
       _ = report(edit cache, location, change)
+
+      // Without this step, the proof needs a long search.
+      prove every query: Query { are_true(entry_of(cache, query).kept, after) }
       prove every query: Query {
         if cache.get(query) is some(kept) { kept.is_true_of(after) }
       } by {
