@@ -60,6 +60,8 @@ pub spec fn Rule.stands_for(self, alias: Alias) -> Bool {
 }
 
 pub spec fn Rule.rewritten(self, name: [u8]) -> [u8]? {
+  opaque
+
   after = @after_star else return if name == @before_star { @target.bytes } else { none }
   (from, to) = (@before_star.size, name.size - after.size)
   if from > to or name[..from] != @before_star or name[to..] != after { return none }
