@@ -1,5 +1,5 @@
 # searchpath
-Finds which location a short name refers to, across ordered roots, aliases and suffixes, as a template engine or a plugin loader has to. It also lists the copies that the winner shadows and the absences that it depends on, and says which remembered lookups a change or a new search path affects. It reads no files itself: it asks you which locations exist, so they can be on a disk, in an archive or behind a network.
+Finds which location a short name refers to, across ordered roots, aliases and suffixes, as a template engine or a plugin loader has to. It also lists the copies that the winner shadows and the absences that it depends on, and says which remembered lookups a change or a new search path affects. It reads no files itself, and needs no permissions: it asks you which locations exist, so they can be on a disk, in an archive or behind a network.
 
 Add it with `stet add PATH/TO/THIS/FOLDER local/searchpath`. demo/main.stet is a whole program that uses it.
 
@@ -67,7 +67,7 @@ A `Query` has a `name`, and may have `below`, `extent` and `from`. With `extent:
 A `Resolution` has `winner()`, `absences()` (the places above the winner), `shadowed()` and `tried` (each place with its answer).
 
 ## Relative names
-Give a query the location of the file that asks, as `from`, and a name whose first part is `.` or `..` is relative to that file's folder. Spell it as you would `below`. It needn't exist. Any other name ignores `from`, and without `from` no name is relative.
+Give a query the location of the file that asks, as `from`, and a name whose first part is `.` or `..` is relative to that file's folder. Spell it as you would `below`. It needn't exist, and the lookup doesn't depend on whether it does. Any other name ignores `from`, and without `from` no name is relative, so `./a` finds what `a` does, and `../a` is refused.
 
 ```stet
 row = Query { name: "./row", from: "app/admin/users/list.html" }
@@ -75,10 +75,10 @@ row = Query { name: "./row", from: "app/admin/users/list.html" }
 
 That stands for the full name `admin/users/row`, which is looked for under every root, so `theme/admin/users/row.html` overrides the row beside the file. Suffixes and entry names apply as usual, and aliases don't. `path.candidates(name, from)` lists the places.
 
-- **The folder** is the file's, without the innermost root that holds it. If none does, the lookup fails with `:outside_roots`. A root holds only what a name could lead to, so `.` doesn't hold `/srv/list`, and `app` doesn't hold `app/../list` or `app/a\list`.
+- **The folder** is the file's, without the innermost root that holds it. If none does, the lookup fails with `:outside_roots`. A root holds a file that's reached from it by going down through ordinary folders, so `.` doesn't hold `/srv/list`, and `app` doesn't hold `app/../list` or `app/a\list`. It may still hold one that no name leads to: from `app/c:/f`, `../x` is `x`, though `./x` is refused because `c:/x` is absolute.
 - **Under a URL,** the file's path ends at the first `?` or `#` after the root, or at an `&` before those if the root has a `?`. Its folder ends at the last slash before that, so it's `a` for each of `a/list.js?alias=x/y`, `a/?x` and `a/`. What follows plays no part, even in whether that root holds the file. Under a file path, all three are ordinary characters.
 - **Each `..` at the start** goes up one folder. One that goes past the root is refused, and so is one after an ordinary part.
-- **`.` or `..` by itself** stands for that folder's name. A root's own folder has none, so it's refused there.
+- **`.` or `..` by itself** stands for that folder's name. A root's own folder has none, so it's refused there, even if you have entry names.
 - **In a cache,** the same name from two files is two lookups, even if it isn't relative. So leave `from` out of such a query if you want them to share one. After a switch, the full name is worked out from the new roots.
 
 ## The cache
