@@ -1,4 +1,5 @@
-const page = Query { name: "page" }
+import /tests/helpers { Unreadable, answered, html_path, menu, page, recorded }
+
 const page_is_stale: List<Affected> = [Affected { query: page, effect: :stale }]
 
 // "page" is absent from the theme and from vendor, wins in app, and is shadowed in base.
@@ -16,10 +17,7 @@ test "a remembered lookup asks nothing" {
 
 test "a lookup that isn't remembered asks about each location once" {
   var cache = Cache(SearchPath(["theme", "app", "theme/"])), asked = List<Text>()
-  _ = cache.resolve(page, location => {
-    asked.push(location)
-    false
-  })
+  _ = cache.resolve(page, location => recorded(edit asked, location, false))
 
   expect asked == ["theme/page", "app/page"]
 }
@@ -86,8 +84,6 @@ test "one change can affect several lookups, each in its own way" {
   ]
 }
 
-data Unreadable {}
-
 test "a lookup that fails is still stale" {
   var cache = cache_with_page()
   _ = cache.vanished("app/page")
@@ -103,19 +99,10 @@ test "a lookup that's forgotten leaves nothing behind" {
   expect cache.entries.is_empty() and cache.watchers.reached_by(".", :unknown, [], []).is_empty()
 }
 
-fn answered(edit cache: Cache, existing: [Text]) -> Pending {
-  var pending = cache.start(page)
-  for location in pending.lookup.take_requests() {
-    pending.lookup.answer(location, existing.has(location))
-  }
-
-  pending
-}
-
 test "a lookup whose answers come later is remembered once it's finished" {
   var cache = Cache(SearchPath(["theme", "app"]))
   expect cache.remember(cache.start(page)) fails :unfinished
-  pending = answered(edit cache, ["app/page"])
+  pending = answered(edit cache, page, ["app/page"])
   expect cache.status(page) == :pending and cache.get(page) is none
   expect cache.remember(pending)?.winner() == "app/page"
   expect cache.vanished("app/page") == page_is_stale
@@ -123,12 +110,12 @@ test "a lookup whose answers come later is remembered once it's finished" {
 
 test "a lookup that a change overtook isn't remembered, even once it's been started again" {
   var cache = Cache(SearchPath(["theme", "app"]))
-  overtaken = answered(edit cache, ["app/page"])
+  overtaken = answered(edit cache, page, ["app/page"])
   expect cache.appeared("theme/page") == page_is_stale
   expect cache.remember(overtaken) is none and cache.status(page) == :stale
 
   if each(false, true) { cache.forget(page) }
-  second = answered(edit cache, ["theme/page", "app/page"])
+  second = answered(edit cache, page, ["theme/page", "app/page"])
   expect cache.remember(overtaken) is none
   expect cache.remember(second)?.winner() == "theme/page"
   expect cache.remember(overtaken)?.winner() == "theme/page"
@@ -136,7 +123,7 @@ test "a lookup that a change overtook isn't remembered, even once it's been star
 
 test "a lookup under way is still kept after a change elsewhere" {
   var cache = Cache(SearchPath(["theme", "app"]))
-  pending = answered(edit cache, ["app/page"])
+  pending = answered(edit cache, page, ["app/page"])
   expect cache.appeared(each("theme/other", "theme/pages", "lib")).is_empty()
   expect cache.remember(pending)?.winner() == "app/page"
 }
@@ -151,7 +138,7 @@ test "a lookup is still listed as stale once it's started again" {
 }
 
 fn cache_with_abandoned_retry() -> Cache {
-  var cache = html_cache()
+  var cache = Cache(html_path())
   _ = cache.resolve(page, location => location == "app/page.html")
   _ = cache.appeared("theme/page.html")
   _ = cache.start(page)
@@ -164,7 +151,7 @@ test "a retry is pending, and is listed until its result is remembered" {
   expect cache.status(page) == :pending and cache.status(menu) == :pending
   expect cache.stale() == [page]
 
-  pending = answered(edit cache, ["theme/page.html", "app/page.html"])
+  pending = answered(edit cache, page, ["theme/page.html", "app/page.html"])
   expect cache.remember(pending)?.winner() == "theme/page.html"
   expect cache.stale().is_empty()
 }
@@ -188,8 +175,8 @@ test "starting a fresh lookup doesn't list it, even if it was once stale" {
 
 test "two callers who start the same lookup both get a result" {
   var cache = Cache(SearchPath(["theme", "app"]))
-  first = answered(edit cache, ["theme/page"])
-  second = answered(edit cache, ["theme/page"])
+  first = answered(edit cache, page, ["theme/page"])
+  second = answered(edit cache, page, ["theme/page"])
   expect cache.remember(first)?.winner() == "theme/page"
   _ = cache.appeared("app/page")
   expect cache.remember(second)?.shadowed() == ["app/page"]
@@ -197,7 +184,7 @@ test "two callers who start the same lookup both get a result" {
 
 test "a lookup under way is still kept after others are started, finished and forgotten" {
   var cache = Cache(SearchPath(["theme", "app"]))
-  pending = answered(edit cache, ["app/page"])
+  pending = answered(edit cache, page, ["app/page"])
   other = each(Query { name: "other" }, Query { ..page, extent: :winner_only })
   _ = cache.start(other)
   _ = cache.resolve(other, location => location == "app/page")
@@ -209,7 +196,7 @@ test "a lookup under way is still kept after others are started, finished and fo
 test "a lookup over another search path is refused" {
   var cache = Cache(SearchPath(["theme"])), other = Cache(SearchPath(["app"]))
   _ = cache.start(page)
-  expect cache.remember(answered(edit other, [])) fails :other_candidates
+  expect cache.remember(answered(edit other, page, [])) fails :other_candidates
 }
 
 test "a lookup from another cache isn't kept if this one was told of other changes" {
@@ -217,18 +204,18 @@ test "a lookup from another cache isn't kept if this one was told of other chang
   var cache = if each(false, true) { copy other } else { Cache(other.path) }
   if each(false, true) { _ = other.vanished(each("theme/page", "theme/other")) }
   if each(false, true) { _ = other.appeared("theme/other") }
-  early = answered(edit other, ["app/page"])
+  early = answered(edit other, page, ["app/page"])
 
   _ = cache.appeared("theme/page")
   if each(false, true) { _ = cache.appeared("theme/other") }
-  own = answered(edit cache, ["theme/page", "app/page"])
+  own = answered(edit cache, page, ["theme/page", "app/page"])
   expect cache.remember(early) is none and cache.status(page) == :pending
   expect cache.remember(own)?.winner() == "theme/page"
 }
 
 test "an overtaken lookup can't be passed off as a newer one" {
   var cache = Cache(SearchPath(["theme", "app"]))
-  overtaken = answered(edit cache, ["app/page"])
+  overtaken = answered(edit cache, page, ["app/page"])
   if each(false, true) { _ = cache.appeared("theme/page") } else { cache.forget(page) }
   var newer = cache.start(page)
   newer.lookup = overtaken.lookup
@@ -275,7 +262,7 @@ test "a change of an unknown kind makes each lookup that tried there stale" {
 
 test "a folder's change reaches absolute roots, and a lookup that's under way" {
   var cache = Cache(SearchPath(["/srv/app"]))
-  pending = answered(edit cache, ["/srv/app/page"])
+  pending = answered(edit cache, page, ["/srv/app/page"])
   if each(false, true) { _ = cache.remember(pending) }
   expect cache.vanished(each("/srv/app", "/srv", "/", ".")) == page_is_stale
   expect cache.remember(pending) is none
@@ -296,7 +283,7 @@ test "a folder that won stays when a file appears in it, but may go with one tha
 
 test "a change inside a candidate reaches a lookup that's under way, or may be of any kind" {
   var cache = Cache(SearchPath(["theme", "app"]))
-  pending = answered(edit cache, ["app/page"])
+  pending = answered(edit cache, page, ["app/page"])
   if each(false, true) { _ = cache.remember(pending) }
   expect cache.changed(each("theme/page/x", "app/page/x")) == page_is_stale
   expect cache.remember(pending) is none
@@ -322,14 +309,8 @@ test "a change to a folder that the working folder is in reaches relative roots"
   expect cache.changed(each("..", "./../../", "/")) == page_is_stale
 }
 
-const menu = Query { name: "menu" }
-
-fn html_cache(roots: [Text] = ["theme", "app"]) -> Cache {
-  Cache(SearchPath(roots, suffixes: [".html"]))
-}
-
 test "a change that's written with backslashes makes its own lookup stale, and no other" {
-  var cache = html_cache()
+  var cache = Cache(html_path())
   for query in [page, menu] {
     _ = cache.resolve(query, location => location == "app/page.html")
   }
@@ -339,7 +320,7 @@ test "a change that's written with backslashes makes its own lookup stale, and n
 }
 
 test "a root that's written with backslashes keeps its spelling, and hears of changes in either" {
-  var cache = html_cache([`C:\site\views`])
+  var cache = Cache(html_path([`C:\site\views`]))
   expect cache.resolve(page, _ => true).winner() == `C:\site\views/page.html`
   expect cache.vanished(`C:\site\views2\page.html`).is_empty()
   location = each(`C:\site\views\page.html`, "C:/site/views/page.html", `C:\site`)
@@ -347,7 +328,7 @@ test "a root that's written with backslashes keeps its spelling, and hears of ch
 }
 
 test "shadowed copies aren't updated on the guess that a backslash is a slash" {
-  var cache = html_cache()
+  var cache = Cache(html_path())
   _ = cache.resolve(page, location => location == "theme/page.html")
   if each(false, true) {
     expect cache.appeared(`app\page.html`) == page_is_stale
@@ -357,16 +338,16 @@ test "shadowed copies aren't updated on the guess that a backslash is a slash" {
 }
 
 test "a change that's written with backslashes overtakes a lookup" {
-  var cache = html_cache([`.\app`])
-  pending = answered(edit cache, [`.\app/page.html`])
+  var cache = Cache(html_path([`.\app`]))
+  pending = answered(edit cache, page, [`.\app/page.html`])
   expect cache.changed(`app\page.html`) == page_is_stale
   expect cache.remember(pending) is none
 }
 
 test "a lookup from another cache isn't kept if their changes differ only once they're slashed" {
-  var other = html_cache(), cache = html_cache()
+  var other = Cache(html_path()), cache = Cache(html_path())
   _ = other.appeared(`\theme\page.html`)
-  early = answered(edit other, ["app/page.html"])
+  early = answered(edit other, page, ["app/page.html"])
   _ = cache.appeared(`./\theme\page.html`)
   _ = cache.start(page)
   expect cache.remember(early) is none

@@ -1,5 +1,7 @@
 import url
 
+import /tests/helpers { Unreadable, each_text, recorded }
+
 test "each root is searched in full before the next: suffixes first, and then entries" {
   path = SearchPath(["theme", "app"], suffixes: [".html", ".txt"], entries: ["index", "main"])
   expect path.candidates("blog") == [
@@ -67,19 +69,9 @@ test "an alias can't be used to leave the roots" {
   expect SearchPath(["app"], aliases: [outward]) fails :alias(outward)
 }
 
-table Piece | text: Str {
-  slash     | "/"
-  dot       | "."
-  dots      | ".."
-  backslash | "\\"
-  star      | "*"
-  letter    | "x"
-}
-
-fn spell(pieces: [Piece]) -> Text { pieces.map(piece => piece.text).join("") }
-
-test "no name, alias, suffix or entry leads outside the root" (name: [Piece; 4]) {
-  piece = each(Piece.all).text
+test "no name, alias, suffix or entry leads outside the root" {
+  pieces: List<Text> = ["/", ".", "..", `\`, "*", "x"]
+  piece = each(pieces)
   path = SearchPath(
     ["app"],
     aliases: [Alias { pattern: "x*", target: each("*", ".*", "*.", "x/**") }],
@@ -89,7 +81,7 @@ test "no name, alias, suffix or entry leads outside the root" (name: [Piece; 4])
     return
   }
 
-  candidates = path.candidates(spell(name)) catch _ { return }
+  candidates = path.candidates(each_text(4, pieces)) catch _ { return }
   for candidate in candidates {
     expect candidate.starts_with("app/") and not candidate.contains("\\")
     expect candidate.split('/').all(part => part != ".." and part != "." and part != "")
@@ -142,8 +134,7 @@ test "under a URL, escapes and dots that lead nowhere are kept" {
 }
 
 test "no name leads outside a URL, once it's decoded and resolved" {
-  var name = ""
-  for _ in 0..4 { name.add(each("", ".", "%2e", "%2E", "/", "%2f", "?", "x")) }
+  name = each_text(4, ["", ".", "%2e", "%2E", "/", "%2f", "?", "x"])
   candidates = SearchPath(["https://h/views"]).candidates(name) catch _ { return }
   parts = url.parse(candidates[0]) else panic("the pieces make a URL")
   decoded = parts.path.percent_decode() else panic("the escapes are whole")
@@ -170,8 +161,7 @@ fn site_of(location: Str) -> (Text, Text?)? {
 
 test "every candidate that reads as a URL has the scheme and the host of a root" {
   root = each("https://h", "file:/", "file:///", "s3:/views")
-  var name = ""
-  for _ in 0..4 { name.add(each("", "ab", ":", "/", "\t", " ", "@")) }
+  name = each_text(4, ["", "ab", ":", "/", "\t", " ", "@"])
   candidates = SearchPath([".", "app", root]).candidates(name) catch _ { return }
   for site in candidates.filter_map(candidate => site_of(candidate)) {
     expect site == site_of(root)
@@ -180,16 +170,12 @@ test "every candidate that reads as a URL has the scheme and the host of a root"
 
 test "resolve asks about each location once, even if roots repeat" {
   var asked = List<Text>()
-  resolution = SearchPath(["theme", "app", "theme/"]).resolve(Query { name: "a" }, location => {
-    asked.push(location)
-    true
-  })
+  resolution = SearchPath(["theme", "app", "theme/"])
+    .resolve(Query { name: "a" }, location => recorded(edit asked, location, true))
 
   expect asked == ["theme/a", "app/a"]
   expect resolution.winner() == "theme/a" and resolution.shadowed() == ["app/a"]
 }
-
-data Unreadable {}
 
 test "a check that fails isn't taken for an absence" {
   path = SearchPath(["theme", "app"])
@@ -272,8 +258,7 @@ test "a name is accepted just if each URL that it leads to fetches a file with t
     Alias { pattern: "x*?", target: "z*" },
   ]
 
-  var name: Text = each("x", "?", "#")
-  for _ in 0..3 { name.add(each("", "x", "/", "?", "#", "%23")) }
+  name = each("x", "?", "#") + each_text(3, ["", "x", "/", "?", "#", "%23"])
 
   // With no suffixes any name is allowed, which shows where this one would lead.
   would_be = SearchPath(roots, aliases).candidates(name).map(location => location + ".html")
@@ -304,10 +289,7 @@ test "an & is allowed if it's encoded, an alias takes it out, or no root is a UR
 }
 
 test "a server reads only the declared parameters, and a path that's inside the root" {
-  var name = ""
-  for _ in 0..3 {
-    name.add(each("", "x", "/", "&", "path=", "%26", "%2e%2e", "#"))
-  }
+  name = each_text(3, ["", "x", "/", "&", "path=", "%26", "%2e%2e", "#"])
 
   (suffix, declared) = each(("", "path"), (".html", "path"), ("&raw=1", "path raw"))
   target = each("*", "*&*")
@@ -370,9 +352,8 @@ fn candidates_if_accepted(path: SearchPath, name: Str) -> List<Text>? {
 }
 
 test "an alias gives the candidates of its target as it's written, with the star's text put in" {
-  var target = "", star = ""
-  for _ in 0..4 { target.add(each("", ".", "/", "*", "x")) }
-  for _ in 0..2 { star.add(each("", ".", "/", "c:", "x")) }
+  target = each_text(4, ["", ".", "/", "*", "x"])
+  star = each_text(2, ["", ".", "/", "c:", "x"])
   path = with_tilde(target) catch :alias(_) { return }
 
   // A name is tidied before it's matched, which would change the star's text.

@@ -1,24 +1,11 @@
 // Runs bursts of reports inside a folder that many lookups have as a candidate. Each burst would
 // take minutes if a report visited the lookups that it leaves as they are.
 
-import tasks
-
 import searchpath { Affected, Cache, Extent, Query, SearchPath }
 
+import ./support/checks { check, quickly }
+
 const count = 20_000
-
-fn check(holds: Bool, what: Str) {
-  if not holds { panic("expected that {what}") }
-}
-
-fn quickly<E: Copy>(what: Str, limit: Duration, run: fn() fails E) {
-  tasks.isolated(
-    limits: tasks.Limits { cpu: :total(limit) },
-    () => run(),
-  ) catch tasks.StopReport(stop) {
-    panic("{what}: {stop}")
-  }
-}
 
 fn are_all_stale(affected: [Affected]) -> Bool {
   affected.size == count and affected.all(one => one.effect == :stale)

@@ -1,12 +1,8 @@
 // Runs sizes at which any step that scanned every candidate, or every lookup, would take minutes.
 
-import tasks
-
 import searchpath { Alias, Cache, Query, SearchPath }
 
-fn check(holds: Bool, what: Str) {
-  if not holds { panic("expected that {what}") }
-}
+import ./support/checks { check, quickly }
 
 fn one_long_lookup() {
   path = SearchPath(List.filled_by(100_000, n => "root{n}"), suffixes: [".a", ".b"])
@@ -65,7 +61,7 @@ fn long_names() {
 // This takes a hundredth of a second, and a minute if the time goes by the square of the size.
 fn a_change_at_a_huge_name() {
   name = "a/".repeat(500_000) + "x"
-  tasks.isolated(limits: tasks.Limits { cpu: :total(5s) }, () => {
+  quickly("a change at a huge name", 5s, () => {
     var cache = Cache(SearchPath(["theme", "app"], suffixes: ["", ".txt"]))
     _ = cache.resolve(Query { name }, _ => false)
     check(cache.appeared("app/{name}").size == 1, "its file affects it")
@@ -101,7 +97,7 @@ fn use_in_every_way(name: Text) {
 fn huge_names_of_every_shape() {
   for piece in ["a", "a/", "é/", "a//", "./", "%2f", "..a/"] {
     name = piece.repeat(300_000) + "x"
-    tasks.isolated(limits: tasks.Limits { cpu: :total(15s) }, () => use_in_every_way(name))
+    quickly("a huge name of {piece}", 15s, () => use_in_every_way(name))
   }
 }
 
@@ -217,8 +213,8 @@ fn main() {
   long_names()
   huge_names_of_every_shape()
   a_change_at_a_huge_name()
-  tasks.isolated(limits: tasks.Limits { cpu: :total(15s) }, () => backslashes_at_every_size())
+  quickly("backslashes", 15s, () => backslashes_at_every_size())
   for asks in [false, true] { one_more_root(asks) }
-  tasks.isolated(limits: tasks.Limits { cpu: :total(30s) }, () => a_switch_of_one_long_lookup())
-  tasks.isolated(limits: tasks.Limits { cpu: :total(15s) }, () => relative_names_at_every_size())
+  quickly("a switch of one long lookup", 30s, () => a_switch_of_one_long_lookup())
+  quickly("relative names", 15s, () => relative_names_at_every_size())
 }

@@ -4,6 +4,8 @@ import searchpath {
   Affected, Alias, BadQuery, Cache, Effect, Extent, Pending, Probe, Query, Resolution, SearchPath,
 }
 
+import ./helpers { recorded }
+
 // The roots overlap and repeat, so that locations are often reached in several ways.
 table Root | declared: Str | prefix: Str {
   here     | "."           | ""
@@ -244,10 +246,10 @@ fn World.resolve(edit self, query: Query) {
 
   lacking = @lacking(query, if @cache.get(query) is some(r) { r.tried } else { @kept_for(query) })
   var asked = List<Text>()
-  resolution = @cache.resolve(query, location => {
-    asked.push(location)
-    is_present(location, @files, @setup)
-  })
+  resolution = @cache.resolve(
+    query,
+    location => recorded(edit asked, location, is_present(location, @files, @setup)),
+  )
 
   @expect_true(query, resolution)
   expect asked == lacking.map(probe => probe.location)
@@ -268,10 +270,10 @@ fn World.switch(edit self, setup: Setup, asks: Bool) {
   @setup = Setup { ..setup, counts_folders: @setup.counts_folders }
   var asked = List<Text>()
   affected = if asks {
-    @cache.switch_asking(setup.search_path(), location => {
-      asked.push(location)
-      is_present(location, @files, @setup)
-    })
+    @cache.switch_asking(
+      setup.search_path(),
+      location => recorded(edit asked, location, is_present(location, @files, @setup)),
+    )
   } else {
     @cache.switch(setup.search_path())
   }

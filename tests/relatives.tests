@@ -4,12 +4,10 @@ import url
 
 import searchpath { Affected, Alias, Cache, Query, Resolution, SearchPath }
 
-fn path_of(roots: [Text] = ["theme", "app"]) -> SearchPath {
-  SearchPath(roots, suffixes: [".html"])
-}
+import ./helpers { each_text, html_path }
 
 // Runs a lookup in each way: at once or in two halves, and with a cache or without.
-fn look_up(query: Query, files: [Text], path: SearchPath = path_of()) -> Resolution {
+fn look_up(query: Query, files: [Text], path: SearchPath = html_path()) -> Resolution {
   var cache = Cache(path)
   (is_cached, is_at_once) = (each(false, true), each(false, true))
   if is_at_once and is_cached { return cache.resolve(query, location => files.has(location)) }
@@ -75,7 +73,7 @@ test "case 4: an override finds the copy below itself" {
 
 test "case 5: the folder is taken from the innermost root" {
   query = Query { name: "./footer", from: "app/theme/mail/hello.html" }
-  expect look_up(query, [], path_of(["app", "app/theme"])).absences()
+  expect look_up(query, [], html_path(["app", "app/theme"])).absences()
     == ["app/mail/footer.html", "app/theme/mail/footer.html"]
 }
 
@@ -90,7 +88,7 @@ test "case 7: one name from two files is two lookups" {
   files: List<Text> = ["app/a/row.html", "app/b/row.html"]
   first = Query { name: "./row", from: "app/a/list.html" }
   second = Query { name: "./row", from: "app/b/list.html" }
-  var cache = Cache(path_of())
+  var cache = Cache(html_path())
   expect cache.resolve(first, location => files.has(location)).winner() == files[0]
   expect cache.resolve(second, location => files.has(location)).winner() == files[1]
   expect cache.appeared("theme/a/row.html") == [Affected { query: first, effect: :stale }]
@@ -100,12 +98,12 @@ test "case 7: one name from two files is two lookups" {
 test "case 8: a switch refuses a lookup whose file is no longer in a root" {
   first = Query { name: "./row", from: "theme/a/list.html" }
   second = Query { name: "./row", from: "app/a/list.html" }
-  var cache = Cache(path_of())
+  var cache = Cache(html_path())
   for query in [first, second] { _ = cache.resolve(query, place => place == "app/a/row.html") }
   affected = if each(false, true) {
-    cache.switch(path_of(["app"]))
+    cache.switch(html_path(["app"]))
   } else {
-    cache.switch_asking(path_of(["app"]), _ => panic("nothing is lacking"))
+    cache.switch_asking(html_path(["app"]), _ => panic("nothing is lacking"))
   }
 
   expect affected == [Affected { query: first, effect: :stale }]
@@ -115,9 +113,9 @@ test "case 8: a switch refuses a lookup whose file is no longer in a root" {
 
 test "after a switch, the full name comes from the new innermost root" {
   query = Query { name: "./footer", from: "app/theme/mail/hello.html" }
-  var cache = Cache(path_of(["app"]))
+  var cache = Cache(html_path(["app"]))
   _ = cache.resolve(query, _ => true)
-  expect cache.switch(path_of(["app", "app/theme"])) == [Affected { query, effect: :stale }]
+  expect cache.switch(html_path(["app", "app/theme"])) == [Affected { query, effect: :stale }]
 
   var pending = cache.start(query)
   expect pending.lookup.take_requests() == ["app/mail/footer.html"]
@@ -125,9 +123,9 @@ test "after a switch, the full name comes from the new innermost root" {
 
 test "the asking file is tidied as an override's location is" {
   from = each("./app//a/list.html", "app/./a/list.html/")
-  expect path_of(["app/"]).candidates("./row", from) == ["app/a/row.html"]
-  expect path_of([`C:\site`]).candidates("./row", `C:\site/a/list.html`) == [`C:\site/a/row.html`]
-  expect path_of([`C:\site`]).candidates("./row", `C:\site\a\list.html`) fails :outside_roots(_)
+  expect html_path(["app/"]).candidates("./row", from) == ["app/a/row.html"]
+  expect html_path([`C:\site`]).candidates("./row", `C:\site/a/list.html`) == [`C:\site/a/row.html`]
+  expect html_path([`C:\site`]).candidates("./row", `C:\site\a\list.html`) fails :outside_roots(_)
 }
 
 test "a name can't stand for its root's own folder, or go up past it" {
@@ -139,7 +137,7 @@ test "a name can't stand for its root's own folder, or go up past it" {
 }
 
 test "a full name is checked like any other, wherever its flaw comes from" {
-  url = path_of(["app", "https://h/views"])
+  url = html_path(["app", "https://h/views"])
   expect url.candidates("./secret.env#", "app/list") fails :bad_name(_, :query_or_fragment)
   expect url.candidates("./row", "app/secret.env#/list") fails :bad_name(_, :query_or_fragment)
   expect url.candidates("./%2e%2e/key", "app/list") fails :bad_name(_, :parent_part)
@@ -206,7 +204,7 @@ test "what ends the asking file's path depends on its root" {
     ("what?", "q&a?/list.html", "q&a?"),
   )
 
-  expect path_of([root]).candidates("./row", "{root}/{file}") == ["{root}/{folder}/row.html"]
+  expect html_path([root]).candidates("./row", "{root}/{file}") == ["{root}/{folder}/row.html"]
 }
 
 test "what follows the path of the asking file's URL never alters a relative name's result" {
@@ -228,8 +226,7 @@ test "what follows the path of the asking file's URL never alters a relative nam
 }
 
 test "a relative name leads where a client would take it, from any URL in the root" {
-  var from = "https://h/lib/"
-  for _ in 0..4 { from.add(each("", "a", "/", "a/", "?", "#", "&")) }
+  from = "https://h/lib/" + each_text(4, ["", "a", "/", "a/", "?", "#", "&"])
   if from.trim_prefix("https://").contains("//") { return }
   name = each("./row", "../row")
   expected = url.resolve(from, name) else return

@@ -2,7 +2,7 @@
 
 import searchpath { Affected, Cache, Effect, Query, SearchPath }
 
-const page = Query { name: "page" }
+import ./helpers { page }
 
 // Reports a change that may alter the winner of a remembered lookup, or of one that's under way.
 fn expect_noticed(root: Text, location: Str) {

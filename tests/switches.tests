@@ -1,31 +1,16 @@
 // Switches a cache to another search path. The numbered tests are the cases of that ticket.
 
-import searchpath { Affected, Alias, Cache, Pending, Query, Resolution, SearchPath }
+import searchpath { Affected, Alias, Cache, Query, Resolution, SearchPath }
 
-const page = Query { name: "page" }
-const menu = Query { name: "menu" }
+import ./helpers { Unreadable, answered, html_path, menu, page, recorded, stale }
+
 const page_winner = Query { name: "page", extent: :winner_only }
-
-fn path_of(roots: [Text]) -> SearchPath { SearchPath(roots, suffixes: [".html"]) }
 
 // Returns a cache over theme and app that has resolved some queries.
 fn cache_with(queries: [Query], files: [Text] = ["app/page.html"]) -> Cache {
-  var cache = Cache(path_of(["theme", "app"]))
+  var cache = Cache(html_path(["theme", "app"]))
   for query in queries { _ = cache.resolve(query, location => files.has(location)) }
   cache
-}
-
-fn stale(queries: [Query]) -> List<Affected> {
-  queries.map(query => Affected { query, effect: :stale })
-}
-
-fn answered(edit cache: Cache, query: Query, files: [Text] = ["app/page.html"]) -> Pending {
-  var pending = cache.start(query)
-  for location in pending.lookup.take_requests() {
-    pending.lookup.answer(location, files.has(location))
-  }
-
-  pending
 }
 
 // Resolves a query, and expects to be asked about just these locations.
@@ -36,10 +21,7 @@ fn resolve_asking(
   files: [Text] = ["app/page.html"],
 ) -> Resolution {
   var asked = List<Text>()
-  resolution = cache.resolve(query, location => {
-    asked.push(location)
-    files.has(location)
-  })
+  resolution = cache.resolve(query, location => recorded(edit asked, location, files.has(location)))
 
   expect asked == expected
   resolution
@@ -47,7 +29,7 @@ fn resolve_asking(
 
 test "case 1: dropping a root names only the lookup that won there" {
   var cache = cache_with([page, menu], ["app/page.html", "theme/menu.html"])
-  expect cache.switch(path_of(["app"])) == stale([menu])
+  expect cache.switch(html_path(["app"])) == stale([menu])
   expect cache.status(page) == :fresh and cache.get(page)?.absences().size == 0
   expect resolve_asking(edit cache, menu, []).winner() is none
   expect cache.appeared("theme/page.html").is_empty()
@@ -55,20 +37,20 @@ test "case 1: dropping a root names only the lookup that won there" {
 
 test "case 2: dropping a shadowed copy's root changes the shadows" {
   var cache = cache_with([page], ["theme/page.html", "app/page.html"])
-  expect cache.switch(path_of(["theme"])) == [Affected { query: page, effect: :shadows_changed }]
+  expect cache.switch(html_path(["theme"])) == [Affected { query: page, effect: :shadows_changed }]
   expect cache.status(page) == :fresh and cache.get(page)?.shadowed().size == 0
 }
 
 test "case 2: swapping two roots moves the winner, and nothing has to be asked" {
   var cache = cache_with([page], ["theme/page.html", "app/page.html"])
-  expect cache.switch(path_of(["app", "theme"])) == stale([page]) and cache.get(page) is none
+  expect cache.switch(html_path(["app", "theme"])) == stale([page]) and cache.get(page) is none
   resolution = resolve_asking(edit cache, page, [])
   expect resolution.winner() == "app/page.html" and resolution.shadowed() == ["theme/page.html"]
 }
 
 test "case 3: a root below the winner is asked about alone, unless a report came first" {
   var cache = cache_with([page, page_winner])
-  expect cache.switch(path_of(["theme", "app", "lib"])) == stale([page])
+  expect cache.switch(html_path(["theme", "app", "lib"])) == stale([page])
   if each(false, true) {
     expect resolve_asking(edit cache, page, ["lib/page.html"]).winner() == "app/page.html"
   } else {
@@ -78,8 +60,6 @@ test "case 3: a root below the winner is asked about alone, unless a report came
   }
 }
 
-data Unreadable {}
-
 // Switches to other roots, and expects to be asked about just these locations.
 fn switch_asking(
   edit cache: Cache,
@@ -88,10 +68,10 @@ fn switch_asking(
   files: [Text],
 ) -> List<Affected> {
   var asked = List<Text>()
-  affected = cache.switch_asking(path_of(roots), location => {
-    asked.push(location)
-    files.has(location)
-  })
+  affected = cache.switch_asking(
+    html_path(roots),
+    location => recorded(edit asked, location, files.has(location)),
+  )
 
   expect asked == expected
   affected
@@ -113,7 +93,7 @@ test "case 4: a switch whose check fails changes nothing" {
   var cache = cache_with(plugin_queries, plugin_files)
   before = plugin_queries.map(query => copy (cache.get(query) else panic("it's fresh")))
   pending = answered(edit cache, page_winner)
-  expect cache.switch_asking(path_of(["plugin", "theme", "app"]), location => {
+  expect cache.switch_asking(html_path(["plugin", "theme", "app"]), location => {
     if location == "plugin/menu.html" { fail Unreadable {} }
     false
   }) fails Unreadable {}
@@ -126,9 +106,9 @@ test "case 4: a switch whose check fails changes nothing" {
 test "case 5: a switch overtakes a lookup, even if it's undone" {
   var cache = cache_with([])
   pending = answered(edit cache, page)
-  expect cache.switch(path_of(["app"])) == stale([page])
+  expect cache.switch(html_path(["app"])) == stale([page])
   expect cache.remember(pending) is none
-  expect cache.switch(path_of(["theme", "app"])).is_empty()
+  expect cache.switch(html_path(["theme", "app"])).is_empty()
   expect cache.remember(pending) is none and cache.stale() == [page]
 }
 
@@ -147,7 +127,7 @@ test "case 6: a lookup under way is still kept if its candidates are the same" {
 
 test "case 7: kept answers outlast an abandoned retry" {
   var cache = cache_with([page_winner])
-  expect cache.switch(path_of(["plugin", "theme", "app", "lib"])) == stale([page_winner])
+  expect cache.switch(html_path(["plugin", "theme", "app", "lib"])) == stale([page_winner])
   _ = cache.start(page_winner)
   var pending = cache.start(page_winner)
   expect pending.lookup.take_requests() == ["plugin/page.html"]
@@ -161,14 +141,14 @@ test "case 8: a lookup that's refused is listed until it's forgotten or has a re
   sharp = Query { name: "c#" }
   below = Query { name: "page", below: "theme/page.html" }
   var cache = cache_with([sharp, below])
-  expect cache.switch(path_of(["https://h/views", "app"])) == stale([sharp, below])
+  expect cache.switch(html_path(["https://h/views", "app"])) == stale([sharp, below])
   expect cache.resolve(sharp, _ => true) fails :bad_name("c#", :query_or_fragment)
   expect cache.resolve(below, _ => true) fails :not_a_candidate("theme/page.html")
   expect cache.start(below) fails :not_a_candidate("theme/page.html")
   expect cache.stale() == [sharp, below]
 
   cache.forget(sharp)
-  expect cache.switch(path_of(["theme", "app"])).is_empty() and cache.stale() == [below]
+  expect cache.switch(html_path(["theme", "app"])).is_empty() and cache.stale() == [below]
   expect resolve_asking(edit cache, below, ["app/page.html"]).winner() == "app/page.html"
   expect cache.stale().is_empty()
 }
@@ -176,26 +156,26 @@ test "case 8: a lookup that's refused is listed until it's forgotten or has a re
 test "a lookup with no candidates goes stale if it's refused" {
   last = Query { name: "page", below: "app/page.html" }
   var cache = cache_with([last])
-  expect cache.switch(path_of(["app"])).is_empty() and cache.status(last) == :fresh
-  expect cache.switch(path_of(["theme"])) == stale([last])
+  expect cache.switch(html_path(["app"])).is_empty() and cache.status(last) == :fresh
+  expect cache.switch(html_path(["theme"])) == stale([last])
 }
 
 test "shadowed copies that only change their order have changed" {
-  var cache = Cache(path_of(["theme", "app", "lib"]))
+  var cache = Cache(html_path(["theme", "app", "lib"]))
   _ = cache.resolve(page, _ => true)
-  expect cache.switch(path_of(["theme", "lib", "app"]))
+  expect cache.switch(html_path(["theme", "lib", "app"]))
     == [Affected { query: page, effect: :shadows_changed }]
   expect cache.get(page)?.shadowed() == ["lib/page.html", "app/page.html"]
 }
 
 test "with no roots, a name that was missing is still fresh" {
   var cache = cache_with([page, menu])
-  expect cache.switch(path_of([])) == stale([page]) and cache.get(menu)?.tried.size == 0
+  expect cache.switch(html_path([])) == stale([page]) and cache.get(menu)?.tried.size == 0
 }
 
 test "a report is read by the new roots' backslashes" {
   var cache = cache_with([page_winner])
-  _ = cache.switch(path_of([`site\app`]))
+  _ = cache.switch(html_path([`site\app`]))
   _ = cache.resolve(page_winner, _ => true)
   expect cache.vanished("site/app/page.html") == stale([page_winner])
 }
@@ -204,7 +184,7 @@ test "a lookup that a switch overtook doesn't fail, whatever has happened since"
   var cache = cache_with([])
   overtaken = answered(edit cache, page)
   if each(false, true) { cache.forget(page) }
-  _ = cache.switch(path_of(each(["app"], ["lib", "app"])))
+  _ = cache.switch(html_path(each(["app"], ["lib", "app"])))
   if each(false, true) { cache.forget(page) }
   newer = answered(edit cache, page)
   expect cache.remember(overtaken) is none
@@ -213,10 +193,10 @@ test "a lookup that a switch overtook doesn't fail, whatever has happened since"
 }
 
 test "a lookup of another query, or from another cache, is still refused after a switch" {
-  var cache = cache_with([]), other = Cache(path_of(["lib"]))
+  var cache = cache_with([]), other = Cache(html_path(["lib"]))
   var pending = answered(edit cache, page)
   pending.lookup = answered(edit cache, menu).lookup
-  _ = cache.switch(path_of(["theme", "app"]))
+  _ = cache.switch(html_path(["theme", "app"]))
   expect cache.remember(pending) fails :other_candidates
   expect cache.remember(answered(edit other, page)) fails :other_candidates
 }
@@ -224,7 +204,7 @@ test "a lookup of another query, or from another cache, is still refused after a
 // "page" is stale, and has kept the answers for theme and app.
 fn cache_keeping_page() -> Cache {
   var cache = cache_with([page])
-  _ = cache.switch(path_of(["theme", "app", "lib"]))
+  _ = cache.switch(html_path(["theme", "app", "lib"]))
   cache
 }
 
@@ -237,9 +217,9 @@ test "a later switch drops just the kept answers that are no longer candidates" 
   var cache = cache_keeping_page()
   is_retried = each(false, true)
   if is_retried { _ = answered(edit cache, page) }
-  expect cache.switch(path_of(["app"])) == stale([page].filter(_ => is_retried))
+  expect cache.switch(html_path(["app"])) == stale([page].filter(_ => is_retried))
   expect cache.status(page) == :stale
-  expect cache.switch(path_of(["theme", "app", "lib"])).is_empty()
+  expect cache.switch(html_path(["theme", "app", "lib"])).is_empty()
   expect requests_of(edit cache, page) == ["theme/page.html", "lib/page.html"]
 }
 
@@ -281,7 +261,7 @@ test "a switch asks as far as each extent needs, even once the winner has moved"
     == stale([query])
 
   // It has kept the old winner too, though that's below the new one.
-  expect cache.switch(path_of(["a", "app", "b"])).is_empty()
+  expect cache.switch(html_path(["a", "app", "b"])).is_empty()
   expect resolve_asking(edit cache, query, []).winner() == "app/page.html"
 }
 
@@ -303,7 +283,7 @@ test "a switch asks nothing for a lookup that's pending, stale or refused" {
 test "a check that fails with a refusal of its own isn't taken for the lookup's" {
   var cache = cache_with([page])
   expect cache.switch_asking(
-    path_of(["lib"]),
+    html_path(["lib"]),
     _ => cache_with([]).path.candidates("..").is_empty(),
   ) fails :bad_name("..", :parent_part)
   expect cache.status(page) == :fresh
