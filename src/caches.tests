@@ -9,6 +9,8 @@ fn cache_with_page() -> Cache {
   cache
 }
 
+// Resolving and forgetting.
+
 test "a remembered lookup asks nothing" {
   var cache = cache_with_page()
   expect cache.resolve(page, _ => panic("it asked")).winner() == "app/page"
@@ -18,9 +20,25 @@ test "a remembered lookup asks nothing" {
 test "a lookup that isn't remembered asks about each location once" {
   var cache = Cache(SearchPath(["theme", "app", "theme/"])), asked = List<Text>()
   _ = cache.resolve(page, location => recorded(edit asked, location, false))
-
   expect asked == ["theme/page", "app/page"]
 }
+
+test "a lookup that fails is still stale" {
+  var cache = cache_with_page()
+  _ = cache.vanished("app/page")
+  expect cache.resolve(page, _ => fail Unreadable {}) fails Unreadable {}
+  expect cache.stale() == [page]
+}
+
+test "a lookup that's forgotten leaves nothing behind" {
+  var cache = cache_with_page()
+  cache.forget(page)
+  cache.forget(page)
+  expect cache.vanished("app/page").is_empty() and cache.status(page) == :unknown
+  expect cache.entries.is_empty() and cache.watchers.reached_by(".", :unknown, [], []).is_empty()
+}
+
+// Reports of files.
 
 test "a copy that appears above the winner makes the lookup stale, until it's run again" {
   var cache = cache_with_page()
@@ -84,157 +102,7 @@ test "one change can affect several lookups, each in its own way" {
   ]
 }
 
-test "a lookup that fails is still stale" {
-  var cache = cache_with_page()
-  _ = cache.vanished("app/page")
-  expect cache.resolve(page, _ => fail Unreadable {}) fails Unreadable {}
-  expect cache.stale() == [page]
-}
-
-test "a lookup that's forgotten leaves nothing behind" {
-  var cache = cache_with_page()
-  cache.forget(page)
-  cache.forget(page)
-  expect cache.vanished("app/page").is_empty() and cache.status(page) == :unknown
-  expect cache.entries.is_empty() and cache.watchers.reached_by(".", :unknown, [], []).is_empty()
-}
-
-test "a lookup whose answers come later is remembered once it's finished" {
-  var cache = Cache(SearchPath(["theme", "app"]))
-  expect cache.remember(cache.start(page)) fails :unfinished
-  pending = answered(edit cache, page, ["app/page"])
-  expect cache.status(page) == :pending and cache.get(page) is none
-  expect cache.remember(pending)?.winner() == "app/page"
-  expect cache.vanished("app/page") == page_is_stale
-}
-
-test "a lookup that a change overtook isn't remembered, even once it's been started again" {
-  var cache = Cache(SearchPath(["theme", "app"]))
-  overtaken = answered(edit cache, page, ["app/page"])
-  expect cache.appeared("theme/page") == page_is_stale
-  expect cache.remember(overtaken) is none and cache.status(page) == :stale
-
-  if each(false, true) { cache.forget(page) }
-  second = answered(edit cache, page, ["theme/page", "app/page"])
-  expect cache.remember(overtaken) is none
-  expect cache.remember(second)?.winner() == "theme/page"
-  expect cache.remember(overtaken)?.winner() == "theme/page"
-}
-
-test "a lookup under way is still kept after a change elsewhere" {
-  var cache = Cache(SearchPath(["theme", "app"]))
-  pending = answered(edit cache, page, ["app/page"])
-  expect cache.appeared(each("theme/other", "theme/pages", "lib")).is_empty()
-  expect cache.remember(pending)?.winner() == "app/page"
-}
-
-test "a lookup is still listed as stale once it's started again" {
-  var cache = cache_with_page()
-  _ = cache.start(Query { name: "other" })
-  expect cache.stale().is_empty()
-  expect cache.vanished("app/page") == page_is_stale and cache.stale() == [page]
-  _ = cache.start(page)
-  expect cache.stale() == [page]
-}
-
-fn cache_with_abandoned_retry() -> Cache {
-  var cache = Cache(html_path())
-  _ = cache.resolve(page, location => location == "app/page.html")
-  _ = cache.appeared("theme/page.html")
-  _ = cache.start(page)
-  cache
-}
-
-test "a retry is pending, and is listed until its result is remembered" {
-  var cache = cache_with_abandoned_retry()
-  _ = cache.start(menu)
-  expect cache.status(page) == :pending and cache.status(menu) == :pending
-  expect cache.stale() == [page]
-
-  pending = answered(edit cache, page, ["theme/page.html", "app/page.html"])
-  expect cache.remember(pending)?.winner() == "theme/page.html"
-  expect cache.stale().is_empty()
-}
-
-test "a retry that's overtaken is named again, and is listed once until it's forgotten" {
-  var cache = cache_with_abandoned_retry()
-  expect cache.vanished("theme/page.html") == page_is_stale and cache.stale() == [page]
-  _ = cache.start(page)
-  expect cache.stale() == [page]
-  cache.forget(page)
-  _ = cache.start(page)
-  expect cache.stale().is_empty()
-}
-
-test "starting a fresh lookup doesn't list it, even if it was once stale" {
-  var cache = cache_with_abandoned_retry()
-  _ = cache.resolve(page, _ => true)
-  _ = cache.start(page)
-  expect cache.status(page) == :pending and cache.stale().is_empty()
-}
-
-test "two callers who start the same lookup both get a result" {
-  var cache = Cache(SearchPath(["theme", "app"]))
-  first = answered(edit cache, page, ["theme/page"])
-  second = answered(edit cache, page, ["theme/page"])
-  expect cache.remember(first)?.winner() == "theme/page"
-  _ = cache.appeared("app/page")
-  expect cache.remember(second)?.shadowed() == ["app/page"]
-}
-
-test "a lookup under way is still kept after others are started, finished and forgotten" {
-  var cache = Cache(SearchPath(["theme", "app"]))
-  pending = answered(edit cache, page, ["app/page"])
-  other = each(Query { name: "other" }, Query { ..page, extent: :winner_only })
-  _ = cache.start(other)
-  _ = cache.resolve(other, location => location == "app/page")
-  cache.forget(other)
-  expect cache.remember(pending)?.winner() == "app/page"
-  expect cache.vanished("app/page") == page_is_stale
-}
-
-test "a lookup over another search path is refused" {
-  var cache = Cache(SearchPath(["theme"])), other = Cache(SearchPath(["app"]))
-  _ = cache.start(page)
-  expect cache.remember(answered(edit other, page, [])) fails :other_candidates
-}
-
-test "a lookup from another cache isn't kept if this one was told of other changes" {
-  var other = Cache(SearchPath(["theme", "app"]))
-  var cache = if each(false, true) { copy other } else { Cache(other.path) }
-  if each(false, true) { _ = other.vanished(each("theme/page", "theme/other")) }
-  if each(false, true) { _ = other.appeared("theme/other") }
-  early = answered(edit other, page, ["app/page"])
-
-  _ = cache.appeared("theme/page")
-  if each(false, true) { _ = cache.appeared("theme/other") }
-  own = answered(edit cache, page, ["theme/page", "app/page"])
-  expect cache.remember(early) is none and cache.status(page) == :pending
-  expect cache.remember(own)?.winner() == "theme/page"
-}
-
-test "an overtaken lookup can't be passed off as a newer one" {
-  var cache = Cache(SearchPath(["theme", "app"]))
-  overtaken = answered(edit cache, page, ["app/page"])
-  if each(false, true) { _ = cache.appeared("theme/page") } else { cache.forget(page) }
-  var newer = cache.start(page)
-  newer.lookup = overtaken.lookup
-  expect cache.remember(newer) is none and cache.status(page) == :pending
-}
-
-test "a lookup that no cache was watching, or that goes less far, is refused" {
-  var cache = Cache(SearchPath(["theme", "app"])), other = copy cache
-  var pending = cache.start(page)
-  pending.lookup = if each(false, true) {
-    cache.path.start(page)
-  } else {
-    other.start(Query { ..page, extent: :winner_only }).lookup
-  }
-
-  _ = pending.lookup.run(_ => true)
-  expect cache.remember(pending) fails :other_candidates
-  expect cache.status(page) == :pending
-}
+// Reports of folders.
 
 test "a folder that vanishes takes the copies inside it along" {
   var cache = cache_with_page()
@@ -288,6 +156,8 @@ test "a change inside a candidate reaches a lookup that's under way, or may be o
   expect cache.changed(each("theme/page/x", "app/page/x")) == page_is_stale
   expect cache.remember(pending) is none
 }
+
+// Reports that aren't spelled as the candidates are. tests/spellings.tests tries many more.
 
 test "a change is noticed though a slash was doubled at the top of its location" {
   (root, location) = each(
@@ -344,6 +214,149 @@ test "a change that's written with backslashes overtakes a lookup" {
   expect cache.remember(pending) is none
 }
 
+// Lookups in two halves.
+
+test "a lookup whose answers come later is remembered once it's finished" {
+  var cache = Cache(SearchPath(["theme", "app"]))
+  expect cache.remember(cache.start(page)) fails :unfinished
+  pending = answered(edit cache, page, ["app/page"])
+  expect cache.status(page) == :pending and cache.get(page) is none
+  expect cache.remember(pending)?.winner() == "app/page"
+  expect cache.vanished("app/page") == page_is_stale
+}
+
+test "a lookup that a change overtook isn't remembered, even once it's been started again" {
+  var cache = Cache(SearchPath(["theme", "app"]))
+  overtaken = answered(edit cache, page, ["app/page"])
+  expect cache.appeared("theme/page") == page_is_stale
+  expect cache.remember(overtaken) is none and cache.status(page) == :stale
+
+  if each(false, true) { cache.forget(page) }
+  second = answered(edit cache, page, ["theme/page", "app/page"])
+  expect cache.remember(overtaken) is none
+  expect cache.remember(second)?.winner() == "theme/page"
+  expect cache.remember(overtaken)?.winner() == "theme/page"
+}
+
+test "a lookup under way is still kept after a change elsewhere" {
+  var cache = Cache(SearchPath(["theme", "app"]))
+  pending = answered(edit cache, page, ["app/page"])
+  expect cache.appeared(each("theme/other", "theme/pages", "lib")).is_empty()
+  expect cache.remember(pending)?.winner() == "app/page"
+}
+
+test "a lookup under way is still kept after others are started, finished and forgotten" {
+  var cache = Cache(SearchPath(["theme", "app"]))
+  pending = answered(edit cache, page, ["app/page"])
+  other = each(Query { name: "other" }, Query { ..page, extent: :winner_only })
+  _ = cache.start(other)
+  _ = cache.resolve(other, location => location == "app/page")
+  cache.forget(other)
+  expect cache.remember(pending)?.winner() == "app/page"
+  expect cache.vanished("app/page") == page_is_stale
+}
+
+test "two callers who start the same lookup both get a result" {
+  var cache = Cache(SearchPath(["theme", "app"]))
+  first = answered(edit cache, page, ["theme/page"])
+  second = answered(edit cache, page, ["theme/page"])
+  expect cache.remember(first)?.winner() == "theme/page"
+  _ = cache.appeared("app/page")
+  expect cache.remember(second)?.shadowed() == ["app/page"]
+}
+
+test "an overtaken lookup can't be passed off as a newer one" {
+  var cache = Cache(SearchPath(["theme", "app"]))
+  overtaken = answered(edit cache, page, ["app/page"])
+  if each(false, true) { _ = cache.appeared("theme/page") } else { cache.forget(page) }
+  var newer = cache.start(page)
+  newer.lookup = overtaken.lookup
+  expect cache.remember(newer) is none and cache.status(page) == :pending
+}
+
+// Retries.
+
+test "a lookup is still listed as stale once it's started again" {
+  var cache = cache_with_page()
+  _ = cache.start(Query { name: "other" })
+  expect cache.stale().is_empty()
+  expect cache.vanished("app/page") == page_is_stale and cache.stale() == [page]
+  _ = cache.start(page)
+  expect cache.stale() == [page]
+}
+
+fn cache_with_abandoned_retry() -> Cache {
+  var cache = Cache(html_path())
+  _ = cache.resolve(page, location => location == "app/page.html")
+  _ = cache.appeared("theme/page.html")
+  _ = cache.start(page)
+  cache
+}
+
+test "a retry is pending, and is listed until its result is remembered" {
+  var cache = cache_with_abandoned_retry()
+  _ = cache.start(menu)
+  expect cache.status(page) == :pending and cache.status(menu) == :pending
+  expect cache.stale() == [page]
+
+  pending = answered(edit cache, page, ["theme/page.html", "app/page.html"])
+  expect cache.remember(pending)?.winner() == "theme/page.html"
+  expect cache.stale().is_empty()
+}
+
+test "a retry that's overtaken is named again, and is listed once until it's forgotten" {
+  var cache = cache_with_abandoned_retry()
+  expect cache.vanished("theme/page.html") == page_is_stale and cache.stale() == [page]
+  _ = cache.start(page)
+  expect cache.stale() == [page]
+  cache.forget(page)
+  _ = cache.start(page)
+  expect cache.stale().is_empty()
+}
+
+test "starting a fresh lookup doesn't list it, even if it was once stale" {
+  var cache = cache_with_abandoned_retry()
+  _ = cache.resolve(page, _ => true)
+  _ = cache.start(page)
+  expect cache.status(page) == :pending and cache.stale().is_empty()
+}
+
+// Lookups that this cache didn't start.
+
+test "a lookup over another search path is refused" {
+  var cache = Cache(SearchPath(["theme"])), other = Cache(SearchPath(["app"]))
+  _ = cache.start(page)
+  expect cache.remember(answered(edit other, page, [])) fails :other_candidates
+}
+
+test "a lookup that no cache was watching, or that goes less far, is refused" {
+  var cache = Cache(SearchPath(["theme", "app"])), other = copy cache
+  var pending = cache.start(page)
+  pending.lookup = if each(false, true) {
+    cache.path.start(page)
+  } else {
+    other.start(Query { ..page, extent: :winner_only }).lookup
+  }
+
+  _ = pending.lookup.run(_ => true)
+  expect cache.remember(pending) fails :other_candidates
+  expect cache.status(page) == :pending
+}
+
+test "a lookup from another cache isn't kept if this one was told of other changes" {
+  var other = Cache(SearchPath(["theme", "app"]))
+  var cache = if each(false, true) { copy other } else { Cache(other.path) }
+  if each(false, true) { _ = other.vanished(each("theme/page", "theme/other")) }
+  if each(false, true) { _ = other.appeared("theme/other") }
+  early = answered(edit other, page, ["app/page"])
+
+  _ = cache.appeared("theme/page")
+  if each(false, true) { _ = cache.appeared("theme/other") }
+  own = answered(edit cache, page, ["theme/page", "app/page"])
+  expect cache.remember(early) is none and cache.status(page) == :pending
+  expect cache.remember(own)?.winner() == "theme/page"
+}
+
 test "a lookup from another cache isn't kept if their changes differ only once they're slashed" {
   var other = Cache(html_path()), cache = Cache(html_path())
   _ = other.appeared(`\theme\page.html`)
@@ -352,6 +365,8 @@ test "a lookup from another cache isn't kept if their changes differ only once t
   _ = cache.start(page)
   expect cache.remember(early) is none
 }
+
+// The index of watchers, against visiting every lookup.
 
 // The roots are one folder in three spellings, and one beside it.
 table Root    | text: Str {

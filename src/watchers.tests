@@ -5,22 +5,14 @@ fn Watchers.add(edit self, query: Query, candidate: Text) { @put(query, candidat
 
 fn Watchers.watching(self, place: Text) -> Set<Query> { @reached_by(place, :unknown, [], []) }
 
-test "a folder finds the candidates inside it, and not those that sort beside them" {
-  var watchers = Watchers()
-  watchers.add(first, "/srv/app/a")
-  for beside in ["/srv/app.a", "/srv/app0", "/srv/ap", "srv/app/a"] { watchers.add(second, beside) }
-  expect watchers.watching(each("/srv/app/a", "/srv/app")).keys() == [first]
-  expect watchers.watching(each("/srv", "", ".")) == Set.of([first, second])
-  expect watchers.watching("/srv/app/b").is_empty()
-}
-
-test "a location finds the candidates that it's inside" {
+test "a change reaches the lookups of every candidate that it's at, inside or around" {
   var watchers = Watchers()
   watchers.add(first, "app/a")
-  watchers.add(second, "app/a/b")
-  expect watchers.watching("app/a/b/c/d") == Set.of([first, second])
+  for candidate in ["app/a/b", "lib/a"] { watchers.add(second, candidate) }
+  expect watchers.watching(each(".", "app", "app/a", "app/a/b/c/d")) == Set.of([first, second])
   expect watchers.watching("app/a/bc").keys() == [first]
-    and watchers.watching("app/ab/c").is_empty()
+  expect watchers.watching("lib").keys() == [second]
+  expect watchers.watching("app/ab/c").is_empty()
 }
 
 test "a candidate is dropped with the last lookup that has it" {
@@ -38,17 +30,6 @@ test "a name of many parts takes one key, and not one for each folder" {
   watchers.add(first, candidate)
   expect watchers.by_candidate.keys() == [candidate]
   expect watchers.watching("app" + "/a".repeat(each(0, 1, 4_000, 8_000))).keys() == [first]
-}
-
-test "a location finds just the candidates that it overlaps, whatever sorts between them" {
-  all: List<Text> = ["a", "a.b", "a/a", "a/b", "a/b.c", "a/b/è", "a/b/é", "a/b/é/d"]
-  candidates = all.filter(_ => each(false, true))
-  var watchers = Watchers()
-  for name in candidates { watchers.add(Query { name }, name) }
-  for place in all {
-    overlapping = candidates.filter(candidate => overlap(candidate, place))
-    expect watchers.watching(place) == Set.of(overlapping.map(name => Query { name }))
-  }
 }
 
 test "a lookup has one stake in a candidate, which is the last that it was given" {

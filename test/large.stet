@@ -117,7 +117,7 @@ fn backslashes_at_every_size() {
   wide.forget(Query { name: "x" })
 }
 
-// The ticket's own sizes: 5,000 names with 4 endings each, over 40 roots and then one more.
+// A large site gains a plugin: 5,000 names with 4 endings each, over 40 roots and then one more.
 fn one_more_root(asks: Bool) {
   roots = List.filled_by(40, n => "site/root{n}")
   suffixes: List<Text> = [".html", ".txt"]

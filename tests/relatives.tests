@@ -1,4 +1,4 @@
-// Looks up names relative to the file that asks. The numbered tests are the cases of that ticket.
+// Looks up names relative to the file that asks.
 
 import url
 
@@ -22,7 +22,18 @@ fn look_up(query: Query, files: [Text], path: SearchPath = html_path()) -> Resol
   (if is_cached { cache.remember(pending) } else { lookup.resolution() }) else panic("it's done")
 }
 
-test "case 1: a name beside the file is found, and a theme may override it" {
+// Returns a name's candidates, or else the refusal.
+fn outcome(path: SearchPath, name: Str, from: Str? = none) -> Text {
+  path.candidates(name, from).join(" ") catch refusal { "{refusal}" }
+}
+
+fn short_name(pieces: [Text]) -> Text { List.filled_by(each(1..=3), _ => each(pieces)).join("/") }
+
+const rewrite_all = [Alias { pattern: "*", target: "v2/*" }]
+
+// What a relative name stands for.
+
+test "a name beside the file is found, and a theme may override it" {
   query = Query { name: "./row", from: "app/admin/users/list.html" }
   (theme, app) = ("theme/admin/users/row.html", "app/admin/users/row.html")
   plain = look_up(query, [app])
@@ -35,7 +46,7 @@ test "case 1: a name beside the file is found, and a theme may override it" {
 
 const layouts: List<Text> = ["app/admin/layout.html", "app/layout.html"]
 
-test "case 2: only a first part of . or .. makes a name relative, and only with an asking file" {
+test "only a first part of . or .. makes a name relative, and only with an asking file" {
   from = "theme/admin/users/list.html"
   (query, winner) = each(
     (Query { name: "../layout", from }, layouts[0]),
@@ -47,13 +58,13 @@ test "case 2: only a first part of . or .. makes a name relative, and only with 
   expect look_up(query, layouts).winner() == winner
 }
 
-test "case 2: a .. is refused after an ordinary part, or with no asking file" {
-  query = Query { name: "./x/../layout", from: "theme/admin/users/list.html" }
-  expect look_up(query, layouts) fails :bad_name("admin/users/x/../layout", :parent_part)
-  expect look_up(Query { name: "../layout" }, layouts) fails :bad_name("../layout", :parent_part)
+test "the asking file makes no difference to a name that isn't relative" {
+  name = each("", "a", "..a", ".a") + each("", "/" + short_name(["", ".", "..", "a"]))
+  path = SearchPath(["theme", "app"], rewrite_all.filter(_ => each(false, true)))
+  expect outcome(path, name, each("app/a/list", "lib/list", "", "app/..\0")) == outcome(path, name)
 }
 
-test "case 3: . stands for the folder's name, to which no alias applies" {
+test ". stands for the folder's name, to which no alias applies" {
   aliases = [Alias { pattern: "widgets/*", target: "v2/*" }]
   path = SearchPath(["theme", "app"], aliases, [".html"], ["index"])
   from = "app/widgets/menu/item.html"
@@ -65,60 +76,38 @@ test "case 3: . stands for the folder's name, to which no alias applies" {
   expect path.candidates("widgets/menu", from)[0] == "theme/v2/menu.html"
 }
 
-test "case 4: an override finds the copy below itself" {
+test "an override finds the copy below itself" {
   (theme, app) = ("theme/admin/layout.html", "app/admin/layout.html")
   resolution = look_up(Query { name: "./layout", from: theme, below: theme }, [theme, app])
   expect resolution.winner() == app and resolution.absences().is_empty()
 }
 
-test "case 5: the folder is taken from the innermost root" {
+test "from any candidate, the name beside it gets what its full name would with no aliases" {
+  root = each(".", "app", "..", "/", "C:/", `C:\site`, "//h", "file:///", "https://h/views")
+  folder = short_name(["a", "c:", "ab:", "#", "%2e.", "é"])
+  file = SearchPath([root]).candidates("{folder}/list")[0] catch _ { return }
+
+  // A "#" ends a URL's path, and so its folder.
+  written = "{folder}/"
+  steps: Text = if root.contains("//") { written.cut('#').0 } else { written }
+  (name, full) = each(("./row", "{steps}row"), (".", "{steps.trim_suffix("/")}"))
+  expect outcome(SearchPath(["theme", root], rewrite_all, [".html"], ["index"]), name, file)
+    == outcome(SearchPath(["theme", root], [], [".html"], ["index"]), full)
+}
+
+// The asking file's root.
+
+test "the folder is taken from the innermost root" {
   query = Query { name: "./footer", from: "app/theme/mail/hello.html" }
   expect look_up(query, [], html_path(["app", "app/theme"])).absences()
     == ["app/mail/footer.html", "app/theme/mail/footer.html"]
 }
 
-test "case 6: a file outside the roots can only ask for a name that isn't relative" {
+test "a file outside the roots can only ask for a name that isn't relative" {
   (row, from) = ("app/row.html", "apps/list.html")
   expect look_up(Query { name: "./row", from: "app/list.html" }, [row]).winner() == row
   expect look_up(Query { name: "./row", from }, [row]) fails :outside_roots("apps/list.html")
   expect look_up(Query { name: "row", from }, [row]).winner() == row
-}
-
-test "case 7: one name from two files is two lookups" {
-  files: List<Text> = ["app/a/row.html", "app/b/row.html"]
-  first = Query { name: "./row", from: "app/a/list.html" }
-  second = Query { name: "./row", from: "app/b/list.html" }
-  var cache = Cache(html_path())
-  expect cache.resolve(first, location => files.has(location)).winner() == files[0]
-  expect cache.resolve(second, location => files.has(location)).winner() == files[1]
-  expect cache.appeared("theme/a/row.html") == [Affected { query: first, effect: :stale }]
-  expect cache.stale() == [first] and cache.get(second)?.winner() == files[1]
-}
-
-test "case 8: a switch refuses a lookup whose file is no longer in a root" {
-  first = Query { name: "./row", from: "theme/a/list.html" }
-  second = Query { name: "./row", from: "app/a/list.html" }
-  var cache = Cache(html_path())
-  for query in [first, second] { _ = cache.resolve(query, place => place == "app/a/row.html") }
-  affected = if each(false, true) {
-    cache.switch(html_path(["app"]))
-  } else {
-    cache.switch_asking(html_path(["app"]), _ => panic("nothing is lacking"))
-  }
-
-  expect affected == [Affected { query: first, effect: :stale }]
-  expect cache.resolve(first, _ => true) fails :outside_roots("theme/a/list.html")
-  expect cache.status(second) == :fresh and cache.get(second)?.absences().size == 0
-}
-
-test "after a switch, the full name comes from the new innermost root" {
-  query = Query { name: "./footer", from: "app/theme/mail/hello.html" }
-  var cache = Cache(html_path(["app"]))
-  _ = cache.resolve(query, _ => true)
-  expect cache.switch(html_path(["app", "app/theme"])) == [Affected { query, effect: :stale }]
-
-  var pending = cache.start(query)
-  expect pending.lookup.take_requests() == ["app/mail/footer.html"]
 }
 
 test "the asking file is tidied as an override's location is" {
@@ -126,6 +115,14 @@ test "the asking file is tidied as an override's location is" {
   expect html_path(["app/"]).candidates("./row", from) == ["app/a/row.html"]
   expect html_path([`C:\site`]).candidates("./row", `C:\site/a/list.html`) == [`C:\site/a/row.html`]
   expect html_path([`C:\site`]).candidates("./row", `C:\site\a\list.html`) fails :outside_roots(_)
+}
+
+// Refusals.
+
+test "a .. is refused after an ordinary part, or with no asking file" {
+  query = Query { name: "./x/../layout", from: "theme/admin/users/list.html" }
+  expect look_up(query, layouts) fails :bad_name("admin/users/x/../layout", :parent_part)
+  expect look_up(Query { name: "../layout" }, layouts) fails :bad_name("../layout", :parent_part)
 }
 
 test "a name can't stand for its root's own folder, or go up past it" {
@@ -148,34 +145,6 @@ test "a full name is checked like any other, wherever its flaw comes from" {
   expect url.candidates("../row", "app/c#/list")[0] == "app/row.html"
 }
 
-// Returns a name's candidates, or else the refusal.
-fn outcome(path: SearchPath, name: Str, from: Str? = none) -> Text {
-  path.candidates(name, from).join(" ") catch refusal { "{refusal}" }
-}
-
-fn short_name(pieces: [Text]) -> Text { List.filled_by(each(1..=3), _ => each(pieces)).join("/") }
-
-const rewrite_all = [Alias { pattern: "*", target: "v2/*" }]
-
-test "from any candidate, the name beside it gets what its full name would with no aliases" {
-  root = each(".", "app", "..", "/", "C:/", `C:\site`, "//h", "file:///", "https://h/views")
-  folder = short_name(["a", "c:", "ab:", "#", "%2e.", "é"])
-  file = SearchPath([root]).candidates("{folder}/list")[0] catch _ { return }
-
-  // A "#" ends a URL's path, and so its folder.
-  written = "{folder}/"
-  steps: Text = if root.contains("//") { written.cut('#').0 } else { written }
-  (name, full) = each(("./row", "{steps}row"), (".", "{steps.trim_suffix("/")}"))
-  expect outcome(SearchPath(["theme", root], rewrite_all, [".html"], ["index"]), name, file)
-    == outcome(SearchPath(["theme", root], [], [".html"], ["index"]), full)
-}
-
-test "the asking file makes no difference to a name that isn't relative" {
-  name = each("", "a", "..a", ".a") + each("", "/" + short_name(["", ".", "..", "a"]))
-  path = SearchPath(["theme", "app"], rewrite_all.filter(_ => each(false, true)))
-  expect outcome(path, name, each("app/a/list", "lib/list", "", "app/..\0")) == outcome(path, name)
-}
-
 test "no name leads outside the roots, whatever file asks for it" {
   pieces: List<Text> = ["", ".", "..", "app", `..\a`]
   path = SearchPath(["app", "app/app"], suffixes: ["", "."])
@@ -185,6 +154,8 @@ test "no name leads outside the roots, whatever file asks for it" {
     expect candidate.split('/').all(part => part != ".." and part != "." and part != "")
   }
 }
+
+// An asking file that's a URL.
 
 test "a slash in the asking URL's query or fragment isn't a folder's" {
   path = SearchPath(["https://h/lib"])
@@ -236,4 +207,43 @@ test "a relative name leads where a client would take it, from any URL in the ro
   } else {
     expect path.candidates(name, from) fails :bad_name(name, :above_root)
   }
+}
+
+// In a cache.
+
+test "one name from two files is two lookups" {
+  files: List<Text> = ["app/a/row.html", "app/b/row.html"]
+  first = Query { name: "./row", from: "app/a/list.html" }
+  second = Query { name: "./row", from: "app/b/list.html" }
+  var cache = Cache(html_path())
+  expect cache.resolve(first, location => files.has(location)).winner() == files[0]
+  expect cache.resolve(second, location => files.has(location)).winner() == files[1]
+  expect cache.appeared("theme/a/row.html") == [Affected { query: first, effect: :stale }]
+  expect cache.stale() == [first] and cache.get(second)?.winner() == files[1]
+}
+
+test "a switch refuses a lookup whose file is no longer in a root" {
+  first = Query { name: "./row", from: "theme/a/list.html" }
+  second = Query { name: "./row", from: "app/a/list.html" }
+  var cache = Cache(html_path())
+  for query in [first, second] { _ = cache.resolve(query, place => place == "app/a/row.html") }
+  affected = if each(false, true) {
+    cache.switch(html_path(["app"]))
+  } else {
+    cache.switch_asking(html_path(["app"]), _ => panic("nothing is lacking"))
+  }
+
+  expect affected == [Affected { query: first, effect: :stale }]
+  expect cache.resolve(first, _ => true) fails :outside_roots("theme/a/list.html")
+  expect cache.status(second) == :fresh and cache.get(second)?.absences().size == 0
+}
+
+test "after a switch, the full name comes from the new innermost root" {
+  query = Query { name: "./footer", from: "app/theme/mail/hello.html" }
+  var cache = Cache(html_path(["app"]))
+  _ = cache.resolve(query, _ => true)
+  expect cache.switch(html_path(["app", "app/theme"])) == [Affected { query, effect: :stale }]
+
+  var pending = cache.start(query)
+  expect pending.lookup.take_requests() == ["app/mail/footer.html"]
 }

@@ -1,4 +1,4 @@
-// Switches a cache to another search path. The numbered tests are the cases of that ticket.
+// Switches a cache to another search path.
 
 import searchpath { Affected, Alias, Cache, Query, Resolution, SearchPath }
 
@@ -22,12 +22,13 @@ fn resolve_asking(
 ) -> Resolution {
   var asked = List<Text>()
   resolution = cache.resolve(query, location => recorded(edit asked, location, files.has(location)))
-
   expect asked == expected
   resolution
 }
 
-test "case 1: dropping a root names only the lookup that won there" {
+// Fresh lookups.
+
+test "dropping a root names only the lookup that won there" {
   var cache = cache_with([page, menu], ["app/page.html", "theme/menu.html"])
   expect cache.switch(html_path(["app"])) == stale([menu])
   expect cache.status(page) == :fresh and cache.get(page)?.absences().size == 0
@@ -35,109 +36,42 @@ test "case 1: dropping a root names only the lookup that won there" {
   expect cache.appeared("theme/page.html").is_empty()
 }
 
-test "case 2: dropping a shadowed copy's root changes the shadows" {
+test "dropping a shadowed copy's root changes the shadows" {
   var cache = cache_with([page], ["theme/page.html", "app/page.html"])
   expect cache.switch(html_path(["theme"])) == [Affected { query: page, effect: :shadows_changed }]
   expect cache.status(page) == :fresh and cache.get(page)?.shadowed().size == 0
 }
 
-test "case 2: swapping two roots moves the winner, and nothing has to be asked" {
+test "swapping two roots moves the winner, and nothing has to be asked" {
   var cache = cache_with([page], ["theme/page.html", "app/page.html"])
   expect cache.switch(html_path(["app", "theme"])) == stale([page]) and cache.get(page) is none
   resolution = resolve_asking(edit cache, page, [])
   expect resolution.winner() == "app/page.html" and resolution.shadowed() == ["theme/page.html"]
 }
 
-test "case 3: a root below the winner is asked about alone, unless a report came first" {
-  var cache = cache_with([page, page_winner])
-  expect cache.switch(html_path(["theme", "app", "lib"])) == stale([page])
-  if each(false, true) {
-    expect resolve_asking(edit cache, page, ["lib/page.html"]).winner() == "app/page.html"
-  } else {
-    expect cache.appeared("theme/page.html") == stale([page_winner])
-    all: List<Text> = ["theme/page.html", "app/page.html", "lib/page.html"]
-    expect resolve_asking(edit cache, page, all, all[..2]).winner() == "theme/page.html"
-  }
+test "shadowed copies that only change their order have changed" {
+  var cache = Cache(html_path(["theme", "app", "lib"]))
+  _ = cache.resolve(page, _ => true)
+  expect cache.switch(html_path(["theme", "lib", "app"]))
+    == [Affected { query: page, effect: :shadows_changed }]
+  expect cache.get(page)?.shadowed() == ["lib/page.html", "app/page.html"]
 }
 
-// Switches to other roots, and expects to be asked about just these locations.
-fn switch_asking(
-  edit cache: Cache,
-  roots: [Text],
-  expected: [Text],
-  files: [Text],
-) -> List<Affected> {
-  var asked = List<Text>()
-  affected = cache.switch_asking(
-    html_path(roots),
-    location => recorded(edit asked, location, files.has(location)),
-  )
-
-  expect asked == expected
-  affected
+test "with no roots, a name that was missing is still fresh" {
+  var cache = cache_with([page, menu])
+  expect cache.switch(html_path([])) == stale([page]) and cache.get(menu)?.tried.size == 0
 }
 
-const plugin_files: List<Text> = ["app/page.html", "app/menu.html", "plugin/menu.html"]
-const plugin_queries: List<Query> = [page, Query { name: "./page" }, menu]
-
-test "case 4: a switch that asks names only the lookup whose winner moved" {
-  var cache = cache_with(plugin_queries, plugin_files)
-  new_places: List<Text> = ["plugin/page.html", "plugin/menu.html"]
-  expect switch_asking(edit cache, ["plugin", "theme", "app"], new_places, plugin_files)
-    == stale([menu])
-  expect cache.status(page) == :fresh and cache.get(page)?.absences().size == 2
-  expect resolve_asking(edit cache, menu, []).winner() == "plugin/menu.html"
-}
-
-test "case 4: a switch whose check fails changes nothing" {
-  var cache = cache_with(plugin_queries, plugin_files)
-  before = plugin_queries.map(query => copy (cache.get(query) else panic("it's fresh")))
-  pending = answered(edit cache, page_winner)
-  expect cache.switch_asking(html_path(["plugin", "theme", "app"]), location => {
-    if location == "plugin/menu.html" { fail Unreadable {} }
-    false
-  }) fails Unreadable {}
-
-  for at, query in plugin_queries { expect cache.get(query) == before[at] }
-  expect cache.path.candidates("page") == ["theme/page.html", "app/page.html"]
-  expect cache.changed("plugin").is_empty() and cache.remember(pending) is not none
-}
-
-test "case 5: a switch overtakes a lookup, even if it's undone" {
-  var cache = cache_with([])
-  pending = answered(edit cache, page)
-  expect cache.switch(html_path(["app"])) == stale([page])
-  expect cache.remember(pending) is none
-  expect cache.switch(html_path(["theme", "app"])).is_empty()
-  expect cache.remember(pending) is none and cache.stale() == [page]
-}
-
-fn path_with_alias(target: Text) -> SearchPath {
-  SearchPath(["theme", "app"], [Alias { pattern: "@ui/*", target }], [".html"])
-}
-
-test "case 6: a lookup under way is still kept if its candidates are the same" {
-  var cache = Cache(path_with_alias("widgets/*"))
-  aliased = Query { name: "@ui/menu" }
-  pending = answered(edit cache, page)
-  _ = answered(edit cache, aliased)
-  expect cache.switch(path_with_alias("parts/*")) == stale([aliased])
-  expect cache.remember(pending)?.winner() == "app/page.html"
-}
-
-test "case 7: kept answers outlast an abandoned retry" {
+test "a report is read by the new roots' backslashes" {
   var cache = cache_with([page_winner])
-  expect cache.switch(html_path(["plugin", "theme", "app", "lib"])) == stale([page_winner])
-  _ = cache.start(page_winner)
-  var pending = cache.start(page_winner)
-  expect pending.lookup.take_requests() == ["plugin/page.html"]
-  expect pending.lookup.verdict() == :undecided
-  pending.lookup.answer("plugin/page.html", false)
-  resolution = cache.remember(pending) else panic("nothing overtook it")
-  expect resolution.winner() == "app/page.html" and resolution.absences().size == 2
+  _ = cache.switch(html_path([`site\app`]))
+  _ = cache.resolve(page_winner, _ => true)
+  expect cache.vanished("site/app/page.html") == stale([page_winner])
 }
 
-test "case 8: a lookup that's refused is listed until it's forgotten or has a result" {
+// Lookups that the new search path refuses.
+
+test "a lookup that's refused is listed until it's forgotten or has a result" {
   sharp = Query { name: "c#" }
   below = Query { name: "page", below: "theme/page.html" }
   var cache = cache_with([sharp, below])
@@ -160,24 +94,28 @@ test "a lookup with no candidates goes stale if it's refused" {
   expect cache.switch(html_path(["theme"])) == stale([last])
 }
 
-test "shadowed copies that only change their order have changed" {
-  var cache = Cache(html_path(["theme", "app", "lib"]))
-  _ = cache.resolve(page, _ => true)
-  expect cache.switch(html_path(["theme", "lib", "app"]))
-    == [Affected { query: page, effect: :shadows_changed }]
-  expect cache.get(page)?.shadowed() == ["lib/page.html", "app/page.html"]
+// Lookups under way.
+
+test "a switch overtakes a lookup, even if it's undone" {
+  var cache = cache_with([])
+  pending = answered(edit cache, page)
+  expect cache.switch(html_path(["app"])) == stale([page])
+  expect cache.remember(pending) is none
+  expect cache.switch(html_path(["theme", "app"])).is_empty()
+  expect cache.remember(pending) is none and cache.stale() == [page]
 }
 
-test "with no roots, a name that was missing is still fresh" {
-  var cache = cache_with([page, menu])
-  expect cache.switch(html_path([])) == stale([page]) and cache.get(menu)?.tried.size == 0
+fn path_with_alias(target: Text) -> SearchPath {
+  SearchPath(["theme", "app"], [Alias { pattern: "@ui/*", target }], [".html"])
 }
 
-test "a report is read by the new roots' backslashes" {
-  var cache = cache_with([page_winner])
-  _ = cache.switch(html_path([`site\app`]))
-  _ = cache.resolve(page_winner, _ => true)
-  expect cache.vanished("site/app/page.html") == stale([page_winner])
+test "a lookup under way is still kept if its candidates are the same" {
+  var cache = Cache(path_with_alias("widgets/*"))
+  aliased = Query { name: "@ui/menu" }
+  pending = answered(edit cache, page)
+  _ = answered(edit cache, aliased)
+  expect cache.switch(path_with_alias("parts/*")) == stale([aliased])
+  expect cache.remember(pending)?.winner() == "app/page.html"
 }
 
 test "a lookup that a switch overtook doesn't fail, whatever has happened since" {
@@ -201,6 +139,8 @@ test "a lookup of another query, or from another cache, is still refused after a
   expect cache.remember(answered(edit other, page)) fails :other_candidates
 }
 
+// Kept answers.
+
 // "page" is stale, and has kept the answers for theme and app.
 fn cache_keeping_page() -> Cache {
   var cache = cache_with([page])
@@ -211,6 +151,30 @@ fn cache_keeping_page() -> Cache {
 fn requests_of(edit cache: Cache, query: Query) -> List<Text> {
   var pending = cache.start(query)
   pending.lookup.take_requests()
+}
+
+test "a root below the winner is asked about alone, unless a report came first" {
+  var cache = cache_with([page, page_winner])
+  expect cache.switch(html_path(["theme", "app", "lib"])) == stale([page])
+  if each(false, true) {
+    expect resolve_asking(edit cache, page, ["lib/page.html"]).winner() == "app/page.html"
+  } else {
+    expect cache.appeared("theme/page.html") == stale([page_winner])
+    all: List<Text> = ["theme/page.html", "app/page.html", "lib/page.html"]
+    expect resolve_asking(edit cache, page, all, all[..2]).winner() == "theme/page.html"
+  }
+}
+
+test "kept answers outlast an abandoned retry" {
+  var cache = cache_with([page_winner])
+  expect cache.switch(html_path(["plugin", "theme", "app", "lib"])) == stale([page_winner])
+  _ = cache.start(page_winner)
+  var pending = cache.start(page_winner)
+  expect pending.lookup.take_requests() == ["plugin/page.html"]
+  expect pending.lookup.verdict() == :undecided
+  pending.lookup.answer("plugin/page.html", false)
+  resolution = cache.remember(pending) else panic("nothing overtook it")
+  expect resolution.winner() == "app/page.html" and resolution.absences().size == 2
 }
 
 test "a later switch drops just the kept answers that are no longer candidates" {
@@ -252,6 +216,37 @@ test "kept answers outlast a resolve that fails, and aren't lent to another look
   expect requests_of(edit cache, page) == ["lib/page.html"]
 }
 
+// Switches that ask.
+
+// Switches to other roots, and expects to be asked about just these locations.
+fn switch_asking(
+  edit cache: Cache,
+  roots: [Text],
+  expected: [Text],
+  files: [Text],
+) -> List<Affected> {
+  var asked = List<Text>()
+  affected = cache.switch_asking(
+    html_path(roots),
+    location => recorded(edit asked, location, files.has(location)),
+  )
+
+  expect asked == expected
+  affected
+}
+
+const plugin_files: List<Text> = ["app/page.html", "app/menu.html", "plugin/menu.html"]
+const plugin_queries: List<Query> = [page, Query { name: "./page" }, menu]
+
+test "a switch that asks names only the lookup whose winner moved" {
+  var cache = cache_with(plugin_queries, plugin_files)
+  new_places: List<Text> = ["plugin/page.html", "plugin/menu.html"]
+  expect switch_asking(edit cache, ["plugin", "theme", "app"], new_places, plugin_files)
+    == stale([menu])
+  expect cache.status(page) == :fresh and cache.get(page)?.absences().size == 2
+  expect resolve_asking(edit cache, menu, []).winner() == "plugin/menu.html"
+}
+
 test "a switch asks as far as each extent needs, even once the winner has moved" {
   query = each(page, page_winner)
   var cache = cache_with([query])
@@ -278,6 +273,20 @@ test "a switch asks nothing for a lookup that's pending, stale or refused" {
   _ = cache.resolve(below, _ => false)
   _ = cache.start(menu)
   expect switch_asking(edit cache, ["plugin", "app"], [], []) == stale([below, menu])
+}
+
+test "a switch whose check fails changes nothing" {
+  var cache = cache_with(plugin_queries, plugin_files)
+  before = plugin_queries.map(query => copy (cache.get(query) else panic("it's fresh")))
+  pending = answered(edit cache, page_winner)
+  expect cache.switch_asking(html_path(["plugin", "theme", "app"]), location => {
+    if location == "plugin/menu.html" { fail Unreadable {} }
+    false
+  }) fails Unreadable {}
+
+  for at, query in plugin_queries { expect cache.get(query) == before[at] }
+  expect cache.path.candidates("page") == ["theme/page.html", "app/page.html"]
+  expect cache.changed("plugin").is_empty() and cache.remember(pending) is not none
 }
 
 test "a check that fails with a refusal of its own isn't taken for the lookup's" {
