@@ -14,6 +14,13 @@ test "a refusal says what was wrong, and with which text" {
     == `can't look below "lib/page", which isn't a place for this name`
 }
 
+test "the refusal of a suffix or an entry name says what's wrong with it" {
+  suffix = SearchPath(["app"], suffixes: ["/x"]).candidates("a").join(" ") catch e { "{e}" }
+  expect suffix == `the suffix "/x" has a slash, a backslash or a NUL`
+  entry = SearchPath(["app"], entries: ["../index"]).candidates("a").join(" ") catch e { "{e}" }
+  expect entry == `the entry name "../index" has a .. part`
+}
+
 test "the refusal of a relative name says why" {
   expect refusal_of(["app"], [], Query { name: "./row", from: "lib/list" })
     == `can't look for a relative name from "lib/list", which no root holds`

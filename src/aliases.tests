@@ -62,6 +62,12 @@ test "an alias can't be used to leave the roots" {
   expect SearchPath(["app"], aliases: [outward]) fails :alias(outward)
 }
 
+test "the pattern ./* matches any name but a relative one, which goes around it" {
+  path = SearchPath(["app"], [Alias { pattern: "./*", target: "public/*" }], [".html"])
+  expect path.candidates("page") == ["app/public/page.html"]
+  expect path.candidates("../private/key", "app/public/list.html") == ["app/private/key.html"]
+}
+
 fn with_tilde(target: Str) -> SearchPath {
   SearchPath(["app"], [Alias { pattern: "~*", target }], [".html"])
 }

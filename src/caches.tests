@@ -265,6 +265,16 @@ test "two callers who start the same lookup both get a result" {
   expect cache.remember(second)?.shadowed() == ["app/page"]
 }
 
+test "a caller who starts a finished lookup again overtakes one who hasn't remembered it yet" {
+  var cache = Cache(html_path())
+  first = answered(edit cache, page)
+  second = answered(edit cache, page)
+  expect cache.remember(first)?.winner() == "app/page.html"
+  third = answered(edit cache, page)
+  expect cache.remember(second) is none and cache.stale().is_empty()
+  expect cache.remember(third)?.winner() == "app/page.html"
+}
+
 test "an overtaken lookup can't be passed off as a newer one" {
   var cache = Cache(SearchPath(["theme", "app"]))
   overtaken = answered(edit cache, page, ["app/page"])

@@ -1,3 +1,6 @@
+import /tests/helpers { html_path, page }
+import ./paths { Query }
+
 fn lookup_of(candidates: [Text], extent: Extent = :all_copies) -> Lookup {
   Lookup(Set.of(candidates), extent)
 }
@@ -80,6 +83,14 @@ test "a lookup for the winner alone stops asking at the first copy" {
   resolution = lookup.run(location => location != "a")
   expect resolution.tried.map(probe => probe.location) == ["a", "b"]
   expect resolution.winner() == "b" and lookup.next_request() is none
+}
+
+test "a lookup for the winner alone has no batch of requests left once it has found a copy" {
+  var lookup = html_path().start(Query { ..page, extent: :winner_only })
+  expect lookup.next_request() == "theme/page.html"
+  lookup.answer("theme/page.html", true)
+  expect lookup.take_requests().is_empty()
+  expect lookup.answer("app/page.html", each(false, true)) fails :not_requested("app/page.html")
 }
 
 test "a lookup for the winner alone gives the same result with or without late answers" {

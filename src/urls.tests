@@ -2,7 +2,7 @@
 
 import url
 
-import /tests/helpers { each_text }
+import /tests/helpers { each_text, html_path }
 import ./aliases { Alias }
 import ./paths { Query, SearchPath }
 
@@ -197,4 +197,19 @@ test "under a URL with a query, a suffix that starts with & can't finish a .. pa
     :parent_part,
   )
   expect SearchPath(["https://h/v"]).candidates("%2e%2e&raw=1") == ["https://h/v/%2e%2e&raw=1"]
+}
+
+// Names with several flaws.
+
+test "a refusal gives a .. part before a ? or a #, and those before an &" {
+  path = html_path([with_query])
+  expect path.candidates("%2e%2e/a&b#") fails :bad_name("%2e%2e/a&b#.html", :parent_part)
+  expect path.candidates("a&b#") fails :bad_name("a&b#", :query_or_fragment)
+  expect SearchPath([with_query]).candidates("a&b#") fails :bad_name("a&b#", :ampersand)
+}
+
+test "that order holds whichever spelling has each flaw" {
+  aliases = [Alias { pattern: "*", target: "a&*" }, Alias { pattern: "*", target: "b#*" }]
+  path = SearchPath([with_query], aliases, [".html"])
+  expect path.candidates("x") fails :bad_name("b#x", :query_or_fragment)
 }

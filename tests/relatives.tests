@@ -117,6 +117,12 @@ test "the asking file is tidied as an override's location is" {
   expect html_path([`C:\site`]).candidates("./row", `C:\site\a\list.html`) fails :outside_roots(_)
 }
 
+test "a root may hold a file that no name leads to" {
+  path = html_path(["app"])
+  expect path.candidates("../x", "app/c:/f") == ["app/x.html"]
+  expect path.candidates("./x", "app/c:/f") fails :bad_name("c:/x", :absolute)
+}
+
 // Refusals.
 
 test "a .. is refused after an ordinary part, or with no asking file" {
@@ -176,6 +182,14 @@ test "what ends the asking file's path depends on its root" {
   )
 
   expect html_path([root]).candidates("./row", "{root}/{file}") == ["{root}/{folder}/row.html"]
+}
+
+test "the asking file's final slash counts under a URL, and not under a file path" {
+  lib = html_path(["https://h/lib"])
+  expect lib.candidates("./row", "https://h/lib/a/") == ["https://h/lib/a/row.html"]
+  expect lib.candidates("./row", "https://h/lib/") == ["https://h/lib/row.html"]
+  expect lib.candidates("./row", "https://h/lib") fails :outside_roots("https://h/lib")
+  expect html_path(["app"]).candidates("./row", "app/a/") == ["app/row.html"]
 }
 
 test "what follows the path of the asking file's URL never alters a relative name's result" {

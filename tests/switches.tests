@@ -139,6 +139,17 @@ test "a lookup of another query, or from another cache, is still refused after a
   expect cache.remember(answered(edit other, page)) fails :other_candidates
 }
 
+test "a report from before a switch still tells one cache's lookup from another's" {
+  var other = Cache(html_path(["app"])), cache = Cache(html_path(["app"]))
+  _ = cache.appeared("theme/page.html")
+  _ = other.switch(html_path())
+  _ = cache.switch(html_path())
+  outdated = answered(edit other, page, ["app/page.html"])
+  own = answered(edit cache, page, ["theme/page.html", "app/page.html"])
+  expect cache.remember(outdated) is none and cache.status(page) == :pending
+  expect cache.remember(own)?.winner() == "theme/page.html"
+}
+
 // Kept answers.
 
 // "page" is stale, and has kept the answers for theme and app.
