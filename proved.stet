@@ -2,11 +2,12 @@
 // locations that exist.
 
 import ./src/caches { Affected, Cache, Pending, entry_of, is_accepted, is_awaited }
-import ./src/entries { Change, Entry, may_become }
+import ./src/entries { Entry, may_become }
 import ./src/locations { tidy }
 import ./src/lookups { Lookup }
 import ./src/paths { Query, SearchPath }
 import ./src/relatives { has_relative_start }
+import ./src/reports { Change }
 import ./src/resolutions { Probe, Resolution }
 
 pub type Step = request | request_all | deliver(Text)

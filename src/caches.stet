@@ -2,12 +2,10 @@
 
 must only panic explicitly
 
-import xxh
-
-import ./entries { Change, Effect, Entry }
-import ./locations
+import ./entries { Effect, Entry }
 import ./lookups { Lookup }
 import ./paths { BadQuery, Query, SearchPath }
+import ./reports { Report }
 import ./resolutions { Probe, Resolution }
 import ./rounds { Round }
 import ./watchers { Watchers }
@@ -209,18 +207,18 @@ pub fn Cache.remember(edit self, pending: Pending) -> Resolution? fails BadLooku
 // stale already isn't named again. The location may be a folder that candidates are in, but if
 // folders don't count as existing, report one with `changed`.
 pub fn Cache.appeared(edit self, location: Str) -> List<Affected> {
-  @report(locations.tidy(location), @path.guesses(location), :appeared)
+  @apply(Report(location, :appeared, @path.backslashes))
 }
 
 // Reports that a location no longer exists, and nor does anything inside it.
 pub fn Cache.vanished(edit self, location: Str) -> List<Affected> {
-  @report(locations.tidy(location), @path.guesses(location), :vanished)
+  @apply(Report(location, :vanished, @path.backslashes))
 }
 
 // Reports that anything may have happened at or inside a location, for a watcher that can't say
 // what. If it has lost events, report ".", which covers everything.
 pub fn Cache.changed(edit self, location: Str) -> List<Affected> {
-  @report(locations.tidy(location), @path.guesses(location), :unknown)
+  @apply(Report(location, :unknown, @path.backslashes))
 }
 
 // Uses another search path from now on, and returns the lookups that this affects. It asks nothing,
@@ -386,15 +384,11 @@ fn Cache.switch_with<E>(
   affected
 }
 
-fn Cache.report(edit self, place: Text, guesses: [Text], change: Change) -> List<Affected> {
+fn Cache.apply(edit self, report: Report) -> List<Affected> {
   claim every query: Query { @entries.has(query) == (old @entries).has(query) }
   claim @last_round == old @last_round
   claim every query, entry in @entries {
-    (old @entries).get(query) is some(earlier) and entry.follows(earlier, place, change)
-  }
-
-  claim every _, entry in @entries {
-    if entry.is_near_only_by_guess(place, guesses) { entry.is_discarded() }
+    (old @entries).get(query) is some(earlier) and entry.has_heard(earlier, report)
   }
 
   claim every query: Query {
@@ -402,17 +396,12 @@ fn Cache.report(edit self, place: Text, guesses: [Text], change: Change) -> List
       == (@status(query) == :stale and (old self).status(query) != :stale)
   }
 
-  @history = xxh.xxh64(guesses.join("/"), xxh.xxh64(place, xxh.xxh64(change.name, @history)))
-
-  others = locations.other_readings(place)
-  watching = @watchers.reached_by(place, change, others, guesses)
+  @history = report.checksum(@history)
+  watching = @watchers.reached_by(report)
   prove every query, entry in @entries {
-    if not watching.has(query) {
-      entry.follows(entry, place, change)
-        and if entry.is_near_only_by_guess(place, guesses) { entry.is_discarded() }
-    }
+    watching.has(query) or entry.has_heard(entry, report)
   } by {
-    entries.an_unaltered_entry_follows(entry, place, change)
+    entries.an_unaltered_entry_follows(entry, report)
   }
 
   var affected = List<Affected>()
@@ -423,8 +412,7 @@ fn Cache.report(edit self, place: Text, guesses: [Text], change: Change) -> List
       (old @entries).get(other) is some(earlier)
         and now.is_sound()
         and if watching.has(other) and not _rest.has(other) {
-          now.follows(earlier, place, change)
-            and if now.is_near_only_by_guess(place, guesses) { now.is_discarded() }
+          now.has_heard(earlier, report)
         } else {
           identical(now, earlier)
         }
@@ -439,7 +427,7 @@ fn Cache.report(edit self, place: Text, guesses: [Text], change: Change) -> List
     spec named = affected
     prove identical(@entries.get(query), (old @entries).get(query))
     prove before.status(query) == (old self).status(query)
-    outcome = @visit(query, place, change, others, guesses)
+    outcome = @visit(query, report)
     prove (outcome == :stale) == (@status(query) == :stale and before.status(query) != :stale)
     if outcome is some(effect) { affected.push(Affected { query, effect }) }
 
@@ -454,19 +442,11 @@ fn Cache.report(edit self, place: Text, guesses: [Text], change: Change) -> List
   affected
 }
 
-fn Cache.visit(
-  edit self,
-  query: Query,
-  place: Text,
-  change: Change,
-  others: [Text],
-  guesses: [Text],
-) -> Effect? {
+fn Cache.visit(edit self, query: Query, report: Report) -> Effect? {
   claim @last_round == old @last_round
   claim @entries.get(query) is some(now)
     and (old @entries).get(query) is some(earlier)
-    and now.follows(earlier, place, change)
-    and (if now.is_near_only_by_guess(place, guesses) { now.is_discarded() })
+    and now.has_heard(earlier, report)
     and (result == :stale) == (now.state is :stale and earlier.state is not :stale)
 
   claim every other: Query {
@@ -474,13 +454,13 @@ fn Cache.visit(
   }
 
   edit entry = @entries.get(query) else panic("each watcher has an entry")
-  outcome = entry.apply(place, change, others, guesses)
+  outcome = entry.apply(report)
 
   // A lookup stays listed as it was when it goes stale or is remembered, since moving it would slow
   // those calls. The first report that visits it in vain moves it, so that no other has to.
   match outcome {
     none => @watchers.watch(query, entry)
-    some(:shadows_changed) => @watchers.put(query, place, :anything)
+    some(:shadows_changed) => @watchers.put(query, report.place, :anything)
     some(:stale) => {}
   }
 

@@ -1,4 +1,5 @@
 import /tests/helpers { Unreadable, answered, html_path, menu, page, recorded }
+import ./reports { Change }
 
 const page_is_stale: List<Affected> = [Affected { query: page, effect: :stale }]
 
@@ -35,7 +36,8 @@ test "a lookup that's forgotten leaves nothing behind" {
   cache.forget(page)
   cache.forget(page)
   expect cache.vanished("app/page").is_empty() and cache.status(page) == :unknown
-  expect cache.entries.is_empty() and cache.watchers.reached_by(".", :unknown, [], []).is_empty()
+  everywhere = Report(".", :unknown, cache.path.backslashes)
+  expect cache.entries.is_empty() and cache.watchers.reached_by(everywhere).is_empty()
 }
 
 // Reports of files.
@@ -425,15 +427,13 @@ fn next_answer(edit copies: u8) -> Bool {
 }
 
 fn expect_as_if_all_were_visited(edit cache: Cache, location: Str, change: Change) {
-  (place, guesses) = (locations.tidy(location), cache.path.guesses(location))
+  report = Report(location, change, cache.path.backslashes)
   var entries = copy cache.entries, named = Set<Affected>()
   for query, edit entry in entries {
-    if entry.apply(place, change, locations.other_readings(place), guesses) is some(effect) {
-      named.add(Affected { query, effect })
-    }
+    if entry.apply(report) is some(effect) { named.add(Affected { query, effect }) }
   }
 
-  affected = cache.report(place, guesses, change)
+  affected = cache.apply(report)
   expect cache.entries == entries and Set.of(affected) == named and affected.size == named.size
 }
 

@@ -2,13 +2,11 @@
 
 must only panic explicitly
 
-import ./locations { is_inside, overlap, slashed }
+import ./locations { is_inside, overlap }
 import ./lookups { Lookup }
+import ./reports { Change, Report }
 import ./resolutions { Probe, Resolution }
 import ./rounds { Round }
-
-// Each may be a folder's. After `unknown`, anything may be there or not.
-pub type Change = appeared | vanished | unknown
 
 // After `shadows_changed` the winner still holds, and the remembered result is up to date.
 pub type Effect = stale | shadows_changed
@@ -46,38 +44,25 @@ pub fn Entry.stake_at(self, at: Size) -> Stake? {
   }
 }
 
-// Whether a change at a tidy location alters the lookups that have this stake in a candidate.
-pub fn Stake.is_altered(self, candidate: Text, place: Text, change: Change) -> Bool {
-  match (self, change) {
-    (:untried, _) | (:absent, :vanished) => false
-    (:present, :appeared) => candidate == place or is_inside(candidate, place)
-    else => overlap(candidate, place)
+// Whether a report's place alters the lookups that have this stake in a candidate. For an answer,
+// it asks the same two questions as `update`, so that a lookup is visited whenever that would act.
+pub fn Stake.is_altered(self, candidate: Text, report: Report) -> Bool {
+  match self {
+    :untried => false
+    :anything => overlap(candidate, report.place)
+    :present | :absent => {
+      exists = self == :present
+      report.leaves_in_doubt(candidate, exists) or report.contradicts(candidate, exists)
+    }
   }
 }
 
-// Whether a change reaches a candidate in a spelling that may not be its own. That alters any
-// lookup with a stake in it.
-pub fn may_be_reached(candidate: Text, place: Text, others: [Text], guesses: [Text]) -> Bool {
-  claim never panics
-  claim if is_near_only_by_guess(candidate, place, guesses) { result }
-
-  others.any(other => overlap(candidate, other))
-    or is_reached_only_by_guess(candidate, place, guesses)
-}
-
-// Applies a change at a tidy location, which may also have reached some others, or else the guesses
-// if backslashes are slashes. Returns none if it makes no difference.
-pub fn Entry.apply(
-  edit self,
-  place: Text,
-  change: Change,
-  others: [Text],
-  guesses: [Text],
-) -> Effect? {
+// Returns none if the report makes no difference.
+pub fn Entry.apply(edit self, report: Report) -> Effect? {
   claim @candidates == old @candidates
   claim if (old self).is_sound() { @is_sound() }
-  claim if (old self).is_sound() { @follows(old self, place, change) }
-  claim if @is_near_only_by_guess(place, guesses) { @is_discarded() }
+  claim if (old self).is_sound() { @follows(old self, report.place, report.change) }
+  claim if @is_near_only_with_slashes(report) { @is_discarded() }
   claim (result is none) == (@state == old @state)
   claim if result == :stale and (old self).is_sound() {
     every at in 0..@candidates.size { @stake_at(at) is none }
@@ -85,23 +70,23 @@ pub fn Entry.apply(
 
   claim if result == :shadows_changed and (old self).is_sound() {
     every at, candidate in @candidates {
-      candidate == place or @stake_at(at) == (old self).stake_at(at)
+      candidate == report.place or @stake_at(at) == (old self).stake_at(at)
     }
   }
 
   claim (result == :stale) == (@state is :stale and old @state is not :stale)
 
-  is_unsure = @candidates.any(candidate => may_be_reached(candidate, place, others, guesses))
+  is_unsure = @candidates.any(candidate => report.may_also_reach(candidate))
   effect: Effect? = match edit @state {
     :stale => none
     _ if is_unsure => :stale
     // There's no telling whether an answer that's on its way is older or newer than the change.
-    :pending(_) => if @overlaps(place) { :stale } else { none }
-    :fresh(resolution) => update(edit resolution, place, change)
+    :pending(_) => if @overlaps(report.place) { :stale } else { none }
+    :fresh(resolution) => update(edit resolution, report)
   }
 
   if effect == :stale { @state = :stale }
-  if not @kept.is_empty() and (is_unsure or @overlaps(place)) { @kept = [] }
+  if not @kept.is_empty() and (is_unsure or @overlaps(report.place)) { @kept = [] }
   effect
 }
 
@@ -175,47 +160,25 @@ fn Entry.overlaps(self, place: Text) -> Bool {
   @candidates.any(location => overlap(location, place))
 }
 
-fn is_reached_only_by_guess(candidate: Text, place: Text, guesses: [Text]) -> Bool {
-  location = slashed(candidate) else candidate
+fn update(edit resolution: Resolution, report: Report) -> Effect? {
+  if resolution.tried.any(probe => report.leaves_in_doubt(probe.location, probe.exists)) {
+    return :stale
+  }
 
-  // Being at a candidate counts by itself, since "page/\" is inside "page" as it's written.
-  (guesses.has(location) and candidate != place)
-    or (guesses.any(guess => overlap(location, guess)) and not overlap(candidate, place))
-}
-
-fn update(edit resolution: Resolution, place: Text, change: Change) -> Effect? {
-  if resolution.tried.any(probe => is_in_doubt(probe, place, change)) { return :stale }
-  if change == :unknown { return none }
-
-  exists = change == :appeared
-  at = try resolution.tried.find_where(probe => probe.location == place and probe.exists != exists)
+  at = try resolution.tried.find_where(probe => report.contradicts(probe.location, probe.exists))
   if at <= resolution.absence_count() { return :stale }
-  resolution.correct(at, exists)
+  resolution.correct(at, report.change == :appeared)
   :shadows_changed
 }
 
-// Whether a change leaves a probe's answer to be asked for again.
-fn is_in_doubt(probe: Probe, place: Text, change: Change) -> Bool {
-  // A candidate may be a folder, which comes with the first thing in it, and in an archive goes
-  // with the last. Only the caller knows whether a folder counts.
-  holds_place = is_inside(place, probe.location)
-  is_in_place = is_inside(probe.location, place)
-  match change {
-    // A folder may take a file's place or another's, so it can remove copies as well as bring them.
-    :appeared => is_in_place or if probe.exists { probe.location == place } else { holds_place }
-    :vanished => probe.exists and (is_in_place or holds_place)
-    :unknown => overlap(probe.location, place)
-  }
-}
-
 // A change may pass over a lookup if it alters none of its stakes.
-pub proof fn an_unaltered_entry_follows(entry: Entry, place: Text, change: Change) {
+pub proof fn an_unaltered_entry_follows(entry: Entry, report: Report) {
   require entry.is_sound()
   require every at, candidate in entry.candidates {
-    if entry.stake_at(at) is some(stake) { not stake.is_altered(candidate, place, change) }
+    if entry.stake_at(at) is some(stake) { not stake.is_altered(candidate, report) }
   }
 
-  claim entry.follows(entry, place, change)
+  claim entry.follows(entry, report.place, report.change)
 }
 
 // The claims are written in terms of these definitions.
@@ -269,16 +232,16 @@ pub spec fn Entry.is_near(self, place: Text) -> Bool {
   }
 }
 
-// Whether some candidate isn't near a place, but is near a guess once its backslashes are slashes.
-pub spec fn Entry.is_near_only_by_guess(self, place: Text, guesses: [Text]) -> Bool {
+pub spec fn Entry.is_near_only_with_slashes(self, report: Report) -> Bool {
   opaque
 
-  any candidate in @candidates { is_near_only_by_guess(candidate, place, guesses) }
+  any candidate in @candidates { report.is_near_only_with_slashes(candidate) }
 }
 
-pub spec fn is_near_only_by_guess(candidate: Text, place: Text, guesses: [Text]) -> Bool {
-  not overlap(candidate, place)
-    and any guess in guesses { overlap(slashed(candidate) else candidate, guess) }
+// Whether an entry is as it may be after a report, however its location is read.
+pub spec fn Entry.has_heard(self, earlier: Entry, report: Report) -> Bool {
+  @follows(earlier, report.place, report.change)
+    and if @is_near_only_with_slashes(report) { @is_discarded() }
 }
 
 // Whether an entry is still as it may be after a change: stale, or with the same winner and with no

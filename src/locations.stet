@@ -55,18 +55,6 @@ pub fn tidy(location: Str) -> Text {
   if anchor.is_empty() { "." } else { anchor.trim_suffix("/") }
 }
 
-// Returns the other tidy locations that a change at this one may reach, though their text differs.
-pub fn other_readings(place: Text) -> List<Text> {
-  // The working folder is somewhere in ".." and in "/".
-  if place != "." and parts_of(place).all(part => part == "..") { return ["."] }
-
-  // `tidy` has to keep the slashes of "//host" and "file://host", but one may be a spare.
-  (top, rest) = place.cut('/')
-  if not top.is_empty() and not top.ends_with(":") { return [] }
-  steps = (rest else "").trim_chars("/")
-  ["/", "//", "///"].map(slashes => tidy("{top}{slashes}{steps}")).filter(other => other != place)
-}
-
 // Returns the tidy location that this would be if its backslashes were slashes, or none if it has
 // no backslash. That's only a guess, since outside Windows a file can have one in its name.
 pub fn slashed(location: Str) -> Text? {

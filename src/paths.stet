@@ -6,6 +6,7 @@ import ./aliases { Alias, Rule }
 import ./locations { Flaw, is_ending, is_ordinary, is_name, is_under, leads_down, tidied }
 import ./lookups { Extent, Lookup }
 import ./relatives { folder_of, followed, has_relative_start, is_relative }
+import ./reports { Backslashes }
 import ./resolutions { Resolution }
 
 // Each case holds what was declared.
@@ -56,9 +57,7 @@ BadQuery is Shown {
 // Where to look for a name, and under which spellings. It never changes once it's made.
 pub type SearchPath {
   roots: List<Text>,
-  has_backslashes: Bool,
-  // Tidying makes "\app" of "./\app", which then reads as absolute. This has such a root as "app".
-  unanchored_roots: List<Text>,
+  internal readonly backslashes: Backslashes,
   rules: List<Rule>,
   // What follows a name: each suffix, and then each entry name with each suffix.
   endings: List<Text>,
@@ -92,8 +91,7 @@ pub fn SearchPath.new(
 
   SearchPath {
     roots: roots.map(tidy_root),
-    has_backslashes: roots.any(root => root.has('\\')),
-    unanchored_roots: roots.filter_map(unanchored),
+    backslashes: Backslashes.of(roots),
     rules: aliases.map(alias => Rule.of(alias) else fail BadDeclaration.alias(alias)),
     endings: endings_of(suffixes, entries),
   }
@@ -172,18 +170,6 @@ pub fn SearchPath.resolve<E>(self, query: Query, exists: fn(Str) -> Bool fails E
 
   var lookup = @start(query)
   lookup.run(exists)
-}
-
-// Returns the tidy locations at which a change may reach candidates, if each backslash in its
-// location and in the candidates is a slash. With no backslash in either, there's nothing to guess.
-internal fn SearchPath.guesses(self, location: Str) -> List<Text> {
-  if not @has_backslashes and not location.has('\\') { return [] }
-  place = locations.slashed(location) else locations.tidy(location)
-  var guesses = locations.other_readings(place)
-  guesses.push(place)
-  relative = guesses.filter(guess => @unanchored_roots.any(root => locations.overlap(root, guess)))
-  for guess in relative { guesses.extend(["/{guess}", "//{guess}"]) }
-  guesses
 }
 
 fn SearchPath.candidate_set(self, name: Str, from: Str?) -> Set<Text> {
@@ -322,11 +308,6 @@ fn tidy_root(root: Text) -> Text {
 fn is_only_backslashes(root: Text) -> Bool {
   tidy = locations.tidy(root)
   tidy.has('\\') and tidy.bytes.all(byte => byte is '\\' | '/')
-}
-
-fn unanchored(root: Text) -> Text? {
-  loses_its_dot = root.starts_with("./") and locations.tidy(root).starts_with("\\")
-  if loses_its_dot { locations.slashed(root) } else { none }
 }
 
 fn endings_of(declared_suffixes: [Text], entries: [Text]) -> List<Text> {

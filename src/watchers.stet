@@ -4,10 +4,11 @@ must only panic explicitly
 
 import sorted
 
-import ./entries { Change, Entry, Stake, is_near_only_by_guess, may_be_reached }
+import ./entries { Entry, Stake }
 import ./locations { overlap, slashed }
 import ./paths { Query }
 import ./places { lists }
+import ./reports { Report }
 
 // The lookups that have one candidate, in a set for each Stake. Most candidates need only one set,
 // and without the boxes a cache would take 60% more memory.
@@ -70,31 +71,25 @@ pub fn Watchers.remove(edit self, query: Query, candidate: Text) {
   if candidates.is_empty() { _ = @by_slashed.remove(location) }
 }
 
-// Returns the lookups under a stake that a change alters. The arguments are as for `Entry.apply`.
-pub fn Watchers.reached_by(
-  self,
-  place: Text,
-  change: Change,
-  others: [Text],
-  guesses: [Text],
-) -> Set<Query> {
+// Returns the lookups under a stake that a report alters.
+pub fn Watchers.reached_by(self, report: Report) -> Set<Query> {
   claim every query: Query {
     every candidate: Text {
       every stake: Stake {
         if @has(query, candidate, stake)
-            and (stake.is_altered(candidate, place, change)
-              or is_near_only_by_guess(candidate, place, guesses)) {
+            and (stake.is_altered(candidate, report)
+              or report.is_near_only_with_slashes(candidate)) {
           result.has(query)
         }
       }
     }
   }
 
-  readings = Set.of([place] + others + guesses).into_list()
-  near = places.near_any(@by_candidate, readings) + @near_with_slashes(guesses)
+  near = places.near_any(@by_candidate, report.all_readings())
+    + @near_with_slashes(report.slashed_readings)
   prove every candidate: Text {
     if @by_candidate.has(candidate)
-        and (overlap(candidate, place) or is_near_only_by_guess(candidate, place, guesses)) {
+        and (overlap(candidate, report.place) or report.is_near_only_with_slashes(candidate)) {
       lists(near, @by_candidate, candidate)
     }
   }
@@ -103,31 +98,31 @@ pub fn Watchers.reached_by(
   for at, entry in near {
     invariant every done in near[..at] {
       every query: Query {
-        if done.value.is_reached(query, done.key, place, change, guesses) { found.has(query) }
+        if done.value.is_reached(query, done.key, report) { found.has(query) }
       }
     }
 
-    entry.value.add_reached(edit found, entry.key, place, change, others, guesses)
+    entry.value.add_reached(edit found, entry.key, report)
   }
 
   found
 }
 
-// Returns the candidates with backslashes that are near a guess once those are slashes.
-fn Watchers.near_with_slashes(self, guesses: [Text]) -> List<read sorted.Entry<Text, Watching>> {
+// Returns the candidates with backslashes that are near a reading once those are slashes.
+fn Watchers.near_with_slashes(self, readings: [Text]) -> List<read sorted.Entry<Text, Watching>> {
   from self
 
   claim every candidate: Text {
-    every guess in guesses {
+    every reading in readings {
       if @by_candidate.has(candidate)
           and slashed(candidate) is some(location)
-          and overlap(location, guess) {
+          and overlap(location, reading) {
         lists(result, @by_candidate, candidate)
       }
     }
   }
 
-  near = places.near_any(@by_slashed, guesses)
+  near = places.near_any(@by_slashed, readings)
   var found = List<read sorted.Entry<Text, Watching>>()
   for at, entry in near {
     invariant every done in near[..at] {
@@ -153,24 +148,15 @@ fn add_at(edit map: sorted.SortedMap<Text, Set<Text>>, location: Text, candidate
   map.get_or_insert(location, Set()).add(candidate)
 }
 
-fn Watching.add_reached(
-  self,
-  edit found: Set<Query>,
-  candidate: Text,
-  place: Text,
-  change: Change,
-  others: [Text],
-  guesses: [Text],
-) {
+fn Watching.add_reached(self, edit found: Set<Query>, candidate: Text, report: Report) {
   claim found.has_all(old found)
   claim every query: Query {
-    if @is_reached(query, candidate, place, change, guesses) { found.has(query) }
+    if @is_reached(query, candidate, report) { found.has(query) }
   }
 
   for stake in Stake.all {
     set = @sets[Int(stake)] else continue
-    if stake.is_altered(candidate, place, change)
-        or may_be_reached(candidate, place, others, guesses) {
+    if stake.is_altered(candidate, report) or report.may_also_reach(candidate) {
       found.add_all(set.value)
     }
   }
@@ -254,19 +240,11 @@ spec fn Watching.keeps_all_but(self, query: Query, earlier: Watching) -> Bool {
   }
 }
 
-spec fn Watching.is_reached(
-  self,
-  query: Query,
-  candidate: Text,
-  place: Text,
-  change: Change,
-  guesses: [Text],
-) -> Bool {
+spec fn Watching.is_reached(self, query: Query, candidate: Text, report: Report) -> Bool {
   opaque
 
   any stake: Stake {
     @has(query, stake)
-      and (stake.is_altered(candidate, place, change)
-        or is_near_only_by_guess(candidate, place, guesses))
+      and (stake.is_altered(candidate, report) or report.is_near_only_with_slashes(candidate))
   }
 }

@@ -1,9 +1,13 @@
+import ./reports { Backslashes, Change }
+
 const first = Query { name: "first" }
 const second = Query { name: "second" }
 
 fn Watchers.add(edit self, query: Query, candidate: Text) { @put(query, candidate, :anything) }
 
-fn Watchers.watching(self, place: Text) -> Set<Query> { @reached_by(place, :unknown, [], []) }
+fn Watchers.watching(self, location: Text, change: Change = :unknown) -> Set<Query> {
+  @reached_by(Report(location, change, Backslashes.of(@by_candidate.keys())))
+}
 
 test "a change reaches the lookups of every candidate that it's at, inside or around" {
   var watchers = Watchers()
@@ -37,17 +41,16 @@ test "a lookup has one stake in a candidate, which is the last that it was given
   watchers.put(first, "app/a", each(Stake.all))
   watchers.put(first, "app/a", :absent)
   watchers.put(second, "app/a", :present)
-  expect watchers.reached_by("app/a/x", :appeared, [], []).keys() == [first]
-  expect watchers.reached_by("app/a/x", :vanished, [], []).keys() == [second]
+  expect watchers.watching("app/a/x", :appeared).keys() == [first]
+  expect watchers.watching("app/a/x", :vanished).keys() == [second]
 }
 
-test "a guess finds the spellings of a candidate that the change doesn't reach as it's written" {
+test "reading backslashes as slashes finds the spellings that a report doesn't reach as written" {
   var watchers = Watchers()
   watchers.put(first, `s\a/page`, :untried)
   watchers.put(second, "s/a/page", :untried)
-  guesses: List<Text> = ["s/a/page/x"]
-  expect watchers.reached_by("s/a/page/x", :unknown, [], guesses).keys() == [first]
-  expect watchers.reached_by(`s\a/page/x`, :unknown, [], guesses).keys() == [second]
+  expect watchers.watching("s/a/page/x").keys() == [first]
+  expect watchers.watching(`s\a/page/x`).keys() == [second]
 
   watchers.remove(first, `s\a/page`)
   expect watchers.by_slashed.is_empty()
