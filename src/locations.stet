@@ -5,6 +5,8 @@ must only panic explicitly
 
 part proofs/locations
 
+import ./urls { is_url }
+
 // Why some text can't be a name inside a root.
 pub type Flaw =
   | empty
@@ -71,9 +73,7 @@ pub fn join(folder: Str, name: Str) -> Text {
 // Returns why a tidy name with its ending can't go under one of some tidy roots. The ending has to
 // be on, since it may finish what the name began, as ":x" does "c", or "e%2e" does "%2".
 pub fn flaw_under(root: Str, roots: [Text], tail: Str) -> Flaw? {
-  // In a query, an "&" ends the path as a "#" does.
-  if has_query(root) { return flaw_in_url(tail.replace("&", "#")) }
-  if is_url(root) { return flaw_in_url(tail) }
+  if is_url(root) { return urls.flaw_in(tail, root) }
   if root != "." { return none }
 
   // The tail is the whole candidate, and a caller with a URL for a root fetches any that's a URL.
@@ -96,29 +96,6 @@ pub fn overlap(a: Text, b: Text) -> Bool { a == b or is_inside(a, b) or is_insid
 pub fn has_forbidden_character(text: Str) -> Bool { text.has('\\') or text.has(0) }
 
 fn starts_with_drive(name: Str) -> Bool { name.bytes is [letter, ':', ..] and letter.is_letter() }
-
-// Whether tidy text starts like "https://host", "file:/srv" or "//host", and not like "C:/srv" or
-// "C:\srv".
-pub fn is_url(location: Str) -> Bool {
-  (first, _) = location.cut('/').0.cut('\\')
-  (first.size > 2 and first.has(':')) or location.contains("//") or location.ends_with("/")
-}
-
-pub fn has_query(root: Str) -> Bool { root.has('?') and is_url(root) }
-
-// Returns the flaw that a client or a server may read here. A client drops tabs and line breaks,
-// and reads "%2e" as a dot. A server may decode slashes too.
-fn flaw_in_url(path: Str) -> Flaw? {
-  kept = path.lower_ascii().replace("\t", "").replace("\n", "").replace("\r", "")
-  if kept.starts_with("/") { return :absolute }
-  decoded = kept.replace("%2e", ".").replace("%2f", "/").replace("%5c", "/")
-  climbs = decoded.split('/').any(part => part.starts_with("..") and may_end_part(part.get(2)))
-  if climbs { :parent_part } else { none }
-}
-
-// A client drops final spaces and controls, "?" and "#" end a path, and some servers end a part at
-// a ";" or a "%00".
-fn may_end_part(next: u8?) -> Bool { next is none | some(0..=32 | '?' | '#' | ';' | '%') }
 
 pub fn parts_of(text: Str) -> List<Str> {
   claim result == kept_parts(text)

@@ -8,6 +8,7 @@ import ./lookups { Extent, Lookup }
 import ./relatives { folder_of, followed, has_relative_start, is_relative }
 import ./reports { Backslashes }
 import ./resolutions { Resolution }
+import ./urls { PathEnd, is_url }
 
 // Each case holds what was declared.
 pub type BadDeclaration = root(Text) | alias(Alias) | suffix(Text) | entry(Text, Flaw)
@@ -110,7 +111,8 @@ pub fn SearchPath.candidates(self, name: Str, from: Str? = none) -> List<Text> f
   }
 
   claim if succeeds {
-    not @escapes_suffixes(name, from) and not @adds_a_parameter(name, from)
+    not @escapes_suffixes(@spellings_of(name, from))
+      and not @adds_a_parameter(@spellings_of(name, from))
   }
 
   @candidate_set(name, from).into_list()
@@ -178,18 +180,28 @@ fn SearchPath.candidate_set(self, name: Str, from: Str?) -> Set<Text> {
   }
 
   claim if succeeds { result.keys() == first_of_each(@declared_order(name, from)) }
-  claim if succeeds { @accepts(name, from) and not @escapes_suffixes(name, from) }
-  claim if succeeds { not @adds_a_parameter(name, from) }
-  claim if @accepts(name, from) { @tails(name, from) returns _ }
-  claim if @tails(name, from) returns tails
-      and not @escapes_suffixes(name, from)
-      and not @adds_a_parameter(name, from) {
+  claim if succeeds {
+    @accepts(name, from) and not @escapes_suffixes(@spellings_of(name, from))
+  }
+
+  claim if succeeds { not @adds_a_parameter(@spellings_of(name, from)) }
+  claim if @accepts(name, from) {
+    @spellings(name, from) returns spellings and @tails(spellings) returns _
+  }
+
+  claim if @spellings(name, from) returns spellings
+      and @tails(spellings) returns tails
+      and not @escapes_suffixes(@spellings_of(name, from))
+      and not @adds_a_parameter(@spellings_of(name, from)) {
     succeeds == every root in @roots {
       every tail in tails { locations.flaw_under(root, @roots, tail) is none }
     }
   }
 
-  tails = @tails(name, from)
+  // A name may have several flaws, and its refusal gives the first that's found. So this order
+  // matters: the spellings as names, then each candidate, and last what ends a URL's path.
+  spellings = @spellings(name, from)
+  tails = @tails(spellings)
   var found = Set<Text>()
   for done, root in @roots {
     invariant found.keys() == first_of_each(places(@roots[..done], @tails_of(name, from)))
@@ -203,43 +215,40 @@ fn SearchPath.candidate_set(self, name: Str, from: Str?) -> Set<Text> {
     }
   }
 
-  @check_suffixes_apply(name, from)
-  @check_adds_no_parameter(name, from)
+  for end in PathEnd.all { @check_path_end(end, spellings) }
   found
 }
 
-// A "?" or a "#" ends a URL's path, so "secret.env#" would fetch that file whatever came after it.
-fn SearchPath.check_suffixes_apply(self, name: Str, from: Str?) {
-  claim if @accepts(name, from) { fails == @escapes_suffixes(name, from) }
-
-  // With an empty suffix, any file can be named already.
-  if @endings.has("") or not @roots.any(root => locations.is_url(root)) { return }
-  if @spellings(name, from).first_where(spelling => spelling.has('?') or spelling.has('#'))
-      is some(bad) {
-    fail BadQuery.bad_name(bad, :query_or_fragment)
+// Refuses a spelling that would end a URL's path early, where that does harm.
+fn SearchPath.check_path_end(self, end: PathEnd, spellings: [Text]) {
+  claim fails == match end {
+    :query_or_fragment => @escapes_suffixes(spellings)
+    :ampersand => @adds_a_parameter(spellings)
   }
-}
 
-// A server may take the last "path" of "get?path=/views/x&path=/key", whatever the suffixes are.
-fn SearchPath.check_adds_no_parameter(self, name: Str, from: Str?) {
-  claim if @accepts(name, from) { fails == @adds_a_parameter(name, from) }
+  does_harm = match end {
+    // "secret.env#" fetches that file whatever follows, but an empty suffix allows that already.
+    :query_or_fragment => not @endings.has("")
+    // A server may take the last "path" of "get?path=/views/x&path=/key", whatever the suffixes
+    // are.
+    :ampersand => true
+  }
 
-  if not @roots.any(root => locations.has_query(root)) { return }
-  if @spellings(name, from).first_where(spelling => spelling.has('&')) is some(bad) {
-    fail BadQuery.bad_name(bad, :ampersand)
+  if not does_harm or not @roots.any(root => end.counts_under(root)) { return }
+  if spellings.first_where(spelling => spelling.find_in(end.marks) is not none) is some(bad) {
+    fail BadQuery.bad_name(bad, end.flaw)
   }
 }
 
 // Returns what follows a root: each spelling with each ending.
-fn SearchPath.tails(self, name: Str, from: Str?) -> List<Text> {
-  claim succeeds == @accepts(name, from)
-  claim if succeeds { result == @tails_of(name, from) }
-  claim if succeeds {
-    every tail in result { leads_down(tail) }
-  }
+fn SearchPath.tails(self, spellings: [Text]) -> List<Text> {
+  proved require every spelling in spellings { leads_down(spelling) }
+
+  claim result == @with_endings(spellings)
+  claim every tail in result { leads_down(tail) }
 
   var tails = List<Text>()
-  for spelling in @spellings(name, from) {
+  for spelling in spellings {
     for ending in @endings {
       proof locations.an_ending_keeps_leading_down(spelling, ending)
       tails.push(spelling + ending)
@@ -379,7 +388,11 @@ spec fn under(root: [u8], tails: [[u8]]) -> [[u8]] {
 }
 
 spec fn SearchPath.tails_of(self, name: [u8], from: Str?) -> [[u8]] {
-  @spellings_of(name, from).flat_map(spelling => @endings.map(ending => spelling + ending.bytes))
+  @with_endings(@spellings_of(name, from))
+}
+
+spec fn SearchPath.with_endings(self, spellings: [[u8]]) -> [[u8]] {
+  spellings.flat_map(spelling => @endings.map(ending => spelling + ending.bytes))
 }
 
 spec fn SearchPath.spellings_of(self, name: [u8], from: Str?) -> [[u8]] {
@@ -413,15 +426,15 @@ spec fn SearchPath.accepts(self, name: [u8], from: Str?) -> Bool {
   }
 }
 
-spec fn SearchPath.escapes_suffixes(self, name: [u8], from: Str?) -> Bool {
+spec fn SearchPath.escapes_suffixes(self, spellings: [[u8]]) -> Bool {
   not @endings.has("")
-    and (any root in @roots { locations.is_url(root) })
-    and any spelling in @spellings_of(name, from) { spelling.has('?') or spelling.has('#') }
+    and (any root in @roots { is_url(root) })
+    and any spelling in spellings { spelling.has('?') or spelling.has('#') }
 }
 
-spec fn SearchPath.adds_a_parameter(self, name: [u8], from: Str?) -> Bool {
-  (any root in @roots { locations.is_url(root) and root.bytes.has('?') })
-    and any spelling in @spellings_of(name, from) { spelling.has('&') }
+spec fn SearchPath.adds_a_parameter(self, spellings: [[u8]]) -> Bool {
+  (any root in @roots { is_url(root) and root.bytes.has('?') })
+    and any spelling in spellings { spelling.has('&') }
 }
 
 spec fn declared_endings(declared_suffixes: [Text], entries: [Text]) -> [[u8]] {

@@ -2,7 +2,8 @@
 
 must only panic explicitly
 
-import ./locations { is_inside, is_url, kept_parts, leads_down, parts_of }
+import ./locations { is_inside, kept_parts, leads_down, parts_of }
+import ./urls { is_url }
 
 pub fn is_relative(name: Str) -> Bool {
   claim result == has_relative_start(name)
@@ -86,12 +87,9 @@ fn steps_from(root: Text, roots: [Text], place: Text) -> Text? {
 // gives even "a/" a last part, which stands for the file.
 fn with_empty_query(rest: Str, root: Text) -> Text {
   claim never panics
-  claim every end in 0..=rest.size {
-    if path_ends_at(end, rest, root) { result == rest.bytes[..end] + ['?'] }
-  }
+  claim result == urls.path_in(rest, root).bytes + ['?']
 
-  path = rest.cut('?').0.cut('#').0
-  "{if root.has('?') { path.cut('&').0 } else { path }}?"
+  "{urls.path_in(rest, root)}?"
 }
 
 // Takes the asking file without its root, and returns none if the name goes up past that root. The
@@ -147,16 +145,6 @@ spec fn is_innermost(root: Text, roots: [Text], file: Str) -> Bool {
   every other in roots {
     if held_by(other, roots, file) is not none { other == root or is_inside(root, other) }
   }
-}
-
-spec fn path_ends_at(end: Int, rest: [u8], root: [u8]) -> Bool {
-  0 <= end <= rest.size
-    and (end == rest.size or ends_path(rest[end], root))
-    and every at in 0..end { not ends_path(rest[at], root) }
-}
-
-spec fn ends_path(byte: u8, root: [u8]) -> Bool {
-  byte == '?' or byte == '#' or (byte == '&' and root.has('?'))
 }
 
 pub spec fn folder_of(file: [u8]) -> [[u8]] { file.parts('/')[..file.parts('/').size - 1] }
