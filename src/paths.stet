@@ -5,7 +5,7 @@ must only panic explicitly
 import ./aliases { Alias, Rule }
 import ./locations { Flaw, is_ending, is_ordinary, is_name, is_under, leads_down, tidied }
 import ./lookups { Extent, Lookup }
-import ./relatives { folder_of, followed, has_relative_start, is_relative }
+import ./relatives { followed, has_relative_start, is_relative }
 import ./reports { Backslashes }
 import ./resolutions { Resolution }
 import ./urls { PathEnd, is_url }
@@ -288,8 +288,8 @@ fn SearchPath.full_name(self, name: Str, file: Str) -> Text {
   claim succeeds == (@full_name_of(name, file) is not none)
   claim if succeeds { @full_name_of(name, file) == result.bytes }
 
-  steps = relatives.without_root(file, @roots) else fail BadQuery.outside_roots(file)
-  relatives.full_name(name, steps) else fail BadQuery.bad_name(name, :above_root)
+  folder = relatives.asking_folder(file, @roots) else fail BadQuery.outside_roots(file)
+  relatives.full_name(name, folder) else fail BadQuery.bad_name(name, :above_root)
 }
 
 // Returns none if the location isn't a candidate. Starting from the top then could lead an override
@@ -410,8 +410,8 @@ spec fn SearchPath.spellings_of(self, name: [u8], from: Str?) -> [[u8]] {
 pub spec fn SearchPath.full_name_of(self, name: [u8], file: Str) -> [u8]? {
   opaque
 
-  steps = try relatives.without_root(file, @roots)
-  followed(folder_of(steps), locations.kept_parts(name))
+  folder = try relatives.asking_folder(file, @roots)
+  followed(locations.kept_parts(folder), locations.kept_parts(name))
 }
 
 spec fn SearchPath.rewrites_of(self, name: [u8]) -> [[u8]] {

@@ -2,8 +2,12 @@
 
 must only panic explicitly
 
-import ./locations { is_inside, kept_parts, leads_down, parts_of }
+import ./locations { is_inside, is_step, kept_parts, leads_down, parts_of }
 import ./urls { is_url }
+
+// The tidy location of the file that asks, as each kind of root reads it.
+type AskingFile { as_path: Text, as_url: Text }
+  claim @as_url == @as_path or @as_url == @as_path.bytes + ['/']
 
 pub fn is_relative(name: Str) -> Bool {
   claim result == has_relative_start(name)
@@ -11,98 +15,131 @@ pub fn is_relative(name: Str) -> Bool {
   name.cut('/').0 is "." | ".."
 }
 
-// Returns a location without the innermost of some tidy roots that holds it, or none if none does.
-// Under a URL, it ends with an empty query.
-pub fn without_root(file: Str, roots: [Text]) -> Text? {
+// Returns a file's folder, without the innermost of some tidy roots that holds the file, or none if
+// none does. That root's own folder is "".
+pub fn asking_folder(location: Str, roots: [Text]) -> Text? {
   claim never panics
-  claim if result is some(steps) { leads_down(steps) }
-  claim (result is none) == every root in roots { held_by(root, roots, file) is none }
-  claim if result is some(steps) {
+  claim if result is some(folder) { folder == "" or leads_down(folder) }
+  claim (result is none) == every root in roots { held_by(root, roots, location) is none }
+  claim if result is some(folder) {
     any root in roots {
-      held_by(root, roots, file) == steps and is_innermost(root, roots, file)
+      held_by(root, roots, location) == folder and is_innermost(root, roots, location)
     }
   }
 
-  (as_path, as_url) = (locations.tidy(file), tidy_url(file))
-  around = roots
-    .filter(root => is_inside(if is_url(root) { as_url } else { as_path }, root))
-    .sorted_by(root => -prefix_size(root))
+  // `as_url` is the longer, so this misses no root of either kind.
+  file = AskingFile(location)
+  around = roots.filter(root => is_inside(file.as_url, root)).sorted_by(root => -prefix_size(root))
 
   // An outer root may hold what an inner one doesn't, if the path ends sooner under it.
   for at, root in around {
-    invariant every inner in around[..at] { held_by(inner, roots, file) is none }
+    invariant every inner in around[..at] { held_by(inner, roots, location) is none }
 
-    if steps_from(root, roots, if is_url(root) { as_url } else { as_path }) is some(steps) {
-      prove roots.has(root) and held_by(root, roots, file) == steps
+    if file.folder_under(root, roots) is some(folder) {
+      prove roots.has(root) and held_by(root, roots, location) == folder
       prove every other in roots {
-        if held_by(other, roots, file) is not none { prefix_size(other) <= prefix_size(root) }
-      }
-
-      prove every other in roots {
-        if held_by(other, roots, file) is not none {
-          other == "." or (as_path.bytes + ['/']).starts_with(other.bytes + ['/'])
+        if held_by(other, roots, location) is not none {
+          is_inside(file.as_url, other) and prefix_size(other) <= prefix_size(root)
         }
       }
 
-      prove is_innermost(root, roots, file)
-      return steps
+      prove is_innermost(root, roots, location)
+      return folder
     }
   }
 
   none
 }
 
-// Keeps a final slash, since "a/" has to have the same folder as "a/?x".
-fn tidy_url(file: Str) -> Text {
-  place = locations.tidy(file)
-  if file.ends_with("/") or file.ends_with("/.") { "{place}/" } else { place }
+fn AskingFile.new(location: Str) -> AskingFile {
+  claim never panics
+  claim result.as_path == locations.tidy(location)
+
+  // A URL keeps its final slash, since "a/" has to have the same folder as "a/?x".
+  as_path = locations.tidy(location)
+  has_final_slash = location.ends_with("/") or location.ends_with("/.")
+  as_url: Text = if has_final_slash { "{as_path}/" } else { as_path }
+  AskingFile { as_path, as_url }
 }
 
-// Returns what leads from a root to a place, or none if no name could lead there.
-fn steps_from(root: Text, roots: [Text], place: Text) -> Text? {
+// Returns its folder without a root, or none if that root doesn't hold it.
+fn AskingFile.folder_under(self, root: Text, roots: [Text]) -> Text? {
   claim never panics
-  claim if result is some(steps) { leads_down(steps) }
+  claim if result is some(folder) {
+    is_inside(@as_url, root) and (folder == "" or leads_down(folder))
+  }
+
+  claim if @path_from(root) is some(path)
+      and (every part in folder_of(path) { is_step(part) })
+      and not locations.has_forbidden_character(path)
+      and locations.flaw_under(root, roots, path) is none {
+    result is some(folder) and kept_parts(folder) == folder_of(path)
+  } else {
+    result is none
+  }
+
+  path = try @path_from(root)
+  folder = try folder_in(path)
+  if locations.has_forbidden_character(path) { return none }
+  if locations.flaw_under(root, roots, path) is none { folder } else { none }
+}
+
+// Returns the path from a root to it. Under a URL, that leaves out a query or a fragment, and may
+// end at a folder, as "a/" does. Under a file path, it has to end with a file's name.
+fn AskingFile.path_from(self, root: Text) -> Str? {
+  from self
+
+  spec place = if is_url(root) { @as_url } else { @as_path }
+  claim never panics
   claim if not is_inside(place, root) { result is none }
   claim every rest: Text {
     if is_joined(place, root, rest) {
-      steps = if is_url(root) { with_empty_query(rest, root) } else { rest }
-      if leads_down(steps) and locations.flaw_under(root, roots, steps) is none {
-        result == steps
+      if is_url(root) {
+        result is some(path) and urls.is_path_of(path, rest, root)
+      } else if rest.bytes.parts('/').last() is some(name) and is_step(name) {
+        result == rest
       } else {
         result is none
       }
     }
   }
 
-  if not is_inside(place, root) { return none }
-  rest = place[prefix_size(root)..]
-  steps: Text = if is_url(root) { with_empty_query(rest, root) } else { rest }
-
-  // `is_inside` also accepts "app/../key" for "app", and "/etc/key" for ".".
-  if not steps.split('/').all(part => goes_down(part)) { return none }
-  if locations.flaw_under(root, roots, steps) is none { steps } else { none }
+  if is_url(root) { return urls.path_in(try after_root(@as_url, root), root) }
+  path = try after_root(@as_path, root)
+  if goes_down(path.cut_last('/').1 else path) { path } else { none }
 }
 
-// Takes what follows a URL's root, and puts a "?" in place of whatever follows its path. That
-// gives even "a/" a last part, which stands for the file.
-fn with_empty_query(rest: Str, root: Text) -> Text {
+fn after_root(place: Text, root: Text) -> Str? {
+  from place
+
+  if is_inside(place, root) { place[prefix_size(root)..] } else { none }
+}
+
+// Returns a path without its last part, or none if that doesn't lead down. `is_inside` can't tell,
+// since it accepts "app/../key" for "app", and "/etc/key" for ".".
+fn folder_in(path: Str) -> Str? {
   claim never panics
-  claim result == urls.path_in(rest, root).bytes + ['?']
+  claim (result is not none) == every part in folder_of(path) { is_step(part) }
+  claim if result is some(folder) {
+    kept_parts(folder) == folder_of(path) and (folder == "" or leads_down(folder))
+  }
 
-  "{urls.path_in(rest, root)}?"
+  (folder, last) = path.cut_last('/')
+  if last is none { return "" }
+  if folder.split('/').all(part => goes_down(part)) { folder } else { none }
 }
 
-// Takes the asking file without its root, and returns none if the name goes up past that root. The
-// result still has to be checked as a name, since it may be empty or have a later "..".
-pub fn full_name(name: Str, file: Str) -> Text? {
-  claim result == followed(folder_of(file), kept_parts(name))
+// Takes the asking file's folder, and returns none if the name goes up past its root. The result
+// still has to be checked as a name, since it may be empty or have a later "..".
+pub fn full_name(name: Str, folder: Str) -> Text? {
+  claim result == followed(kept_parts(folder), kept_parts(name))
 
-  steps = file.split('/').list()
+  steps = parts_of(folder)
   parts = parts_of(name)
   ups = parts.find_where(part => part != "..") else parts.size
-  proof followed_at_once(folder_of(file), parts, ups)
-  if ups >= steps.size { return none }
-  (steps[..steps.size - 1 - ups] + parts[ups..]).join("/")
+  proof followed_at_once(kept_parts(folder), parts, ups)
+  if ups > steps.size { return none }
+  (steps[..steps.size - ups] + parts[ups..]).join("/")
 }
 
 fn goes_down(part: Str) -> Bool {
@@ -137,7 +174,7 @@ spec fn is_joined(file: [u8], root: [u8], steps: [u8]) -> Bool {
 }
 
 spec fn held_by(root: Text, roots: [Text], file: Str) -> Text? {
-  steps_from(root, roots, if is_url(root) { tidy_url(file) } else { locations.tidy(file) })
+  AskingFile(file).folder_under(root, roots)
 }
 
 // Whether a root is inside every other one that holds a file.
@@ -147,7 +184,7 @@ spec fn is_innermost(root: Text, roots: [Text], file: Str) -> Bool {
   }
 }
 
-pub spec fn folder_of(file: [u8]) -> [[u8]] { file.parts('/')[..file.parts('/').size - 1] }
+spec fn folder_of(path: [u8]) -> [[u8]] { path.parts('/')[..path.parts('/').size - 1] }
 
 // The name that some parts lead to from a folder, or none if they go up from the top.
 pub spec fn followed(folder: [[u8]], parts: [[u8]]) -> [u8]? {

@@ -3,39 +3,43 @@ test "a name is relative just if its first part is . or .." {
   expect not is_relative(each("", "a", ".a", "..a", "...", "a/./b", "a/..", "/./a", `.\a`))
 }
 
-fn inside(file: Str, roots: [Text]) -> Text? {
-  without_root(file, roots.map(root => locations.tidy(root)))
+fn folder_for(file: Str, roots: [Text]) -> Text? {
+  asking_folder(file, roots.map(root => locations.tidy(root)))
 }
 
 test "any kind of root is taken off a file that it holds" {
   root = each(".", "app", "..", "../app", "/", "/srv", "C:/", `C:\site`, "//h", "https://h/é")
-  expect inside(locations.join(locations.tidy(root), "a/list"), [root])
-    == if root.contains("//") { "a/list?" } else { "a/list" }
+  expect folder_for(locations.join(locations.tidy(root), "a/list"), [root]) == "a"
 }
 
 test "an outer root holds a URL whose query an inner one can't follow" {
   roots: List<Text> = ["https://h", "https://h/get?path=/views"]
-  expect inside("https://h/get?path=/views/a/list&next=/../x", roots) == "a/list?"
-  expect inside("https://h/get?path=/views/../list", roots) == "get?"
+  expect folder_for("https://h/get?path=/views/a/list&next=/../x", roots) == "a"
+  expect folder_for("https://h/get?path=/views/../list", roots) == ""
 }
 
 test "the innermost root is taken off, in whatever order they come" {
   (outer, inner) = each(("app", "app/theme"), (".", "a"), ("/", "/a"), (".", "/"), ("a", "a/../b"))
   roots: List<Text> = if each(false, true) { [outer, inner] } else { [inner, outer] }
-  expect inside(locations.join(locations.tidy(inner), "mail/hello"), roots) == "mail/hello"
+  expect folder_for(locations.join(locations.tidy(inner), "mail/hello"), roots) == "mail"
 }
 
 test "a root doesn't hold itself, or what only starts like it" {
-  expect inside(each("app", "apps/list", "/app/list", "lib/app/list", ""), ["app"]) is none
-  expect inside(each("app/theme", "app/theme/"), ["app", "app/theme"]) == "theme"
-  expect inside("list", []) is none
+  expect folder_for(each("app", "apps/list", "/app/list", "lib/app/list", ""), ["app"]) is none
+  expect folder_for(each("app/theme", "app/theme/"), ["app", "app/theme"]) == ""
+  expect folder_for(each("app/a/theme", "app/a/theme/"), ["app", "app/a/theme"]) == "a"
+  expect folder_for("list", []) is none
 }
 
-test "a root doesn't hold a file that no name could lead to" {
-  expect inside(each("app/../list", "app/a/../list", `app/a\list`, "app/a\0/b"), ["app"]) is none
-  expect inside(each("", ".", "/", "/a/b", "../a/b", "C:/a/b", "https://h/a"), ["."]) is none
-  expect inside("../../list", [".."]) is none and inside("//h/list", ["/"]) is none
-  expect inside(each("s3:/views/%2e%2e/list", "s3:/other/list"), [".", "s3:/views"]) is none
+test "a root doesn't hold a file that isn't reached by going down from it" {
+  expect folder_for(each("app/../list", "app/a/../list", `app/a\list`, "app/a\0/b"), ["app"])
+    is none
+  expect folder_for(each("", ".", "/", "/a/b", "../a/b", "C:/a/b", "https://h/a"), ["."]) is none
+  expect folder_for(each("app/..", "app/a/.."), ["app"]) is none
+    and folder_for("C://", ["C:"]) is none
+  expect folder_for(each("s3:/v/..", "s3:/v/..?x", `s3:/v/a\b`), ["s3:/v"]) is none
+  expect folder_for("../../list", [".."]) is none and folder_for("//h/list", ["/"]) is none
+  expect folder_for(each("s3:/views/%2e%2e/list", "s3:/other/list"), [".", "s3:/views"]) is none
 }
 
 test "each .. at the start goes up one folder" {
@@ -50,10 +54,10 @@ test "each .. at the start goes up one folder" {
     ("../..", ""),
   )
 
-  expect full_name(name, "a/b/list") == full
+  expect full_name(name, "a/b") == full
 }
 
 test "a name can't go up past the root, even to come back" {
-  expect full_name(each("..", "../row", "../app/row"), "list") is none
-  expect full_name("../../row", "a/list") is none
+  expect full_name(each("..", "../row", "../app/row"), "") is none
+  expect full_name("../../row", "a") is none
 }
