@@ -91,7 +91,8 @@ pub fn Entry.apply(edit self, report: Report) -> Effect? {
 }
 
 // Returns what it becomes under another search path, given a new lookup of its query there. If
-// it's fresh, `check` is asked for the answers that it lacks.
+// it's fresh, `check` is asked for the answers that it lacks. `asked` has those that `check` has
+// given so far, so that a switch asks about no location twice.
 pub fn Entry.switched<E>(
   self,
   take lookup: Lookup,
@@ -132,7 +133,8 @@ pub fn Entry.switched<E>(
   lookup.keep(@kept)
   if @state is :fresh(before) {
     lookup.keep(before.tried)
-    lookup.fill(edit asked, check)
+    lookup.fill(location => asked.get(location) else check(location))
+    lookup.add_replies(edit asked)
     if lookup.resolution() is some(after) and after.winner() == before.winner() {
       return Entry { candidates, state: :fresh(after) }
     }

@@ -212,54 +212,47 @@ internal fn Lookup.run<E>(edit self, exists: fn(Str) -> Bool fails E) -> Resolut
     }
   }
 
-  while @next_request() is some(location) {
-    invariant every at, answer in @answers {
-      answer == (old @answers)[at]
-        or ((old @answers)[at] is none
-          and if exists(@order()[at]) returns given { answer == given })
-    }
-
-    decreases @candidates.size - @passed
-
-    is_there = exists(location)
-    @answer(location, is_there) catch _ { panic("a new request can always be answered") }
-  }
-
+  @fill(location => some(exists(location)))
   @resolution() else panic("every request has been answered")
 }
 
-// Answers requests one by one, until `check` has no answer to give. `asked` has the answers that it
-// gave before, so that several lookups can share them.
-internal fn Lookup.fill<E>(edit self, edit asked: Map<Text, Bool>, check: fn(Str) -> Bool? fails E)
-    fails E {
-  proved require @has_all_answers()
-
+// Answers requests one by one, until `check` has no answer to give.
+internal fn Lookup.fill<E>(edit self, check: fn(Str) -> Bool? fails E) fails E {
   claim @order() == (old self).order() and @extent == old @extent
-  claim every location, is_there in asked {
-    (old asked).get(location) == is_there or if check(location) returns given { given == is_there }
-  }
-
-  claim every at, answer in @answers {
-    answer == (old @answers)[at]
-      or ((old @answers)[at] is none and answer == asked.get(@order()[at]))
-  }
-
-  claim if succeeds and @resolution() is none {
+  claim @is_filled_from(old self, check)
+  claim if fails {
+    any location: Text {
+      check(location) fails and (old self).answer_for(location) is none
+    }
+  } else if (old self).has_all_answers() and @resolution() is none {
     any location in @order() { check(location) returns none }
   }
 
   while @next_request() is some(location) {
-    invariant @has_all_answers()
-    invariant every at, answer in @answers {
-      answer == (old @answers)[at]
-        or ((old @answers)[at] is none and answer == asked.get(@order()[at]))
-    }
-
+    invariant if (old self).has_all_answers() { @has_all_answers() }
+    invariant @is_filled_from(old self, check)
     decreases @candidates.size - @passed
 
-    is_there = (asked.get(location) else check(location)) else return
-    asked[location] = is_there
+    is_there = check(location) else return
     @answer(location, is_there) catch _ { panic("a new request can always be answered") }
+  }
+}
+
+// Adds the answers to its requests to some others. That leaves out those that it had kept.
+internal fn Lookup.add_replies(self, edit replies: Map<Text, Bool>) {
+  claim every location: Text {
+    reply = if @has_requested(location) { @answer_for(location) } else { none }
+    replies.get(location) == (reply else (old replies).get(location))
+  }
+
+  for at, answer in @answers {
+    invariant every location: Text {
+      is_done = @has_requested(location) and @rank(location) < at
+      reply = if is_done { @answer_for(location) } else { none }
+      replies.get(location) == (reply else (old replies).get(location))
+    }
+
+    if @is_requested[at] and answer is some(exists) { replies[@candidates.key_at(at)] = exists }
   }
 }
 
@@ -331,4 +324,21 @@ pub spec fn Lookup.is_true_of(self, existing: Set<Text>) -> Bool {
 
 pub spec fn Lookup.has_all_answers(self) -> Bool {
   every at, answer in @answers { answer is not none or not @is_requested[at] }
+}
+
+// Whether it has changed only by new requests, and by the answers that `check` gives to those.
+pub spec fn Lookup.is_filled_from<E>(
+  self,
+  earlier: Lookup,
+  check: fn(Str) -> Bool? fails E,
+) -> Bool {
+  @answers.size == earlier.answers.size and every at, answer in @answers {
+    if @is_requested[at] == earlier.is_requested[at] {
+      answer == earlier.answers[at]
+    } else {
+      @is_requested[at]
+        and earlier.answers[at] is none
+        and if check(@order()[at]) returns given { answer == given }
+    }
+  }
 }
