@@ -98,9 +98,7 @@ pub fn Cache.resolve<E>(edit self, query: Query, exists: fn(Str) -> Bool fails E
     }
   }
 
-  claim every other: Query {
-    other == query or identical(@entries.get(other), (old @entries).get(other))
-  }
+  claim @differs_only_at(query, old self)
 
   if @get(query) is some(remembered) { return remembered }
   var lookup = @path.start(query)
@@ -146,9 +144,7 @@ pub fn Cache.start(edit self, query: Query) -> Pending fails BadQuery {
   claim entry_of(self, query).kept == entry_of(old self, query).kept
   claim @stale().has(query) == (old self).stale().has(query)
   claim if fails or (old self).status(query) == :pending { identical(self, old self) }
-  claim every other: Query {
-    other == query or identical(@entries.get(other), (old @entries).get(other))
-  }
+  claim @differs_only_at(query, old self)
 
   var lookup = @path.start(query)
   kept = @kept_for(query)
@@ -179,18 +175,18 @@ pub fn Cache.remember(edit self, pending: Pending) -> Resolution? fails BadLooku
 
   claim identical(@entries, old @entries) or is_awaited(pending, old self)
   claim @entries.has(pending.query) == (old @entries).has(pending.query)
-  claim every other: Query {
-    other == pending.query or identical(@entries.get(other), (old @entries).get(other))
-  }
+  claim @differs_only_at(pending.query, old self)
 
   resolution = pending.lookup.resolution() else fail :unfinished
   round = pending.lookup.round else fail :other_candidates
   edit entry = try @entries.get(pending.query)
   if pending.lookup.extent != pending.query.extent { fail :other_candidates }
 
+  // Other candidates usually mean that the caller has mixed up two lookups. But one that a switch
+  // overtook rightly has those of the old search path, which are no longer here to compare with.
   is_current = entry.state == :pending(round)
-  may_have_old_candidates =
-    not is_current and round.query == pending.query and round.number <= @last_round_before_switch
+  began_before_switch = round.query == pending.query and round.number <= @last_round_before_switch
+  may_have_old_candidates = began_before_switch and not is_current
   if not may_have_old_candidates and pending.lookup.candidate_list() != entry.candidates {
     fail :other_candidates
   }
@@ -241,9 +237,7 @@ pub fn Cache.switch_asking<E>(
 // Drops all that's kept for a lookup. Nothing else does, not even its going stale.
 pub fn Cache.forget(edit self, query: Query) {
   claim @status(query) == :unknown
-  claim every other: Query {
-    other == query or identical(@entries.get(other), (old @entries).get(other))
-  }
+  claim @differs_only_at(query, old self)
 
   entry = @entries.swap_remove(query) else return
   for candidate in entry.candidates { @watchers.remove(query, candidate) }
@@ -261,9 +255,7 @@ fn Cache.store(edit self, query: Query, take entry: Entry) {
   }
 
   claim identical(@entries.get(query), some(old entry)) and @last_round == old @last_round
-  claim every other: Query {
-    other == query or identical(@entries.get(other), (old @entries).get(other))
-  }
+  claim @differs_only_at(query, old self)
 
   @watchers.watch(query, entry)
   @entries[query] = entry
@@ -275,47 +267,13 @@ fn Cache.switch_with<E>(
   take path: SearchPath,
   check: fn(Str) -> Bool? fails E,
 ) -> List<Affected> fails E {
-  claim if succeeds { identical(@path, old path) } else { identical(self, old self) }
-  claim @last_round == old @last_round
-  claim if succeeds { @last_round_before_switch == @last_round }
   claim every query: Query { @entries.has(query) == (old @entries).has(query) }
   claim if succeeds {
-    every query, entry in @entries {
-      if is_accepted(query, @path) {
-        @path.is_order_for(query, entry.candidates)
-          and entry.is_switched_from(entry_of(old self, query))
-      } else {
-        entry == Entry.refused()
-      }
-    }
-  }
-
-  // A result goes stale only if its winner has moved, it's refused, or an answer is lacking.
-  claim if succeeds {
-    every query, entry in @entries {
-      if entry.state is :stale and (old self).get(query) is some(before) {
-        entry.has_another_winner(before)
-          or not is_accepted(query, @path)
-          or any location in entry.candidates { check(location) returns none }
-      }
-    }
-  }
-
-  // No lookup borrows another's answers.
-  claim every query, entry in @entries {
-    every probe: Probe {
-      if entry.has_answer(probe) {
-        entry_of(old self, query).has_answer(probe)
-          or if check(probe.location) returns given { given == probe.exists }
-      }
-    }
-  }
-
-  claim if succeeds {
-    every query: Query {
-      result.has(Affected { query, effect: :stale })
-        == (@status(query) == :stale and (old self).status(query) != :stale)
-    }
+    identical(@path, old path)
+      and @is_switched_from(old self, check)
+      and @names_the_newly_stale(result, old self)
+  } else {
+    identical(self, old self)
   }
 
   var next = Cache {
@@ -329,44 +287,13 @@ fn Cache.switch_with<E>(
   var affected = List<Affected>(), asked = Map<Text, Bool>()
   for query, earlier in @entries {
     invariant identical(next.path, old path)
-    invariant next.last_round == @last_round and next.last_round_before_switch == @last_round
+    invariant next.is_switched_from(self, check) and next.names_the_newly_stale(affected, self)
     invariant every other: Query {
       next.entries.has(other) == (@entries.has(other) and not _rest.has(other))
     }
 
-    invariant every other, now in next.entries {
-      if is_accepted(other, old path) {
-        (old path).is_order_for(other, now.candidates)
-          and now.is_switched_from(entry_of(self, other))
-      } else {
-        now == Entry.refused()
-      }
-    }
-
-    invariant every other, now in next.entries {
-      if now.state is :stale and @get(other) is some(before) {
-        now.has_another_winner(before)
-          or not is_accepted(other, old path)
-          or any location in now.candidates { check(location) returns none }
-      }
-    }
-
     invariant every location, is_there in asked {
       if check(location) returns given { given == is_there }
-    }
-
-    invariant every other, now in next.entries {
-      every probe: Probe {
-        if now.has_answer(probe) {
-          entry_of(self, other).has_answer(probe)
-            or if check(probe.location) returns given { given == probe.exists }
-        }
-      }
-    }
-
-    invariant every other: Query {
-      affected.has(Affected { query: other, effect: :stale })
-        == (next.status(other) == :stale and @status(other) != :stale)
     }
 
     started: Lookup? = next.path.start(query) catch _ { none }
@@ -391,10 +318,7 @@ fn Cache.apply(edit self, report: Report) -> List<Affected> {
     (old @entries).get(query) is some(earlier) and entry.has_heard(earlier, report)
   }
 
-  claim every query: Query {
-    result.has(Affected { query, effect: :stale })
-      == (@status(query) == :stale and (old self).status(query) != :stale)
-  }
+  claim @names_the_newly_stale(result, old self)
 
   @history = report.checksum(@history)
   watching = @watchers.reached_by(report)
@@ -418,10 +342,7 @@ fn Cache.apply(edit self, report: Report) -> List<Affected> {
         }
     }
 
-    invariant every other: Query {
-      affected.has(Affected { query: other, effect: :stale })
-        == (@status(other) == :stale and (old self).status(other) != :stale)
-    }
+    invariant @names_the_newly_stale(affected, old self)
 
     spec before = self
     spec named = affected
@@ -449,9 +370,7 @@ fn Cache.visit(edit self, query: Query, report: Report) -> Effect? {
     and now.has_heard(earlier, report)
     and (result == :stale) == (now.state is :stale and earlier.state is not :stale)
 
-  claim every other: Query {
-    other == query or identical(@entries.get(other), (old @entries).get(other))
-  }
+  claim @differs_only_at(query, old self)
 
   edit entry = @entries.get(query) else panic("each watcher has an entry")
   outcome = entry.apply(report)
@@ -472,6 +391,38 @@ fn Cache.visit(edit self, query: Query, report: Report) -> Effect? {
 // This isn't a method, since the package would then have to export Entry.
 pub spec fn entry_of(cache: Cache, query: Query) -> Entry {
   cache.entries.get(query) else Entry { candidates: [], state: :stale }
+}
+
+// Whether every other query's entry is untouched.
+pub spec fn Cache.differs_only_at(self, query: Query, earlier: Cache) -> Bool {
+  every other: Query {
+    other == query or identical(@entries.get(other), earlier.entries.get(other))
+  }
+}
+
+// Whether the lookups that are named as stale are just those that have become so.
+spec fn Cache.names_the_newly_stale(self, affected: [Affected], earlier: Cache) -> Bool {
+  every query: Query {
+    affected.has(Affected { query, effect: :stale })
+      == (@status(query) == :stale and earlier.status(query) != :stale)
+  }
+}
+
+// Whether its rounds and its entries are as a switch should leave them.
+spec fn Cache.is_switched_from<E>(self, earlier: Cache, check: fn(Str) -> Bool? fails E) -> Bool {
+  @last_round == earlier.last_round
+    and @last_round_before_switch == @last_round
+    and every query, entry in @entries {
+      before = entry_of(earlier, query)
+      if is_accepted(query, @path) {
+        @path.is_order_for(query, entry.candidates)
+          and entry.is_switched_from(before)
+          and entry.is_stale_only_with_cause(before, check)
+          and entry.borrows_no_answer(before, check)
+      } else {
+        entry == Entry.refused()
+      }
+    }
 }
 
 // Whether a lookup was started for its query before a switch, and is either overtaken or still has

@@ -109,10 +109,8 @@ pub fn Entry.switched<E>(
     result.is_sound() and result.candidates == (old lookup).order()
   }
 
-  claim if succeeds { result.is_switched_from(self) }
-  claim if succeeds and result.state is :stale and @state is :fresh(before) {
-    result.has_another_winner(before)
-      or any location in result.candidates { check(location) returns none }
+  claim if succeeds {
+    result.is_switched_from(self) and result.is_stale_only_with_cause(self, check)
   }
 
   claim if succeeds and result.candidates != @candidates and result.state is :fresh(after) {
@@ -220,6 +218,31 @@ pub spec fn Entry.is_switched_from(self, earlier: Entry) -> Bool {
     :fresh(after) => earlier.state is :fresh(before) and after.winner() == before.winner()
     :stale => every probe: Probe {
       if earlier.has_answer(probe) and @candidates.has(probe.location) { @keeps(probe.location) }
+    }
+  }
+}
+
+// Whether a result that a switch made stale has another winner, or lacks an answer that `check`
+// didn't give.
+pub spec fn Entry.is_stale_only_with_cause<E>(
+  self,
+  earlier: Entry,
+  check: fn(Str) -> Bool? fails E,
+) -> Bool {
+  if @state is :stale and earlier.state is :fresh(before) {
+    @has_another_winner(before) or any location in @candidates { check(location) returns none }
+  }
+}
+
+// Whether each of its answers is one that it had before a switch, or else came from `check`.
+pub spec fn Entry.borrows_no_answer<E>(
+  self,
+  earlier: Entry,
+  check: fn(Str) -> Bool? fails E,
+) -> Bool {
+  every probe: Probe {
+    if @has_answer(probe) {
+      earlier.has_answer(probe) or if check(probe.location) returns given { given == probe.exists }
     }
   }
 }
