@@ -253,6 +253,8 @@ pub fn a_finished_lookup_is_kept(
   answer_all(edit pending.lookup, existing)
   proof the_first_that_exists_wins(pending.lookup, existing)
   prove cache.path.is_order_for(query, pending.lookup.order())
+  prove pending.lookup.resolution() is some(finished)
+    and is_right(finished, cache.path, query, existing)
   cache.remember(pending)
 }
 
@@ -336,24 +338,15 @@ pub fn a_switch_overtakes_a_lookup(
   var pending = cache.start(query)
   _ = any_order_of_answers(edit pending.lookup, existing, steps)
   spec before = entry_of(cache, query)
-  prove before.state is :pending(_)
+  prove before.state is :pending(_) and is_awaited(pending, cache)
   _ = switch(edit cache, first, asks, existing)
   spec is_changed = entry_of(cache, query).candidates != before.candidates
   prove if is_changed { cache.status(query) == :stale }
   _ = switch(edit cache, second, asks, existing)
   prove if is_changed { cache.status(query) == :stale }
-  if is_retried { _ = cache.start(query) }
-  prove before.candidates == pending.lookup.order()
-  prove if entry_of(cache, query).state == before.state {
-    not is_changed and entry_of(cache, query).candidates == before.candidates
-  }
-
-  prove pending.query == query
-  prove if is_changed {
-    cache.status(query) != :fresh and not is_awaited(pending, cache)
-  }
-
+  prove pending.query == query and before.candidates == pending.lookup.order()
   prove cache.has_switched_since(pending)
+  if is_retried { start_again(edit cache, pending) }
   remembered = cache.remember(pending) catch _ {
     prove pending.lookup.resolution() is none
     return proof_only(pending.lookup.resolution() is none)
@@ -361,6 +354,19 @@ pub fn a_switch_overtakes_a_lookup(
 
   prove if is_changed { remembered is none }
   proof_only(if is_changed { remembered is none })
+}
+
+// Starting a query again never makes the cache wait for a lookup from before a switch.
+fn start_again(edit cache: Cache, pending: Pending) {
+  proved require cache.has_switched_since(pending)
+
+  claim cache.has_switched_since(pending)
+  claim if succeeds { cache.status(pending.query) == :pending }
+  claim if succeeds and (old cache).status(pending.query) == :stale {
+    not is_awaited(pending, cache)
+  }
+
+  _ = cache.start(pending.query)
 }
 
 // A lookup that's run in two halves never asks for an answer that it has kept.

@@ -38,6 +38,7 @@ pub type Cache {
   last_round_before_switch: Int = 0,
   history: u64 = 0,
 }
+  claim @last_round_before_switch <= @last_round
   claim every _, entry in @entries { entry.is_sound() }
   claim every query, entry in @entries { is_entry_for(entry, query, @path) }
   claim every query, entry in @entries { entry.state is :stale or is_accepted(query, @path) }
@@ -270,11 +271,13 @@ fn Cache.switch_with<E>(
   claim every query: Query { @entries.has(query) == (old @entries).has(query) }
   claim if succeeds {
     identical(@path, old path)
-      and @is_switched_from(old self, check)
+      and @is_switched_from(old self)
       and @names_the_newly_stale(result, old self)
   } else {
     identical(self, old self)
   }
+
+  claim if succeeds { @has_used_check(old self, check) }
 
   var next = Cache {
     path,
@@ -287,7 +290,8 @@ fn Cache.switch_with<E>(
   var affected = List<Affected>(), asked = Map<Text, Bool>()
   for query, earlier in @entries {
     invariant identical(next.path, old path)
-    invariant next.is_switched_from(self, check) and next.names_the_newly_stale(affected, self)
+    invariant next.is_switched_from(self) and next.names_the_newly_stale(affected, self)
+    invariant next.has_used_check(self, check)
     invariant every other: Query {
       next.entries.has(other) == (@entries.has(other) and not _rest.has(other))
     }
@@ -409,20 +413,28 @@ spec fn Cache.names_the_newly_stale(self, affected: [Affected], earlier: Cache) 
 }
 
 // Whether its rounds and its entries are as a switch should leave them.
-spec fn Cache.is_switched_from<E>(self, earlier: Cache, check: fn(Str) -> Bool? fails E) -> Bool {
+spec fn Cache.is_switched_from(self, earlier: Cache) -> Bool {
   @last_round == earlier.last_round
     and @last_round_before_switch == @last_round
     and every query, entry in @entries {
-      before = entry_of(earlier, query)
       if is_accepted(query, @path) {
         @path.is_order_for(query, entry.candidates)
-          and entry.is_switched_from(before)
-          and entry.is_stale_only_with_cause(before, check)
-          and entry.borrows_no_answer(before, check)
+          and entry.is_switched_from(entry_of(earlier, query))
       } else {
         entry == Entry.refused()
       }
     }
+}
+
+// Whether a switch got all the answers that it could from `check`, and none from another lookup.
+// This is kept apart from the above, since a claim that calls `check` says nothing if that edits.
+spec fn Cache.has_used_check<E>(self, earlier: Cache, check: fn(Str) -> Bool? fails E) -> Bool {
+  every query, entry in @entries {
+    entry.borrows_no_answer(entry_of(earlier, query), check)
+      and if is_accepted(query, @path) {
+        entry.is_stale_only_with_cause(entry_of(earlier, query), check)
+      }
+  }
 }
 
 // Whether a lookup was started for its query before a switch, and is either overtaken or still has

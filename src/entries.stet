@@ -109,9 +109,8 @@ pub fn Entry.switched<E>(
     result.is_sound() and result.candidates == (old lookup).order()
   }
 
-  claim if succeeds {
-    result.is_switched_from(self) and result.is_stale_only_with_cause(self, check)
-  }
+  claim if succeeds { result.is_switched_from(self) }
+  claim if succeeds { result.is_stale_only_with_cause(self, check) }
 
   claim if succeeds and result.candidates != @candidates and result.state is :fresh(after) {
     (old lookup).extent == :winner_only or after.tried.size == result.candidates.size

@@ -219,7 +219,8 @@ internal fn Lookup.run<E>(edit self, exists: fn(Str) -> Bool fails E) -> Resolut
 // Answers requests one by one, until `check` has no answer to give.
 internal fn Lookup.fill<E>(edit self, check: fn(Str) -> Bool? fails E) fails E {
   claim @order() == (old self).order() and @extent == old @extent
-  claim @is_filled_from(old self, check)
+  claim @has_only_asked_since(old self)
+  claim @has_new_answers_from(check, old self)
   claim if fails {
     any location: Text {
       check(location) fails and (old self).answer_for(location) is none
@@ -230,7 +231,8 @@ internal fn Lookup.fill<E>(edit self, check: fn(Str) -> Bool? fails E) fails E {
 
   while @next_request() is some(location) {
     invariant if (old self).has_all_answers() { @has_all_answers() }
-    invariant @is_filled_from(old self, check)
+    invariant @has_only_asked_since(old self)
+    invariant @has_new_answers_from(check, old self)
     decreases @candidates.size - @passed
 
     is_there = check(location) else return
@@ -326,19 +328,26 @@ pub spec fn Lookup.has_all_answers(self) -> Bool {
   every at, answer in @answers { answer is not none or not @is_requested[at] }
 }
 
-// Whether it has changed only by new requests, and by the answers that `check` gives to those.
-pub spec fn Lookup.is_filled_from<E>(
-  self,
-  earlier: Lookup,
-  check: fn(Str) -> Bool? fails E,
-) -> Bool {
+// Whether its answers have changed only by new requests, each for one that it lacked.
+pub spec fn Lookup.has_only_asked_since(self, earlier: Lookup) -> Bool {
   @answers.size == earlier.answers.size and every at, answer in @answers {
     if @is_requested[at] == earlier.is_requested[at] {
       answer == earlier.answers[at]
     } else {
-      @is_requested[at]
-        and earlier.answers[at] is none
-        and if check(@order()[at]) returns given { answer == given }
+      @is_requested[at] and earlier.answers[at] is none
+    }
+  }
+}
+
+// Whether each new request has the answer that `check` gives.
+pub spec fn Lookup.has_new_answers_from<E>(
+  self,
+  check: fn(Str) -> Bool? fails E,
+  earlier: Lookup,
+) -> Bool {
+  every at, location in @order() {
+    if @is_requested[at] and not earlier.has_requested(location) {
+      if check(location) returns given { @answers[at] == given }
     }
   }
 }

@@ -198,24 +198,43 @@ fn SearchPath.candidate_set(self, name: Str, from: Str?) -> Set<Text> {
     }
   }
 
-  // A name may have several flaws, and its refusal gives the first that's found. So this order
-  // matters: the spellings as names, then each candidate, and last what ends a URL's path.
+  // A name may have several flaws, and its refusal gives the first that's found. So the order of
+  // these four steps, each of which may refuse it, is one that callers see.
   spellings = @spellings(name, from)
-  tails = @tails(spellings)
+  found = @under_each_root(@tails(spellings))
+  @check_path_end(:query_or_fragment, spellings)
+  @check_path_end(:ampersand, spellings)
+  found
+}
+
+fn SearchPath.under_each_root(self, tails: [Text]) -> Set<Text> {
+  proved require every tail in tails { leads_down(tail) }
+
+  claim if succeeds {
+    every location in result { @encloses(location) }
+  }
+
+  claim if succeeds { result.keys() == first_of_each(places(@roots, tails)) }
+  claim succeeds == every root in @roots {
+    every tail in tails { locations.flaw_under(root, @roots, tail) is none }
+  }
+
   var found = Set<Text>()
   for done, root in @roots {
-    invariant found.keys() == first_of_each(places(@roots[..done], @tails_of(name, from)))
+    invariant found.keys() == first_of_each(places(@roots[..done], tails))
+    invariant every earlier in @roots[..done] {
+      every tail in tails { locations.flaw_under(earlier, @roots, tail) is none }
+    }
 
     for at, tail in tails {
-      invariant found.keys() == first_of_each(
-        places(@roots[..done], @tails_of(name, from)) + under(root, @tails_of(name, from)[..at])
-      )
+      invariant found.keys()
+        == first_of_each(places(@roots[..done], tails) + under(root, tails[..at]))
+      invariant every earlier in tails[..at] { locations.flaw_under(root, @roots, earlier) is none }
 
       found.put(place_under(root, @roots, tail))
     }
   }
 
-  for end in PathEnd.all { @check_path_end(end, spellings) }
   found
 }
 

@@ -126,6 +126,8 @@ fn folder_in(path: Str) -> Str? {
 
   (folder, last) = path.cut_last('/')
   if last is none { return "" }
+  proof parts_join(folder, '/', last else "")
+  prove folder_of(path) == folder.bytes.parts('/')
   if folder.split('/').all(part => goes_down(part)) { folder } else { none }
 }
 

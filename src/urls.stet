@@ -4,7 +4,7 @@ must only panic explicitly
 
 import ./locations { Flaw }
 
-// The characters that end a URL's path. If a name has both kinds, it's refused for the first.
+// The characters that end a URL's path.
 pub table PathEnd   | marks: AsciiSet | flaw: Flaw {
   query_or_fragment | ascii_set("?#") | :query_or_fragment
   ampersand         | ascii_set("&")  | :ampersand
