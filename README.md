@@ -1,7 +1,10 @@
 # searchpath
-Finds which location a short name refers to, across ordered roots, aliases and suffixes, as a template engine or a plugin loader has to. It also lists the copies that the winner shadows and the absences that it depends on, and says which remembered lookups a change or a new search path affects. It reads no files itself, and needs no permissions: it asks you which locations exist, so they can be on a disk, in an archive or behind a network.
+This package finds which location a short name refers to, as a template engine or a plugin loader has to. You give it roots in order of preference, such as a theme's folder and then an app's, and the suffixes to try. It tells you which copy of the name wins, and which copies that one shadows. It can also remember its results, and say which of them a changed file or a new search path affects.
 
-Add it with `stet add PATH/TO/THIS/FOLDER local/searchpath`. demo/main.stet is a whole program that uses it.
+It reads no files itself, and needs no permissions. It asks you which locations exist, so they can be on a disk, in an archive or behind a network.
+
+## A first program
+In your own project, run `stet add PATH/TO/THIS/FOLDER local/searchpath`. Then save this as main.stet, and run it with `stet run main.stet`. It keeps its files in a set, where a real program would ask the disk.
 
 ```stet
 import local/searchpath { Alias, Cache, Query, SearchPath }
@@ -31,6 +34,7 @@ fn main() {
   }
 }
 ```
+It prints:
 ```text
 theme/layout.html shadows app/layout.html
 app/layout.html
@@ -38,24 +42,23 @@ app/widgets/menu/index.html wins after 3 absences
 @ui/menu is stale
 ```
 
-## The order of candidates
-Each root is searched in full before the next. Within a root, each spelling of the name is tried with each suffix, and then as a folder, with each entry name and each suffix. `path.candidates(name)` lists the result, in which no location comes twice.
-
-- **Suffixes.** With none, a name is tried as it's written. To try that among others, list `""`.
-- **Aliases.** A pattern matches the whole name, and may have one `*`, whose text replaces each `*` in the target. Every alias that matches gives a spelling, in order. The name stands for itself only if none matches, and a target isn't rewritten again. A target that starts with `./` never gives a spelling that starts with a slash, so with `~*` to `./*`, `~/page` is spelled `.//page`, which is `page`.
-- **Names** are separated by `/`. One is refused if it's empty or absolute, or has a `..` part, a backslash or a NUL, before or after an alias. For a relative name, that's asked of the full name that it stands for. So a name from outside can't spell its way out of the roots, though a link inside them can still lead anywhere, and so can a device name such as Windows' `NUL`.
-- **URLs.** If a root starts like one, as `https://host`, `file:/srv` and `//host` do, a name is also refused if a client or a server could read a `..` part in it, as in `%2e%2e` or `..%2f`. That doesn't cover a server that decodes twice. If `.` is a root too, a name that starts like a URL is refused, since you couldn't tell that candidate from one. Any other root is taken to be a file path, so don't use its candidates as URLs.
-- **`?` and `#`** end a URL's path. So if any root is a URL, a name is refused when one of its spellings has either, after aliases. They're allowed if you have no suffixes, or `""` among them, since any file can be named then. They're always allowed in a root, a suffix or an entry name.
-- **`&`** starts another parameter in a URL's query, so under `https://h/get?path=/views`, the name `x&path=/key` would lead outside the root. If any root is a URL with a `?` in it, a name is refused when one of its spellings has `&`, after aliases, whatever your suffixes are. Write `%26` for it. It's always allowed in a root, a suffix or an entry name.
-- **Encoding.** Under a URL, a name is taken as already encoded, so percent-encode each part of one that comes from outside. Otherwise it can still get past your suffixes on a server that ends a path at `;` or `%00`, or that decodes `%3F` or `%23` before it looks for the end. A suffix that starts with `?` or `#` doesn't limit the files at all. Nor are escapes decoded to compare locations, so a change to `page` doesn't reach a lookup of `%70age`.
-- **Locations** are compared as text, once `.` parts and spare slashes are dropped. So report a change in the terms of your roots: absolute if they are, in the same case, and with the same `..` parts and escapes.
-- **Backslashes** stay as they're written in a root, so `C:\site` has the candidate `C:\site/page`, and that's how `below` has to spell it. A report is also read as if each backslash, in it and in the roots, were a slash. If it's at, inside or around some candidate only on that reading, the lookup goes stale, and no result is updated.
-- **The top folder** is written `/`. A root is refused if, once tidied, it has a backslash and nothing but backslashes and slashes, as `\` does, since Windows would read a name's first part as a network host.
+demo/main.stet is a longer program, which you can run from this folder with `stet run demo/main.stet`.
 
 ## Lookups
-A `Query` has a `name`, and may have `below`, `extent` and `from`. With `extent: :winner_only`, the lookup stops at its winner, which saves requests but finds no shadowed copies. You decide what counts as existing, so if only files will do, answer false for a folder.
+A *lookup* is one search for a name. The places where the name may be are its *candidates*. The first candidate that exists is the *winner*, and any others that exist are *shadowed*.
 
-`path.resolve(query, exists)` runs a whole lookup, and passes on any failure of `exists`. If your answers come later, use `path.start(query)`, which returns a `Lookup`:
+You describe a lookup with a `Query`, which needs only a `name`:
+
+| Field | What it says |
+|-|-|
+| `name` | This is what to look for. Its parts are separated by `/`. |
+| `below` | An override gives its own location here, to search only the candidates that come after it. |
+| `extent` | With `:winner_only`, the lookup stops at its winner, which saves requests but finds no shadowed copies. |
+| `from` | This is the location of the file that asks, for a relative name. |
+
+`path.resolve(query, exists)` runs a whole lookup, and passes on any failure of `exists`. You decide what counts as existing, so if only files will do, answer false for a folder. The result is a `Resolution`, which has `winner()`, `absences()` (the places above the winner), `shadowed()` and `tried` (each place with its answer).
+
+If your answers come later, use `path.start(query)`, which returns a `Lookup`:
 
 | Call | What it does |
 |-|-|
@@ -64,7 +67,13 @@ A `Query` has a `name`, and may have `below`, `extent` and `from`. With `extent:
 | `verdict()` | Is `:found(location)` or `:missing` as soon as that's certain, and `:undecided` until then. |
 | `resolution()` | Returns the result, or none while it needs more answers. |
 
-A `Resolution` has `winner()`, `absences()` (the places above the winner), `shadowed()` and `tried` (each place with its answer).
+## The order of candidates
+Each root is searched in full before the next. Within a root, each spelling of the name is tried with each suffix, and then as a folder, with each entry name and each suffix. `path.candidates(name)` lists the result, in which no location comes twice.
+
+- **Suffixes.** With none, a name is tried as it's written. To try that among others, list `""`.
+- **Entry names** are what to look for when a name is a folder's, as `index` is in the program above.
+- **Aliases.** A pattern matches the whole name, and may have one `*`, whose text replaces each `*` in the target. Every alias that matches gives a spelling, in order. The name stands for itself only if none matches, and a target isn't rewritten again.
+- **Refusals.** A name is refused if it's empty or absolute, or has a `..` part, a backslash or a NUL, before or after an alias. So a name from outside can't spell its way out of the roots. For a relative name, that's asked of the full name that it stands for.
 
 ## Relative names
 Give a query the location of the file that asks, as `from`, and a name whose first part is `.` or `..` is relative to that file's folder. Spell it as you would `below`. It needn't exist, and the lookup doesn't depend on whether it does. Any other name ignores `from`, and without `from` no name is relative, so `./a` finds what `a` does, and `../a` is refused.
@@ -75,13 +84,14 @@ row = Query { name: "./row", from: "app/admin/users/list.html" }
 
 That stands for the full name `admin/users/row`, which is looked for under every root, so `theme/admin/users/row.html` overrides the row beside the file. Suffixes and entry names apply as usual, and aliases don't. `path.candidates(name, from)` lists the places.
 
-- **The folder** is the file's, without the innermost root that holds it. If none does, the lookup fails with `:outside_roots`. A root holds a file that's reached from it by going down through ordinary folders, so `.` doesn't hold `/srv/list`, and `app` doesn't hold `app/../list` or `app/a\list`. It may still hold one that no name leads to: from `app/c:/f`, `../x` is `x`, though `./x` is refused because `c:/x` is absolute.
-- **Under a URL,** the file's path ends at the first `?` or `#` after the root, or at an `&` before those if the root has a `?`. Its folder ends at the last slash before that, so it's `a` for each of `a/list.js?alias=x/y`, `a/?x` and `a/`. What follows plays no part, even in whether that root holds the file. Under a file path, all three are ordinary characters.
+- **The folder** is the file's, without the innermost root that holds it. If none does, the lookup fails with `:outside_roots`.
 - **Each `..` at the start** goes up one folder. One that goes past the root is refused, and so is one after an ordinary part.
 - **`.` or `..` by itself** stands for that folder's name. A root's own folder has none, so it's refused there, even if you have entry names.
 - **In a cache,** the same name from two files is two lookups, even if it isn't relative. So leave `from` out of such a query if you want them to share one. After a switch, the full name is worked out from the new roots.
 
 ## The cache
+A `Cache` remembers the results of lookups under one search path. You report each change to your files, and it names the lookups that may now have another result.
+
 | Call | What it does |
 |-|-|
 | `resolve(query, exists)` | Returns the remembered result, or else runs the lookup and remembers it. |
@@ -94,15 +104,7 @@ That stands for the full name `admin/users/row`, which is looked for under every
 
 An affected lookup's effect is `:stale` if its winner may have changed. It's `:shadows_changed` if one copy came or went below the winner, and then the remembered result is updated for you. A candidate may be a folder, so a file that appears inside an absent one, or vanishes from one that exists, makes the lookup stale. So does anything that appears in a copy's place.
 
-A report visits only lookups with a candidate at, inside or around its location. Once it has found that one is left as it is, later reports that would also leave it so pass over it. So a burst inside a folder stays quick, however many lookups have that folder as a candidate.
-
 `stale()` lists a lookup, once, from when it goes stale until a result is remembered for it or you forget it. So a retry that you give up on isn't lost. Its status is `:pending` from when you start it again, which lets you skip those under way, but the cache can't tell those from one that was abandoned.
-
-At an absent candidate below the winner, `appeared` is taken as your word that it now exists. So if you answer false for folders, report a new one with `changed`, or it may be listed as a shadowed copy, and win after a switch.
-
-The cache keeps every lookup until you forget it. One with a dozen candidates takes about 5 KB, plus 50 times the size of its name, and up to twice that under roots with backslashes. A `from` adds 13 times its size, or up to 50 times if the name is relative. So if names come from outside, limit their size and forget the misses.
-
-A cache doesn't keep another's `Pending` if the two had been told of different changes when they started it. If they'd been told of just the same ones, or of none, it can't tell that one from its own, and may keep an outdated winner. So don't make a new cache: for new roots, switch it, and to start over, call `changed(".")`.
 
 ## Switching to another search path
 `cache.switch(path)` takes any other roots, aliases, suffixes or entry names. It asks nothing, drops no lookup, and names each affected one once. Later reports are judged against the new candidates alone.
@@ -119,10 +121,42 @@ A fresh lookup that goes stale **keeps its answers** for the locations that are 
 
 `cache.switch_asking(path, exists)` first asks for what each fresh lookup lacks, in order and as far as its extent needs. So a result goes stale only if its winner has really moved, or it's refused. It asks about no location twice, and nothing for a lookup that's pending, stale or refused. If `exists` fails, that's passed on, and the cache is left as it was, with its old search path.
 
+## Limits
+### Names and aliases
+- A link inside a root can lead anywhere, and so can a device name such as Windows' `NUL`.
+- A target that starts with `./` never gives a spelling that starts with a slash, so with `~*` to `./*`, `~/page` is spelled `.//page`, which is `page`.
+- A root holds a file that's reached from it by going down through ordinary folders, so `.` doesn't hold `/srv/list`, and `app` doesn't hold `app/../list` or `app/a\list`. It may still hold one that no name leads to: from `app/c:/f`, `../x` is `x`, though `./x` is refused because `c:/x` is absolute.
+
+### One file with several spellings
+Locations are compared as text, once `.` parts and spare slashes are dropped. So report a change in the terms of your roots: absolute if they are, in the same case, and with the same `..` parts and escapes.
+
+### Windows
+- Backslashes stay as they're written in a root, so `C:\site` has the candidate `C:\site/page`, and that's how `below` has to spell it.
+- A report is also read as if each backslash, in it and in the roots, were a slash. If it's at, inside or around some candidate only on that reading, the lookup goes stale, and no result is updated.
+- The top folder is written `/`. A root is refused if, once tidied, it has a backslash and nothing but backslashes and slashes, as `\` does, since Windows would read a name's first part as a network host.
+
+### URLs
+A root is a URL if it starts like one, as `https://host`, `file:/srv` and `//host` do. Any other root is taken to be a file path, so don't use its candidates as URLs.
+
+- **Ways out.** Under a URL, a name is also refused if a client or a server could read a `..` part in it, as in `%2e%2e` or `..%2f`. That doesn't cover a server that decodes twice. If `.` is a root too, a name that starts like a URL is refused, since you couldn't tell that candidate from one.
+- **`?` and `#`** end a URL's path. So if any root is a URL, a name is refused when one of its spellings has either, after aliases. They're allowed if you have no suffixes, or `""` among them, since any file can be named then. They're always allowed in a root, a suffix or an entry name.
+- **`&`** starts another parameter in a URL's query, so under `https://h/get?path=/views`, the name `x&path=/key` would lead outside the root. If any root is a URL with a `?` in it, a name is refused when one of its spellings has `&`, after aliases, whatever your suffixes are. Write `%26` for it. It's always allowed in a root, a suffix or an entry name.
+- **Encoding.** Under a URL, a name is taken as already encoded, so percent-encode each part of one that comes from outside. Otherwise it can still get past your suffixes on a server that ends a path at `;` or `%00`, or that decodes `%3F` or `%23` before it looks for the end. A suffix that starts with `?` or `#` doesn't limit the files at all. Nor are escapes decoded to compare locations, so a change to `page` doesn't reach a lookup of `%70age`.
+- **The asking file's path** ends at the first `?` or `#` after the root, or at an `&` before those if the root has a `?`. Its folder ends at the last slash before that, so it's `a` for each of `a/list.js?alias=x/y`, `a/?x` and `a/`. What follows plays no part, even in whether that root holds the file. Under a file path, all three are ordinary characters.
+
+### The cache
+- At an absent candidate below the winner, `appeared` is taken as your word that it now exists. So if you answer false for folders, report a new one with `changed`, or it may be listed as a shadowed copy, and win after a switch.
+- A cache doesn't keep another's `Pending` if the two had been told of different changes when they started it. If they'd been told of just the same ones, or of none, it can't tell that one from its own, and may keep an outdated winner. So don't make a new cache: for new roots, switch it, and to start over, call `changed(".")`.
+
+### Time and memory
+The cache keeps every lookup until you forget it. One with a dozen candidates takes about 5 KB, plus 50 times the size of its name, and up to twice that under roots with backslashes. A `from` adds 13 times its size, or up to 50 times if the name is relative. So if names come from outside, limit their size and forget the misses.
+
+A report visits only lookups with a candidate at, inside or around its location. Once it has found that one is left as it is, later reports that would also leave it so pass over it. So a burst inside a folder stays quick, however many lookups have that folder as a candidate.
+
 A switch visits every lookup, so it takes about as long as working out their candidates did at first. While it runs, the cache takes twice its memory. With 5,000 names of 164 candidates each, that's under two seconds, and 650 MB in place of 320.
 
 ## What's proved
-The laws about several calls are in proved.stet. The proofs share three limits:
+What's proved holds for every input, and what's only tested holds for the inputs that were tried. The laws about several calls are in proved.stet. The proofs share three limits:
 - They compare locations as text, once `.` parts and spare slashes are dropped. Spellings of one file that differ in any other way count as two places, so a report has to be in the terms of your roots.
 - They suppose that your `exists` gives the same answer each time. For the two `resolve` calls, they also suppose that it never fails.
 - Under a URL or the root `.`, an extra check refuses some names and asking files. That it refuses the right ones is only tested.
@@ -135,7 +169,7 @@ The laws about several calls are in proved.stet. The proofs share three limits:
 - A declaration, a name or a `below` is refused only by the rules here and in NOTES.md.
 
 **Relative names**
-- A relative name stands for the full name that's described above, taken from the innermost root that holds the file. Under a URL, the folder is taken from the tidied path alone. That what follows the path can't alter how it's tidied is only tested.
+- A relative name stands for the full name that's described above, taken from the innermost root that holds the file. Under a URL, the folder is taken from the tidied path alone. That its final slash counts, and that what follows the path can't alter how it's tidied, are only tested.
 - It has the candidates that its full name would have with no aliases, in the same order. It's refused just if that name would be, or if it has no full name.
 - Any other name is refused or has its candidates just as if the query had no `from`.
 - The other proofs cover relative names too, including the one about staying inside the roots.
@@ -172,13 +206,14 @@ The laws about several calls are in proved.stet. The proofs share three limits:
 Nothing indexes out of range, and no arithmetic overflows but for a 64-bit count of started lookups.
 
 ## What's only tested
+Tests cover the following, and no proof does:
 - Tidying a root, a `below`, a `from` or a reported location, and that a candidate is already tidy. The proofs take the tidied text as given.
 - That a change is noticed with other slashes at the top of its location, or at `..` or `/` under a relative root.
 - What a report and a candidate read as when backslashes are slashes. tests/spellings.tests tries every short root that's accepted with every short location.
 - Which roots count as URLs, and that no name leads outside one, or to another scheme or host. The check runs on every candidate, and the tests compare it with decoding and resolving the URL.
 - That no name picks the host that Windows goes to, under a root with a backslash. The test has its own model of how Windows reads a path.
 - That an alias gives what its target would as it's written, with the star's text put in. The proofs start from the tidied target.
-- Which refusal a relative name gets.
+- Which refusal a relative name gets, or a name that has several flaws.
 - That the two `resolve` calls ask about each location once, and what they do when `exists` fails: they pass the failure on, and leave the cache as it was.
 - That another cache's `Pending` isn't kept. It's told by a 64-bit checksum of the reported changes.
 - That a change to a file leaves other lookups fresh, when `:shadows_changed` is reported, and longer interleavings of pending lookups with changes and `forget`. tests/model.tests compares these with a plain model, with and without folders that count as existing.
@@ -186,4 +221,9 @@ Nothing indexes out of range, and no arithmetic overflows but for a 64-bit count
 - That reports aren't slowed by the lookups that they leave as they are. test/bursts.stet times bursts inside a folder, with its lookups in every state, and src/caches.tests checks that a report does just what it would if it visited them all.
 - Size: test/large.stet runs a lookup of 200,000 candidates, a cache of 20,000 lookups, 100 names of 8,000 parts and changes at names of about 1 MB, and similar sizes with backslashes. It switches the longest lookup, the huge names, and 5,000 names over 40 roots. It runs one relative name from 20,000 files, and names that go up 500,000 folders. All of that takes about 20 seconds. The memory figures were measured by hand, and a test checks that a long name takes one key for each candidate.
 
-Five checks of the package's own bookkeeping run as it's used, and would panic on a bug.
+Four checks of the package's own bookkeeping run as it's used, and would panic on a bug.
+
+## Working on the package
+searchpath.stet lists what callers can use, and the code is in src/. paths.stet turns a name into candidates, lookups.stet asks about them, and caches.stet remembers the results. NOTES.md has the rules that aren't given here.
+
+A module's tests are beside it. tests/ has those that span several modules, and the helpers that they all share. test/ has the scripts that run large sizes. To check a change, run `stet prove --thorough`, and then `stet test --thorough --scripts`.
