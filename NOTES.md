@@ -47,8 +47,7 @@ These are the ones that neither SPEC.md nor README.md gives.
 - The order of the lookups that a change, a switch or `stale()` names isn't promised, nor the order in which a switch asks for different lookups.
 
 ### Reports
-- Where the cache can't know, it says stale: after any change at, inside or around a candidate of a pending lookup, after a folder appears around a place that was tried, and after a folder vanishes with any copy in it, even a shadowed one. The same goes for a file that appears inside a place that was absent, or vanishes from inside a copy, even below the winner.
-- A file that appears inside a copy leaves that copy as it was. If a folder has taken a file's place, report that place too.
+- Where the cache can't know, it says stale: after any change at, inside or around a candidate of a pending lookup, after a folder appears around a place that was tried, and after a folder vanishes with any copy in it, even a shadowed one. The same goes for a file that appears inside a place that was absent, or vanishes from inside a copy, even below the winner. One that appears inside a copy leaves that copy as it was.
 - A change also makes a lookup stale if it would be near a candidate with more or fewer slashes at the top, as "//page" is to "/page", or "C://a" to "C:/a". One at "/", "..", "../.." and so on makes every lookup with a candidate stale, since the working folder is in there.
 - Reading backslashes as slashes is judged for each candidate, tried or not. If a report reaches any one only that way, the lookup goes stale, even if it also matches another as written, or only says that an absent place vanished. A report at `page/\` counts as such a one, since as written it's inside `page` and not at it.
 - The root `./\app` is tidied to `\app`, so a change under either "app" or "/app" reaches it.

@@ -86,7 +86,7 @@ That stands for the full name `admin/users/row`, which is looked for under every
 
 - **The folder** is the file's, without the innermost root that holds it. If none does, the lookup fails with `:outside_roots`.
 - **Each `..` at the start** goes up one folder. One that goes past the root is refused, and so is one after an ordinary part.
-- **`.` or `..` by itself** stands for that folder's name. A root's own folder has none, so it's refused there, even if you have entry names.
+- **`.` or `..` by itself** stands for that folder's name. A root's own folder has none, so it's refused there, even if you have entry names. Write `./index` or `../index` for a root's own index.
 - **In a cache,** the same name from two files is two lookups, even if it isn't relative. So leave `from` out of such a query if you want them to share one. After a switch, the full name is worked out from the new roots.
 
 ## The cache
@@ -124,16 +124,24 @@ A fresh lookup that goes stale **keeps its answers** for the locations that are 
 ## Limits
 ### Names and aliases
 - A link inside a root can lead anywhere, and so can a device name such as Windows' `NUL`.
+- An alias is no guard, since a relative name goes around it. With `*` to `public/*`, `../private/key` from `app/public/list.html` is still looked for as `private/key`. To keep files out of reach, leave them outside the roots.
+- A pattern is tidied, so `./*` is `*`, and matches every name that isn't relative.
 - A target that starts with `./` never gives a spelling that starts with a slash, so with `~*` to `./*`, `~/page` is spelled `.//page`, which is `page`.
 - A root holds a file that's reached from it by going down through ordinary folders, so `.` doesn't hold `/srv/list`, and `app` doesn't hold `app/../list` or `app/a\list`. It may still hold one that no name leads to: from `app/c:/f`, `../x` is `x`, though `./x` is refused because `c:/x` is absolute.
 
 ### One file with several spellings
 Locations are compared as text, once `.` parts and spare slashes are dropped. So report a change in the terms of your roots: absolute if they are, in the same case, and with the same `..` parts and escapes.
 
+- A report in other terms is silently missed, and many watchers give absolute paths.
+- A report at a file's plain spelling misses a winner that has a query, such as `mod.js?v=2`, or whose name was written in another case, such as `Page` on a disk that ignores case.
+- An override can get its own file again under another spelling. That happens if two roots are one folder, as `app` and its absolute path are, or if its name has a query, so that `mod.js?v=2` is followed by `mod.js?v=2.js`.
+
 ### Windows
 - Backslashes stay as they're written in a root, so `C:\site` has the candidate `C:\site/page`, and that's how `below` has to spell it.
 - A report is also read as if each backslash, in it and in the roots, were a slash. If it's at, inside or around some candidate only on that reading, the lookup goes stale, and no result is updated.
 - The top folder is written `/`. A root is refused if, once tidied, it has a backslash and nothing but backslashes and slashes, as `\` does, since Windows would read a name's first part as a network host.
+- `from` isn't read with slashes, so `C:\site` doesn't hold `C:\site\list`. Write nested roots with slashes, since `C:\site\theme` isn't seen to be inside `C:\site`: from `C:\site/theme/mail/hello`, `./footer` stands for `theme/mail/footer`, and not `mail/footer`.
+- The root `file:////server/share` is tidied to the local `file:///server/share`. A root that starts with `\\?\` gets slashes in its candidates, which Windows doesn't read as separators there.
 
 ### URLs
 A root is a URL if it starts like one, as `https://host`, `file:/srv` and `//host` do. Any other root is taken to be a file path, so don't use its candidates as URLs.
@@ -143,10 +151,15 @@ A root is a URL if it starts like one, as `https://host`, `file:/srv` and `//hos
 - **`&`** starts another parameter in a URL's query, so under `https://h/get?path=/views`, the name `x&path=/key` would lead outside the root. If any root is a URL with a `?` in it, a name is refused when one of its spellings has `&`, after aliases, whatever your suffixes are. Write `%26` for it. It's always allowed in a root, a suffix or an entry name.
 - **Encoding.** Under a URL, a name is taken as already encoded, so percent-encode each part of one that comes from outside. Otherwise it can still get past your suffixes on a server that ends a path at `;` or `%00`, or that decodes `%3F` or `%23` before it looks for the end. A suffix that starts with `?` or `#` doesn't limit the files at all. Nor are escapes decoded to compare locations, so a change to `page` doesn't reach a lookup of `%70age`.
 - **The asking file's path** ends at the first `?` or `#` after the root, or at an `&` before those if the root has a `?`. Its folder ends at the last slash before that, so it's `a` for each of `a/list.js?alias=x/y`, `a/?x` and `a/`. What follows plays no part, even in whether that root holds the file. Under a file path, all three are ordinary characters.
+- **An alias that adds a suffix** doesn't count as requiring one. With no suffixes and `*` to `*.html`, `secret.env#` is accepted.
+- **A query is tidied as a path,** in a root or a name. So `row.js?u=https://x/y` becomes `row.js?u=https:/x/y`, and the root `https://h/a//b` loses a slash too.
 
 ### The cache
 - At an absent candidate below the winner, `appeared` is taken as your word that it now exists. So if you answer false for folders, report a new one with `changed`, or it may be listed as a shadowed copy, and win after a switch.
 - A cache doesn't keep another's `Pending` if the two had been told of different changes when they started it. If they'd been told of just the same ones, or of none, it can't tell that one from its own, and may keep an outdated winner. So don't make a new cache: for new roots, switch it, and to start over, call `changed(".")`.
+- If a folder takes a winning file's place, report that place too. A report that something appeared inside it leaves the winner as it was.
+- A busy folder can keep overtaking a lookup that's run in two halves. With `""` among the suffixes, each write to `app/mail/debug.log` overtakes `mail`, even if you answer false for folders. `resolve` can't be overtaken.
+- So can a restart. If two callers have started a query, one remembers it and a third starts it again, the other's `remember` returns none, though nothing has changed. So try `get` before `start`.
 
 ### Time and memory
 The cache keeps every lookup until you forget it. One with a dozen candidates takes about 5 KB, plus 50 times the size of its name, and up to twice that under roots with backslashes. A `from` adds 13 times its size, or up to 50 times if the name is relative. So if names come from outside, limit their size and forget the misses.
