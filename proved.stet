@@ -273,11 +273,24 @@ fn answer_all(edit lookup: Lookup, existing: Set<Text>) {
 }
 
 fn switch(edit cache: Cache, path: SearchPath, asks: Bool, existing: Set<Text>) -> List<Affected> {
-  if asks {
+  claim if is_true_of(old cache, existing) { is_true_of(cache, existing) }
+
+  affected = if asks {
     cache.switch_asking(path, location => existing.has(location))
   } else {
     cache.switch(path)
   }
+
+  // Without this step, the proof needs a long search.
+  prove every query: Query {
+    every probe: Probe {
+      if entry_of(cache, query).has_answer(probe) {
+        entry_of(old cache, query).has_answer(probe) or probe.exists == existing.has(probe.location)
+      }
+    }
+  }
+
+  affected
 }
 
 // After a switch, a result is either right for the new search path and has the same winner, or else
