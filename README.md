@@ -169,7 +169,7 @@ A report visits only lookups with a candidate at, inside or around its location.
 A switch visits every lookup, so it takes about as long as working out their candidates did at first. While it runs, the cache takes twice its memory. With 5,000 names of 164 candidates each, that's under two seconds, and 650 MB in place of 320.
 
 ## What's proved
-What's proved holds for every input, and what's only tested holds for the inputs that were tried. The laws about several calls are in proved.stet. The proofs share three limits:
+`stet prove` proves the rules in this section, and the next one lists those that are only tested. The laws about several calls are in proved.stet. The proofs share three limits:
 - They compare locations as text, once `.` parts and spare slashes are dropped. Spellings of one file that differ in any other way count as two places, so a report has to be in the terms of your roots.
 - They suppose that your `exists` gives the same answer each time. For the two `resolve` calls, they also suppose that it never fails.
 - Under a URL or the root `.`, an extra check refuses some names and asking files. That it refuses the right ones is only tested.
